@@ -1,0 +1,28 @@
+# Notes
+
+## Open questions
+SPEC.md is a short brief. These are the readings that the program takes.
+
+- **What are the dial's "gears"?** Taken as interchangeable worm gears that mesh with the drive
+  screw, one at a time, on the dial's own shaft. So a gear of 32 teeth turns the dial once in 32
+  drive pitches. For a dial with a gear train, give the number of drive pitches in one turn.
+- **Are the marks evenly spaced?** Taken to be, and the same for every gear. A dial with a scale
+  for each gear needs a chart for each scale.
+- **Is the size of a thread with several starts its pitch or its lead?** Taken as the pitch, from
+  one groove to the next. The chart prints both, so that a mix-up shows before the cut.
+- **What are the "exact carriage distances"?** Taken as how far the carriage may be moved by hand,
+  with the spindle stopped, to close the half nuts in a given groove. They exist even when no mark
+  works, so the chart gives them beside "keep the drive engaged".
+
+## Rules that must always hold
+1. A mark on the chart puts my tool in the groove that the chart says, with exactly zero offset,
+   however many times the dial has gone round while I waited.
+2. Every mark that works is on the chart. If none works, it tells me to keep the drive engaged.
+3. On a thread with several starts, landing in another start's groove never counts as the same
+   groove, and the chart gives me a way to cut every groove.
+4. A carriage distance on the chart lets the half nuts close, and lands exactly in its groove.
+5. An inch is exactly 25.4 mm. Nothing is rounded, but for a reading aid that's marked as one.
+
+## Other rules
+- A mark at which the half nuts can't close, because it isn't a whole number of drive pitches from
+  the first mark, is never listed.
