@@ -19,6 +19,22 @@ pub fn divide(dividend: Nat, divisor: Positive) -> big.NatDivision {
   dividend.div_rem(divisor) else panic("a positive divisor isn't zero")
 }
 
+pub spec fn Fraction.equals(self, numerator: Int, denominator: Int) -> Bool {
+  @numerator.value() * denominator == numerator * @denominator.value()
+}
+
+pub fn Fraction.times(self, factor: Positive) -> Fraction {
+  Fraction { numerator: @numerator.mul(factor), denominator: @denominator }
+}
+
+pub fn Fraction.over(self, divisor: Positive) -> Fraction {
+  Fraction { numerator: @numerator, denominator: @denominator.mul(divisor) }
+}
+
+pub fn Fraction.reciprocal(self) -> Fraction {
+  Fraction { numerator: @denominator, denominator: @numerator }
+}
+
 // Reads a number above zero, such as 8, 1.25, .5 or 3/16.
 pub fn parse(text: Str) -> Fraction? {
   if text.cut('/') is (above, some(below)) {

@@ -1,0 +1,67 @@
+// Pitches in millimeters, inches or threads per inch, and threads with one start or several.
+import ./fraction { Fraction, natural }
+
+pub type Count = Size where it >= 1
+
+// A unit's symbol is what follows the number, in an argument and on the chart.
+pub table Unit     | symbol: Str {
+  millimeters      | "mm"
+  inches           | "in"
+  threads_per_inch | "tpi"
+}
+
+// The distance from one groove to the next, in the unit that it was given in.
+pub data Pitch { amount: Fraction, unit: Unit }
+
+// Its grooves are a pitch apart, so each advances by `starts` pitches a turn, which is the lead.
+pub data Thread { pitch: Pitch, starts: Count }
+
+pub fn Pitch.millimeters(self) -> Fraction {
+  // An inch is exactly 25.4 mm.
+  claim match @unit {
+    :millimeters => result.equals(@amount.numerator.value(), @amount.denominator.value())
+    :inches => result.equals(254 * @amount.numerator.value(), 10 * @amount.denominator.value())
+    :threads_per_inch =>
+      result.equals(254 * @amount.denominator.value(), 10 * @amount.numerator.value())
+  }
+
+  match @unit {
+    :millimeters => @amount
+    :inches => inches_to_millimeters(@amount)
+    :threads_per_inch => inches_to_millimeters(@amount.reciprocal())
+  }
+}
+
+fn inches_to_millimeters(inches: Fraction) -> Fraction {
+  inches.times(natural(127)).over(natural(5))
+}
+
+pub fn millimeters_to_inches(millimeters: Fraction) -> Fraction {
+  claim result.equals(10 * millimeters.numerator.value(), 254 * millimeters.denominator.value())
+
+  millimeters.times(natural(5)).over(natural(127))
+}
+
+// Reads a pitch such as 1.5mm, 1/8in or 13tpi. The unit is never guessed.
+pub fn parse_pitch(text: Str) -> Pitch? {
+  for unit in Unit.all {
+    if text.strip_suffix(unit.symbol) is some(number) {
+      return Pitch { amount: try fraction.parse(number.trim()), unit }
+    }
+  }
+
+  none
+}
+
+// Reads a pitch, and then any count of starts after a colon, as in 2mm:3.
+pub fn parse_thread(text: Str) -> Thread? {
+  (pitch, count) = text.cut(':')
+  starts = if count is some(digits) { try Count.of(try digits.parse_digits(10)) } else { 1 }
+  Thread { pitch: try parse_pitch(pitch), starts }
+}
+
+pub fn Pitch.text(self) -> Text { "{@amount.text()} {@unit.symbol}" }
+
+pub fn Thread.text(self) -> Text {
+  if @starts == 1 { @pitch.text() } else { "{@pitch.text()}, {@starts} starts" }
+}
