@@ -1,0 +1,54 @@
+// Where the tool lands when the half nuts close at another place on the drive screw.
+//
+// The first pass cuts groove 0. The half nuts can only close a whole number of drive pitches from
+// where they did then, and that shifts the tool along the work by the same distance.
+import big { Nat }
+import ./fraction { Fraction, Positive, divide, natural }
+import ./pitch { Count, Pitch, Thread }
+
+part proofs/cut
+
+// One thread on one lathe. The pitches are in millimeters.
+pub data Cut { drive: Fraction, pitch: Fraction, starts: Count }
+
+pub fn Cut.new(drive: Pitch, thread: Thread) -> Cut {
+  Cut { drive: drive.millimeters(), pitch: thread.pitch.millimeters(), starts: thread.starts }
+}
+
+// What "exactly zero offset" means: after a shift of this many drive pitches, the distance from the
+// tool to the groove is a whole number of leads. Lengths are multiplied by both denominators.
+pub spec fn Cut.lands_in(self, drive_pitches: Int, groove: Int) -> Bool {
+  drive = @drive.numerator.value() * @pitch.denominator.value()
+  pitch = @pitch.numerator.value() * @drive.denominator.value()
+  (drive_pitches * drive - groove * pitch) % (@starts * pitch) == 0
+}
+
+// A tick is a length that goes into both pitches a whole number of times.
+fn Cut.drive_ticks(self) -> Positive { @drive.numerator.mul(@pitch.denominator) }
+fn Cut.pitch_ticks(self) -> Positive { @pitch.numerator.mul(@drive.denominator) }
+
+// Returns none if the tool lands between two grooves.
+pub fn Cut.groove_after(self, drive_pitches: Nat) -> Size? {
+  claim if result is some(groove) { groove < @starts }
+  claim every groove in 0..@starts {
+    (result == some(groove)) == @lands_in(drive_pitches.value(), groove)
+  }
+
+  shift = divide(drive_pitches.mul(@drive_ticks()), @pitch_ticks())
+  prove every groove in 0..@starts {
+    @lands_in(drive_pitches.value(), groove)
+      == (shift.remainder.value() == 0 and shift.quotient.value() % @starts == groove)
+  } by {
+    whole_leads(
+      drive_pitches.value() * @drive_ticks().value(),
+      @pitch_ticks().value(),
+      @starts,
+      groove,
+    )
+  }
+
+  if not shift.remainder.is_zero() { return none }
+
+  groove = divide(shift.quotient, natural(@starts)).remainder
+  Size(groove.to_u64() else panic("it's less than the count of starts"))
+}
