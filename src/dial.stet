@@ -1,0 +1,42 @@
+// The indicator dial. Its gear meshes with the drive screw, so it moves by a tooth for each drive
+// pitch between where the half nuts would close now and where they closed on the first pass.
+import ./cut { Cut }
+import ./fraction { divide, natural }
+import ./pitch { Count }
+
+part proofs/dial
+
+// The dial with one gear fitted. Its marks are evenly spaced, and the first pass starts on mark 0.
+pub data Dial { teeth: Count, marks: Count }
+
+// Any number of whole turns of the dial, forward or back.
+pub spec data Turns { count: Int }
+
+// Says that when the mark comes up on this turn, the half nuts close and the tool is in the groove.
+pub spec fn Dial.catches(self, job: Cut, mark: Int, turns: Int, groove: Int) -> Bool {
+  marks_passed = turns * @marks + mark
+  marks_passed * @teeth % @marks == 0 and job.lands_in(marks_passed * @teeth / @marks, groove)
+}
+
+// Nobody counts the dial's turns, so a mark is only safe if it works on every one of them.
+pub spec fn Dial.is_safe(self, job: Cut, mark: Int, groove: Int) -> Bool {
+  every turns: Turns { @catches(job, mark, turns.count, groove) }
+}
+
+// Returns the groove that the mark is safe for, if there is one.
+pub fn Dial.groove_at(self, job: Cut, mark: Size) -> Size? {
+  claim if result is some(groove) { groove < job.starts }
+  claim every groove in 0..job.starts {
+    (result == some(groove)) == @is_safe(job, mark, groove)
+  } by {
+    two_turns_decide(self, job, mark, groove)
+  }
+
+  // If a whole turn leaves the groove, even the first mark means another place each time round.
+  if job.groove_after(natural(@teeth)) != 0 { return none }
+
+  drive_pitches = divide(natural(mark).mul(natural(@teeth)), natural(@marks))
+  if not drive_pitches.remainder.is_zero() { return none }  // The half nuts can't close here.
+
+  job.groove_after(drive_pitches.quotient)
+}
