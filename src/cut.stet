@@ -28,8 +28,8 @@ fn Cut.drive_ticks(self) -> Positive { @drive.numerator.mul(@pitch.denominator) 
 fn Cut.pitch_ticks(self) -> Positive { @pitch.numerator.mul(@drive.denominator) }
 
 // Returns none if the tool lands between two grooves.
-pub fn Cut.groove_after(self, drive_pitches: Nat) -> Size? {
-  claim if result is some(groove) { groove < @starts }
+pub fn Cut.groove_after(self, drive_pitches: Nat) -> Int? {
+  claim if result is some(groove) { 0 <= groove < @starts }
   claim every groove in 0..@starts {
     (result == some(groove)) == @lands_in(drive_pitches.value(), groove)
   }
@@ -50,5 +50,5 @@ pub fn Cut.groove_after(self, drive_pitches: Nat) -> Size? {
   if not shift.remainder.is_zero() { return none }
 
   groove = divide(shift.quotient, natural(@starts)).remainder
-  Size(groove.to_u64() else panic("it's less than the count of starts"))
+  Int(groove.to_u64() else panic("it's less than the count of starts"))
 }

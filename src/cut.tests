@@ -1,6 +1,6 @@
 import ./helpers { cut_of }
 
-fn grooves(drive: Str, thread: Str, count: Size) -> List<Size?> {
+fn grooves(drive: Str, thread: Str, count: Size) -> List<Int?> {
   List.filled_by(count, pitches => cut_of(drive, thread).groove_after(natural(pitches)))
 }
 

@@ -24,8 +24,9 @@ pub spec fn Dial.is_safe(self, job: Cut, mark: Int, groove: Int) -> Bool {
 }
 
 // Returns the groove that the mark is safe for, if there is one.
-pub fn Dial.groove_at(self, job: Cut, mark: Size) -> Size? {
-  claim if result is some(groove) { groove < job.starts }
+pub fn Dial.groove_at(self, job: Cut, mark: Int) -> Int? {
+  require 0 <= mark < @marks
+  claim if result is some(groove) { 0 <= groove < job.starts }
   claim every groove in 0..job.starts {
     (result == some(groove)) == @is_safe(job, mark, groove)
   } by {
@@ -39,4 +40,19 @@ pub fn Dial.groove_at(self, job: Cut, mark: Size) -> Size? {
   if not drive_pitches.remainder.is_zero() { return none }  // The half nuts can't close here.
 
   job.groove_after(drive_pitches.quotient)
+}
+
+pub fn Dial.safe_marks(self, job: Cut, groove: Int) -> List<Int> {
+  require 0 <= groove < job.starts
+  claim every mark in result { 0 <= mark < @marks and @is_safe(job, mark, groove) }
+  claim every mark in 0..@marks {
+    if @is_safe(job, mark, groove) { result.has(mark) }
+  }
+
+  var safe = List<Int>()
+  for mark in 0..@marks {
+    if @groove_at(job, mark) == groove { safe.push(mark) }
+  }
+
+  safe
 }

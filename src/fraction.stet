@@ -6,7 +6,8 @@ pub type Positive = Nat where not it.is_zero()
 // It needn't be in lowest terms, so `==` doesn't compare values.
 pub data Fraction { numerator: Positive, denominator: Positive }
 
-pub fn natural(n: Size) -> Nat {
+pub fn natural(n: Int) -> Nat {
+  require n >= 0
   claim result.value() == n
 
   Nat.from_u64(u64(n))

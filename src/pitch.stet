@@ -1,7 +1,7 @@
 // Pitches in millimeters, inches or threads per inch, and threads with one start or several.
 import ./fraction { Fraction, natural }
 
-pub type Count = Size where it >= 1
+pub type Count = Int where it >= 1
 
 // A unit's symbol is what follows the number, in an argument and on the chart.
 pub table Unit     | symbol: Str {

@@ -1,0 +1,33 @@
+import server/scenarios { CommandResult, run_command }
+
+const inch_lathe = "--drive 8tpi --gear 32 --marks 8"
+const inch_chart: [u8] = embed "../test/charts/inch.txt"
+
+fn with_tool(scene: fn()) { scenarios.run(main, autostart: false, scene) }
+
+fn refusal(message: Str) -> CommandResult {
+  CommandResult { exit_code: 2, stderr: "threadchart: {message} (see --help)\n" }
+}
+
+test "a whole chart for an inch lathe" with scenarios {
+  with_tool(() => {
+    expect run_command("{inch_lathe} --gear 40 12tpi 13tpi 11.5tpi 1mm 1.5mm")
+      == CommandResult { stdout: inch_chart.utf8_lossy() }
+  })
+}
+
+test "a mistake prints no chart" with scenarios {
+  with_tool(() => {
+    expect run_command("") == refusal("--drive is needed")
+    expect run_command(inch_lathe) == refusal("THREAD: give at least one")
+    expect run_command("--drive 8tpi --marks 8 1mm") == refusal("--gear: give at least one")
+    expect run_command("{inch_lathe} --gear 0 1mm") == refusal("--gear must be at least 1")
+    expect run_command("--drive 8tpi --gear 32 --marks 0 1mm")
+      == refusal("--marks must be at least 1")
+    expect run_command("{inch_lathe} --drive 6mm 1mm") == refusal("--drive was given twice")
+    expect run_command("--drive 8 --gear 32 --marks 8 1mm")
+      == refusal("--drive has to be a pitch above zero, such as 6mm, 8tpi or 1/8in")
+    expect run_command("{inch_lathe} 1mm 13")
+      == refusal("\"13\" isn't a thread, such as 1.5mm, 13tpi, 1/8in or 2mm:3")
+  })
+}
