@@ -28,3 +28,6 @@ SPEC.md is a short brief. These are the readings that the program takes.
   the first mark, is never listed.
 - A gear with no safe mark for a thread is left out of that thread's rows.
 - A pitch always needs its unit. A mistake in any argument prints no chart, and exits with 2.
+- A carriage distance is the shortest that works.
+- Distances are in millimeters, and in inches too unless the drive and the thread are both metric.
+  One whose decimal never ends is a fraction, followed by "about" and a rounded decimal.

@@ -24,8 +24,8 @@ pub spec fn Cut.lands_in(self, drive_pitches: Int, groove: Int) -> Bool {
 }
 
 // A tick is a length that goes into both pitches a whole number of times.
-fn Cut.drive_ticks(self) -> Positive { @drive.numerator.mul(@pitch.denominator) }
-fn Cut.pitch_ticks(self) -> Positive { @pitch.numerator.mul(@drive.denominator) }
+pub fn Cut.drive_ticks(self) -> Positive { @drive.numerator.mul(@pitch.denominator) }
+pub fn Cut.pitch_ticks(self) -> Positive { @pitch.numerator.mul(@drive.denominator) }
 
 // Returns none if the tool lands between two grooves.
 pub fn Cut.groove_after(self, drive_pitches: Nat) -> Int? {

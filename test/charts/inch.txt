@@ -4,17 +4,19 @@ Drive screw  8 tpi
 Dial         8 marks, evenly spaced
 Dial gears   32, 40 teeth
 
-Thread    Gear  Safe marks
-------    ----  ----------
-12 tpi    32    any mark
+Thread    Gear  Safe marks              Carriage distance
+------    ----  ----------              -----------------
+12 tpi    32    any mark                6.35 mm = 0.25 in
           40    1, 3, 5, 7
-13 tpi    32    1, 3, 5, 7
+13 tpi    32    1, 3, 5, 7              25.4 mm = 1 in
           40    1
-11.5 tpi  32    1, 5
-1 mm      40    1
-1.5 mm    -     KEEP THE DRIVE ENGAGED
+11.5 tpi  32    1, 5                    50.8 mm = 2 in
+1 mm      40    1                       127 mm = 5 in
+1.5 mm    -     KEEP THE DRIVE ENGAGED  190.5 mm = 7.5 in
 
 MARKS: Fit the gear, and take the first pass on mark 1. Take each later pass
   on a safe mark. Don't shift any gear or lift the dial until the part is done.
 KEEP THE DRIVE ENGAGED: No mark works. Leave the half nuts closed, back the
   tool out, and reverse the spindle to return.
+CARRIAGE DISTANCE: Only with the spindle stopped. Open the half nuts, move the
+  carriage this far or a multiple of it, and close them before you restart.
