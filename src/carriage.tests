@@ -12,3 +12,13 @@ expect repeat_distance("8tpi", "13tpi") == "25.4"
 expect repeat_distance("8tpi", "1.5mm") == "190.5"  // That is 60 drive pitches, and 127 turns.
 expect repeat_distance("6mm", "20tpi") == "762"
 expect repeat_distance("6tpi", "12tpi") == "4 7/30"
+
+// Each groove's drive pitches, plus its top slide's thread pitches.
+fn places(drive: Str, thread: Str) -> Text {
+  routes(cut_of(drive, thread)).map(each => "{each.way}+{each.slide}").join(" ")
+}
+
+expect places("6mm", "2mm:4") == "0+0 3+0 2+0 1+0"
+expect places("6mm", "3mm:4") == "0+0 0+1 1+0 1+1"
+expect places("6mm", "2mm:3") == "0+0 0+1 0+2"
+expect places("8tpi", "1mm:2") == "0+0 40+0"

@@ -3,6 +3,7 @@
 import ./cut { Cut }
 import ./fraction { divide, natural }
 import ./pitch { Count }
+import ./route { Route }
 
 part proofs/dial
 
@@ -44,10 +45,7 @@ pub fn Dial.groove_at(self, job: Cut, mark: Int) -> Int? {
 
 pub fn Dial.safe_marks(self, job: Cut, groove: Int) -> List<Int> {
   require 0 <= groove < job.starts
-  claim every mark in result { 0 <= mark < @marks and @is_safe(job, mark, groove) }
-  claim every mark in 0..@marks {
-    if @is_safe(job, mark, groove) { result.has(mark) }
-  }
+  claim @are_the_safe_marks(job, groove, result)
 
   var safe = List<Int>()
   for mark in 0..@marks {
@@ -55,4 +53,49 @@ pub fn Dial.safe_marks(self, job: Cut, groove: Int) -> List<Int> {
   }
 
   safe
+}
+
+// Returns the marks for each groove, or none if no mark works and the drive has to stay engaged.
+pub fn Dial.routes(self, job: Cut) -> List<Route<List<Int>>>? {
+  claim (result is none) == every mark in 0..@marks { not @is_safe(job, mark, 0) }
+  claim if result is some(routes) {
+    routes.size == job.starts and every groove, each in routes { @is_exact(job, groove, each) }
+  }
+
+  var direct = List<List<Int>?>()
+  for groove in 0..job.starts {
+    invariant direct.size == groove
+    invariant every done, way in direct { @lists(job, done, way) }
+
+    marks = @safe_marks(job, groove)
+    direct.push(if marks.is_empty() { none } else { marks })
+  }
+
+  if direct[0] is none { return none }
+
+  route.to_every_groove(direct)
+}
+
+spec fn Dial.lists(self, job: Cut, groove: Int, way: List<Int>?) -> Bool {
+  if way is some(marks) {
+    marks.size > 0 and @are_the_safe_marks(job, groove, marks)
+  } else {
+    every mark in 0..@marks { not @is_safe(job, mark, groove) }
+  }
+}
+
+// The route has a mark, and its marks are just those that reach the groove once the top slide is
+// advanced. It only uses the top slide if no mark works without it.
+pub spec fn Dial.is_exact(self, job: Cut, groove: Int, chosen: Route<List<Int>>) -> Bool {
+  0 <= chosen.slide <= groove
+    and chosen.way.size > 0
+    and @are_the_safe_marks(job, groove - chosen.slide, chosen.way)
+    and (chosen.slide == 0 or every mark in 0..@marks { not @is_safe(job, mark, groove) })
+}
+
+pub spec fn Dial.are_the_safe_marks(self, job: Cut, groove: Int, listed: [Int]) -> Bool {
+  (every mark in listed { 0 <= mark < @marks and @is_safe(job, mark, groove) })
+    and every mark in 0..@marks {
+      if @is_safe(job, mark, groove) { listed.has(mark) }
+    }
 }
