@@ -31,3 +31,6 @@ SPEC.md is a short brief. These are the readings that the program takes.
 - A carriage distance is the shortest that works.
 - Distances are in millimeters, and in inches too unless the drive and the thread are both metric.
   One whose decimal never ends is a fraction, followed by "about" and a rounded decimal.
+- The top slide is only used for a groove that the method can't reach without it, and is then
+  advanced from the nearest groove before it that the method can reach.
+- Grooves are numbered in the direction in which moving the carriage makes the dial count up.

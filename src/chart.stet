@@ -1,18 +1,51 @@
-// Lays out the wall chart. It numbers marks and grooves from 1, and the other modules from 0.
+// Words the wall chart. It numbers marks and grooves from 1, and the other modules from 0.
+import big { Nat }
 import unicode
 import ./carriage
 import ./cut { Cut }
 import ./dial { Dial }
-import ./fraction { Fraction }
+import ./fraction { Fraction, natural }
+import ./layout { Cell, Row }
 import ./pitch { Count, Pitch, Thread }
 
 pub data Lathe { drive: Pitch, gears: List<Count>, marks: Count }
 
 const keep_engaged = "KEEP THE DRIVE ENGAGED"
 const marks_per_line = 8
+const distance_width = 30
+
+const same_groove_directions = """
+  MARKS: Fit the gear, and take the first pass on mark 1. Take each later pass
+    on a safe mark. Don't shift any gear or lift the dial until the part is done.
+  KEEP THE DRIVE ENGAGED: No mark works. Leave the half nuts closed, back the
+    tool out, and reverse the spindle to return.
+  CARRIAGE DISTANCE: Only with the spindle stopped. Open the half nuts, move the
+    carriage this far or a multiple of it, and close them before you restart.
+
+  """
+
+const more_grooves_directions = """
+  GROOVES: Set the gearbox to the lead, and keep to one method for the part. Take
+    every pass of a groove by its own row. The first table's marks are groove 1's.
+  TOP SLIDE: Set it parallel to the bed, and zero it on groove 1. Advance it
+    the way that the carriage goes when moving it makes the dial count up.
+  BY CARRIAGE: Only with the spindle stopped. Distances run that same way from
+    groove 1. To go between two other grooves, move by their difference.
+
+  """
 
 pub fn wall_chart(lathe: Lathe, threads: [Thread]) -> Text {
-  [heading(lathe), same_groove_table(lathe, threads), directions()].join("\n")
+  var sections: List<Text> = [
+    heading(lathe),
+    same_groove_table(lathe, threads),
+    same_groove_directions,
+  ]
+
+  multi_start = threads.filter(thread => thread.starts > 1)
+  for thread in multi_start { sections.push(grooves_table(lathe, thread)) }
+  if not multi_start.is_empty() { sections.push(more_grooves_directions) }
+
+  sections.join("\n")
 }
 
 fn heading(lathe: Lathe) -> Text {
@@ -26,65 +59,79 @@ fn heading(lathe: Lathe) -> Text {
 }
 
 fn same_groove_table(lathe: Lathe, threads: [Thread]) -> Text {
-  var rows: List<List<Text>> = [["Thread", "Gear", "Safe marks", "Carriage distance"]]
-  for thread in threads {
-    job = Cut.new(lathe.drive, thread)
-    repeat = distance(lathe, thread, job.drive.times(carriage.repeat(job)))
-    for line, (gear, marks) in gear_lines(lathe, job) {
-      rows.push(if line == 0 { [thread.text(), gear, marks, repeat] } else { ["", gear, marks] })
-    }
-  }
-
-  ruled_table(rows)
+  rows = threads.flat_map(thread => same_groove_rows(lathe, thread))
+  layout.ruled_table(["Thread", "Gear", "Safe marks", "Carriage distance"], rows)
 }
 
-// Returns the cells of the columns for the gear and the marks. A gear that's no use is left out.
-fn gear_lines(lathe: Lathe, job: Cut) -> List<(Text, Text)> {
-  var lines = List<(Text, Text)>()
+fn same_groove_rows(lathe: Lathe, thread: Thread) -> List<Row> {
+  job = Cut.new(lathe.drive, thread)
+  var rows = List<Row>()
   for teeth in lathe.gears {
     safe = Dial { teeth, marks: lathe.marks }.safe_marks(job, 0)
-    for line, marks in mark_lines(lathe, safe) {
-      lines.push((if line == 0 { "{teeth}" } else { "" }, marks))
+    if not safe.is_empty() { rows.push([[], ["{teeth}"], marks_cell(lathe, safe)]) }
+  }
+
+  if rows.is_empty() { rows.push([[], ["-"], [keep_engaged]]) }
+
+  rows[0][0] = [thread.text()]
+  rows[0].push(distance_cell(lathe, thread, job.drive, carriage.repeat(job)))
+  rows
+}
+
+fn grooves_table(lathe: Lathe, thread: Thread) -> Text {
+  job = Cut.new(lathe.drive, thread)
+  var rows = List<Row>()
+  for teeth in lathe.gears {
+    routes = Dial { teeth, marks: lathe.marks }.routes(job) else continue
+    for groove, route in routes {
+      slide = distance_cell(lathe, thread, job.pitch, natural(route.slide))
+      rows.push(groove_row("Marks, gear {teeth}", groove, marks_cell(lathe, route.way), slide))
     }
   }
 
-  if lines.is_empty() { [("-", keep_engaged)] } else { lines }
+  if rows.is_empty() {
+    for groove in 0..job.starts {
+      slide = distance_cell(lathe, thread, job.pitch, natural(groove))
+      rows.push(groove_row("No mark works", groove, [keep_engaged], slide))
+    }
+  }
+
+  for groove, route in carriage.routes(job) {
+    place = distance_cell(lathe, thread, job.drive, route.way)
+    slide = distance_cell(lathe, thread, job.pitch, natural(route.slide))
+    rows.push(groove_row("By carriage", groove, place, slide))
+  }
+
+  spacing = distance_cell(lathe, thread, job.pitch, natural(1)).join(" ")
+  lead = distance_cell(lathe, thread, job.pitch, natural(job.starts)).join(" ")
+  grooves = layout.ruled_table(["Method", "Groove", "Safe marks or distance", "Top slide"], rows)
+  "GROOVES OF {thread.text()}\nPitch  {spacing}\nLead   {lead}\n\n{grooves}"
 }
 
-fn mark_lines(lathe: Lathe, marks: [Int]) -> List<Text> {
+fn groove_row(method: Str, groove: Int, take place: Cell, take slide: Cell) -> Row {
+  [if groove == 0 { [method] } else { [] }, ["{groove + 1}"], place, slide]
+}
+
+fn marks_cell(lathe: Lathe, marks: [Int]) -> Cell {
   if marks.size == lathe.marks and marks.size > 1 { return ["any mark"] }
 
   marks.chunks(marks_per_line).map(line => line.map(mark => "{mark + 1}").join(", "))
 }
 
-// Gives inches too, unless the lathe and the thread are both metric.
-fn distance(lathe: Lathe, thread: Thread, millimeters: Fraction) -> Text {
-  metric = measurement(millimeters, "mm", places: 3)
-  if lathe.drive.unit is :millimeters and thread.pitch.unit is :millimeters { return metric }
+// Writes `count` times a length in millimeters, and in inches unless the whole job is metric.
+fn distance_cell(lathe: Lathe, thread: Thread, length: Fraction, count: Nat) -> Cell {
+  if count.is_zero() { return ["0 mm"] }
 
-  "{metric} = {measurement(pitch.millimeters_to_inches(millimeters), "in", places: 4)}"
+  millimeters = length.times(count)
+  metric = measurement(millimeters, "mm", places: 3)
+  if lathe.drive.unit is :millimeters and thread.pitch.unit is :millimeters { return [metric] }
+
+  inches = "= {measurement(pitch.millimeters_to_inches(millimeters), "in", places: 4)}"
+  if metric.size + inches.size < distance_width { ["{metric} {inches}"] } else { [metric, inches] }
 }
 
 // A fraction such as 62/65 is on no scale, so a rounded decimal goes beside it.
 fn measurement(amount: Fraction, unit: Str, places: Size) -> Text {
   exact = "{amount.text()} {unit}"
   if amount.decimal() is none { "{exact} (about {amount.rounded(places)})" } else { exact }
-}
-
-// Draws a line under the first row.
-fn ruled_table(take rows: List<List<Text>>) -> Text {
-  rows.insert(1, rows[0].map(title => "-".repeat(title.size)))
-  unicode.format_table(rows, [])
-}
-
-fn directions() -> Text {
-  """
-    MARKS: Fit the gear, and take the first pass on mark 1. Take each later pass
-      on a safe mark. Don't shift any gear or lift the dial until the part is done.
-    {keep_engaged}: No mark works. Leave the half nuts closed, back the
-      tool out, and reverse the spindle to return.
-    CARRIAGE DISTANCE: Only with the spindle stopped. Open the half nuts, move the
-      carriage this far or a multiple of it, and close them before you restart.
-
-    """
 }

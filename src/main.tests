@@ -2,6 +2,7 @@ import server/scenarios { CommandResult, run_command }
 
 const inch_lathe = "--drive 8tpi --gear 32 --marks 8"
 const inch_chart: [u8] = embed "../test/charts/inch.txt"
+const starts_chart: [u8] = embed "../test/charts/starts.txt"
 
 fn with_tool(scene: fn()) { scenarios.run(main, autostart: false, scene) }
 
@@ -13,6 +14,13 @@ test "a whole chart for an inch lathe" with scenarios {
   with_tool(() => {
     expect run_command("{inch_lathe} --gear 40 12tpi 13tpi 11.5tpi 1mm 1.5mm")
       == CommandResult { stdout: inch_chart.utf8_lossy() }
+  })
+}
+
+test "a whole chart of threads with several starts" with scenarios {
+  with_tool(() => {
+    expect run_command("--drive 6mm --gear 14 --gear 20 --marks 4 1.75mm 2mm:4 3mm:4 13tpi:2")
+      == CommandResult { stdout: starts_chart.utf8_lossy() }
   })
 }
 

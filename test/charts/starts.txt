@@ -1,0 +1,74 @@
+CATCH THE SAME THREAD AGAIN
+
+Drive screw  6 mm
+Dial         4 marks, evenly spaced
+Dial gears   14, 20 teeth
+
+Thread            Gear  Safe marks              Carriage distance
+------            ----  ----------              -----------------
+1.75 mm           14    1, 3                    42 mm
+2 mm, 4 starts    20    1                       24 mm
+3 mm, 4 starts    14    1                       12 mm
+                  20    1, 3
+13 tpi, 2 starts  -     KEEP THE DRIVE ENGAGED  762 mm = 30 in
+
+MARKS: Fit the gear, and take the first pass on mark 1. Take each later pass
+  on a safe mark. Don't shift any gear or lift the dial until the part is done.
+KEEP THE DRIVE ENGAGED: No mark works. Leave the half nuts closed, back the
+  tool out, and reverse the spindle to return.
+CARRIAGE DISTANCE: Only with the spindle stopped. Open the half nuts, move the
+  carriage this far or a multiple of it, and close them before you restart.
+
+GROOVES OF 2 mm, 4 starts
+Pitch  2 mm
+Lead   8 mm
+
+Method          Groove  Safe marks or distance  Top slide
+------          ------  ----------------------  ---------
+Marks, gear 20  1       1                       0 mm
+                2       4                       0 mm
+                3       3                       0 mm
+                4       2                       0 mm
+By carriage     1       0 mm                    0 mm
+                2       18 mm                   0 mm
+                3       12 mm                   0 mm
+                4       6 mm                    0 mm
+
+GROOVES OF 3 mm, 4 starts
+Pitch  3 mm
+Lead   12 mm
+
+Method          Groove  Safe marks or distance  Top slide
+------          ------  ----------------------  ---------
+Marks, gear 14  1       1                       0 mm
+                2       1                       3 mm
+                3       3                       0 mm
+                4       3                       3 mm
+Marks, gear 20  1       1, 3                    0 mm
+                2       1, 3                    3 mm
+                3       2, 4                    0 mm
+                4       2, 4                    3 mm
+By carriage     1       0 mm                    0 mm
+                2       0 mm                    3 mm
+                3       6 mm                    0 mm
+                4       6 mm                    3 mm
+
+GROOVES OF 13 tpi, 2 starts
+Pitch  1 62/65 mm (about 1.954) = 1/13 in (about 0.0769)
+Lead   3 59/65 mm (about 3.908) = 2/13 in (about 0.1538)
+
+Method         Groove  Safe marks or distance  Top slide
+------         ------  ----------------------  ---------
+No mark works  1       KEEP THE DRIVE ENGAGED  0 mm
+               2       KEEP THE DRIVE ENGAGED  1 62/65 mm (about 1.954)
+                                               = 1/13 in (about 0.0769)
+By carriage    1       0 mm                    0 mm
+               2       0 mm                    1 62/65 mm (about 1.954)
+                                               = 1/13 in (about 0.0769)
+
+GROOVES: Set the gearbox to the lead, and keep to one method for the part. Take
+  every pass of a groove by its own row. The first table's marks are groove 1's.
+TOP SLIDE: Set it parallel to the bed, and zero it on groove 1. Advance it
+  the way that the carriage goes when moving it makes the dial count up.
+BY CARRIAGE: Only with the spindle stopped. Distances run that same way from
+  groove 1. To go between two other grooves, move by their difference.
