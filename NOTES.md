@@ -33,4 +33,5 @@ SPEC.md is a short brief. These are the readings that the program takes.
   One whose decimal never ends is a fraction, followed by "about" and a rounded decimal.
 - The top slide is only used for a groove that the method can't reach without it, and is then
   advanced from the nearest groove before it that the method can reach.
-- Grooves are numbered in the direction in which moving the carriage makes the dial count up.
+- Grooves are numbered in the direction in which moving the carriage brings up the marks in order.
+- Names for the marks are refused if one is blank, or if two differ only in case or width.

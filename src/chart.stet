@@ -8,27 +8,23 @@ import ./fraction { Fraction, natural }
 import ./layout { Cell, Row }
 import ./pitch { Count, Pitch, Thread }
 
-pub data Lathe { drive: Pitch, gears: List<Count>, marks: Count }
+// Without names, the marks are numbered from 1.
+pub data Lathe { drive: Pitch, gears: List<Count>, marks: Count, names: List<Text>? }
+  where if names is some(listed) { listed.size == marks } else { true }
+
+fn Lathe.mark_name(self, mark: Int) -> Text {
+  if @names is some(names) { names[mark] } else { "{mark + 1}" }
+}
 
 const keep_engaged = "KEEP THE DRIVE ENGAGED"
 const marks_per_line = 8
 const distance_width = 30
 
-const same_groove_directions = """
-  MARKS: Fit the gear, and take the first pass on mark 1. Take each later pass
-    on a safe mark. Don't shift any gear or lift the dial until the part is done.
-  KEEP THE DRIVE ENGAGED: No mark works. Leave the half nuts closed, back the
-    tool out, and reverse the spindle to return.
-  CARRIAGE DISTANCE: Only with the spindle stopped. Open the half nuts, move the
-    carriage this far or a multiple of it, and close them before you restart.
-
-  """
-
 const more_grooves_directions = """
   GROOVES: Set the gearbox to the lead, and keep to one method for the part. Take
     every pass of a groove by its own row. The first table's marks are groove 1's.
   TOP SLIDE: Set it parallel to the bed, and zero it on groove 1. Advance it
-    the way that the carriage goes when moving it makes the dial count up.
+    the way that the carriage goes when moving it brings up the marks in order.
   BY CARRIAGE: Only with the spindle stopped. Distances run that same way from
     groove 1. To go between two other grooves, move by their difference.
 
@@ -38,7 +34,7 @@ pub fn wall_chart(lathe: Lathe, threads: [Thread]) -> Text {
   var sections: List<Text> = [
     heading(lathe),
     same_groove_table(lathe, threads),
-    same_groove_directions,
+    same_groove_directions(lathe),
   ]
 
   multi_start = threads.filter(thread => thread.starts > 1)
@@ -49,13 +45,26 @@ pub fn wall_chart(lathe: Lathe, threads: [Thread]) -> Text {
 }
 
 fn heading(lathe: Lathe) -> Text {
+  names = if lathe.names is some(listed) { ": {listed.join(", ")}" } else { "" }
   rows: List<List<Text>> = [
     ["Drive screw", lathe.drive.text()],
-    ["Dial", "{lathe.marks.with_noun("mark", "marks")}, evenly spaced"],
+    ["Dial", "{lathe.marks.with_noun("mark", "marks")}, evenly spaced{names}"],
     ["Dial gears", "{lathe.gears.map(teeth => "{teeth}").join(", ")} teeth"],
   ]
 
   "CATCH THE SAME THREAD AGAIN\n\n{unicode.format_table(rows, [])}"
+}
+
+fn same_groove_directions(lathe: Lathe) -> Text {
+  """
+    MARKS: Fit the gear, and take the first pass on mark {lathe.mark_name(0)}. Take each later pass
+      on a safe mark. Don't shift any gear or lift the dial until the part is done.
+    KEEP THE DRIVE ENGAGED: No mark works. Leave the half nuts closed, back the
+      tool out, and reverse the spindle to return.
+    CARRIAGE DISTANCE: Only with the spindle stopped. Open the half nuts, move the
+      carriage this far or a multiple of it, and close them before you restart.
+
+    """
 }
 
 fn same_groove_table(lathe: Lathe, threads: [Thread]) -> Text {
@@ -115,7 +124,7 @@ fn groove_row(method: Str, groove: Int, take place: Cell, take slide: Cell) -> R
 fn marks_cell(lathe: Lathe, marks: [Int]) -> Cell {
   if marks.size == lathe.marks and marks.size > 1 { return ["any mark"] }
 
-  marks.chunks(marks_per_line).map(line => line.map(mark => "{mark + 1}").join(", "))
+  marks.chunks(marks_per_line).map(line => line.map(mark => lathe.mark_name(mark)).join(", "))
 }
 
 // Writes `count` times a length in millimeters, and in inches unless the whole job is metric.

@@ -1,5 +1,6 @@
 import cli
 import io
+import unicode
 import ./chart { Lathe }
 import ./pitch { Count, Thread }
 
@@ -8,29 +9,50 @@ data Options {
   drive: Text,       // the drive screw's pitch, such as 6mm, 8tpi or 1/8in
   gears: Gears,      // the teeth on one of the dial's gears
   marks: Count,      // how many evenly spaced marks the dial has
+  names: Text?,      // what the marks are called, in order, such as 1,1.5,2,2.5
   threads: Threads,  // a pitch such as 1.5mm or 13tpi, or 2mm:3 for three starts
 }
 
 Options is cli.Cli {
-  drive as "--drive PITCH", gears as "--gear TEETH", marks as "--marks COUNT", threads as "THREAD"
+  drive as "--drive PITCH",
+  gears as "--gear TEETH",
+  marks as "--marks COUNT",
+  names as "--names LIST",
+  threads as "THREAD"
 }
 
 type Gears = List<Count> where it.size > 0, "give at least one"
 type Threads = List<Text> where it.size > 0, "give at least one"
 
+fn mistake(message: LogLine) -> cli.Error { cli.invalid("threadchart", message) }
+
 fn read_lathe(options: Options) -> Lathe {
-  drive = pitch.parse_pitch(options.drive) else fail cli.invalid(
-    "threadchart",
-    "--drive has to be a pitch above zero, such as 6mm, 8tpi or 1/8in",
-  )
-  Lathe { drive, gears: options.gears, marks: options.marks }
+  drive = pitch.parse_pitch(options.drive)
+    else fail mistake("--drive has to be a pitch above zero, such as 6mm, 8tpi or 1/8in")
+  names = options.names.map(list => read_names(list, options.marks))
+  Lathe { drive, gears: options.gears, marks: options.marks, names }
 }
 
+// A name that could be taken for another mark's would send the tool into the wrong place.
+fn read_names(list: Str, marks: Count) -> List<Text> {
+  names = list.split(',').map(name => copy unicode.trim(name))
+  if names.size != marks { fail mistake("--names needs one name for each mark") }
+
+  keys = names.map(name => unicode.name_key(unicode.nfkc(name)))
+  if keys.any(key => key.is_empty()) or list.char_list().any(is_unprintable) {
+    fail mistake("--names has a name that's blank or can't be printed")
+  }
+
+  if Set.of(keys).size != marks { fail mistake("--names has two names that look alike") }
+
+  names
+}
+
+fn is_unprintable(c: Char) -> Bool { c.is_unsafe_to_print() or unicode.is_default_ignorable(c) }
+
 fn read_thread(text: Str) -> Thread {
-  pitch.parse_thread(text) else fail cli.invalid(
-    "threadchart",
-    "{text} isn't a thread, such as 1.5mm, 13tpi, 1/8in or 2mm:3",
-  )
+  pitch.parse_thread(text)
+    else fail mistake("{text} isn't a thread, such as 1.5mm, 13tpi, 1/8in or 2mm:3")
 }
 
 fn requested_chart() -> Text {

@@ -39,3 +39,25 @@ test "a mistake prints no chart" with scenarios {
       == refusal("\"13\" isn't a thread, such as 1.5mm, 13tpi, 1/8in or 2mm:3")
   })
 }
+
+test "the chart calls marks by their names" with scenarios {
+  with_tool(() => {
+    text = run_command("--drive 8tpi --gear 16 --marks 4 --names イ,1½,ロ,2½ 13tpi 10tpi:2").stdout
+    expect text.contains("Dial         4 marks, evenly spaced: イ, 1½, ロ, 2½\n")
+    expect text.contains("13 tpi            16    イ, ロ      25.4 mm = 1 in\n")
+    expect text.contains("take the first pass on mark イ.")
+    expect text.contains("                2       1½, 2½                  0 mm\n")
+  })
+}
+
+test "each mark needs a name of its own" with scenarios {
+  lathe = "--drive 6mm --gear 14 --marks 2 1mm --names"
+  with_tool(() => {
+    expect run_command("{lathe} {each("a", "a,b,c", "a,b,")}")
+      == refusal("--names needs one name for each mark")
+    expect run_command("{lathe} {each("a,", "a,\u{200b}", "a,b\u{1b}")}")
+      == refusal("--names has a name that's blank or can't be printed")
+    expect run_command("{lathe} {each("a,a", "1,１")}")
+      == refusal("--names has two names that look alike")
+  })
+}

@@ -69,6 +69,6 @@ By carriage    1       0 mm                    0 mm
 GROOVES: Set the gearbox to the lead, and keep to one method for the part. Take
   every pass of a groove by its own row. The first table's marks are groove 1's.
 TOP SLIDE: Set it parallel to the bed, and zero it on groove 1. Advance it
-  the way that the carriage goes when moving it makes the dial count up.
+  the way that the carriage goes when moving it brings up the marks in order.
 BY CARRIAGE: Only with the spindle stopped. Distances run that same way from
   groove 1. To go between two other grooves, move by their difference.
