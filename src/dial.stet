@@ -99,3 +99,31 @@ pub spec fn Dial.are_the_safe_marks(self, job: Cut, groove: Int, listed: [Int]) 
       if @is_safe(job, mark, groove) { listed.has(mark) }
     }
 }
+
+// The harm, in lengths alone: two passes on marks that are listed for one groove are never anything
+// but whole leads apart, however far the dial turned between them.
+pub proof fn passes_never_split_a_groove(
+  dial: Dial,
+  job: Cut,
+  groove: Int,
+  first: Int,
+  second: Int,
+  turns: Int,
+) {
+  require 0 <= groove < job.starts
+  claim if dial.safe_marks(job, groove).has(first) and dial.safe_marks(job, groove).has(second) {
+    are_leads_apart(dial, job, turns * dial.marks + second - first)
+  }
+
+  if dial.is_safe(job, first, groove) and dial.is_safe(job, second, groove) {
+    safe_marks_are_leads_apart(dial, job, groove, first, second, turns)
+  }
+}
+
+// The distance is marks_between / marks * teeth * drive, and the lead is starts * pitch.
+pub spec fn are_leads_apart(dial: Dial, job: Cut, marks_between: Int) -> Bool {
+  distance =
+    marks_between * dial.teeth * job.drive.numerator.value() * job.pitch.denominator.value()
+  lead = dial.marks * job.starts * job.pitch.numerator.value() * job.drive.denominator.value()
+  distance % lead == 0
+}

@@ -30,3 +30,30 @@ proof fn turns_add_teeth(dial: Dial, job: Cut, mark: Int, turns: Int, groove: In
   prove (turns * dial.marks + mark) * dial.teeth == (first + turns * dial.teeth) * dial.marks
   cut.multiple_divides(first + turns * dial.teeth, dial.marks)
 }
+
+proof fn safe_marks_are_leads_apart(
+  dial: Dial,
+  job: Cut,
+  groove: Int,
+  first: Int,
+  second: Int,
+  turns: Int,
+) {
+  require dial.is_safe(job, first, groove), dial.is_safe(job, second, groove)
+  claim are_leads_apart(dial, job, turns * dial.marks + second - first)
+
+  prove dial.catches(job, first, Turns { count: 0 }.count, groove)
+  prove dial.catches(job, second, Turns { count: turns }.count, groove)
+
+  start = first * dial.teeth / dial.marks
+  end = (turns * dial.marks + second) * dial.teeth / dial.marks
+  cut.same_groove_apart(job, start, end, groove)
+
+  drive = job.drive.numerator.value() * job.pitch.denominator.value()
+  lead = job.starts * job.pitch.numerator.value() * job.drive.denominator.value()
+  leads = (end - start) * drive / lead
+  prove (end - start) * drive == leads * lead
+  prove (turns * dial.marks + second - first) * dial.teeth == (end - start) * dial.marks
+  prove (turns * dial.marks + second - first) * dial.teeth * drive == leads * (dial.marks * lead)
+  cut.multiple_divides(leads, dial.marks * lead)
+}
