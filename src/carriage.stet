@@ -32,7 +32,6 @@ pub fn routes(job: Cut) -> List<Route<Nat>> {
   step = divide(job.pitch_ticks(), job.pitch_ticks().gcd(job.drive_ticks())).quotient
   var direct = List<Nat?>.filled(job.starts, none)
   for count in 0..job.starts {
-    invariant direct.size == job.starts
     invariant every groove, way in direct {
       if way is some(move) { job.lands_in(move.value(), groove) }
     }

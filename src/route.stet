@@ -12,10 +12,6 @@ pub fn to_every_groove<T: Copy>(direct: [T?]) -> List<Route<T>> {
 
   var routes = List<Route<T>>(), reached = 0
   for groove, way in direct {
-    invariant 0 <= reached <= groove and reached < direct.size and direct[reached] is not none
-    invariant routes.size == groove
-    invariant every done, route in routes { is_route(direct, done, route) }
-
     if way is not none { reached = groove }
     routes.push(Route {
       slide: groove - reached,

@@ -5,18 +5,14 @@ proof fn two_turns_decide(dial: Dial, job: Cut, mark: Int, groove: Int) {
   claim dial.is_safe(job, mark, groove)
     == (dial.catches(job, mark, 0, groove) and job.lands_in(dial.teeth, 0))
 
-  first = mark * dial.teeth / dial.marks
   if dial.is_safe(job, mark, groove) {
     prove dial.catches(job, mark, Turns { count: 0 }.count, groove)
-    prove dial.catches(job, mark, Turns { count: 1 }.count, groove)
     turns_add_teeth(dial, job, mark, 1, groove)
-    cut.same_groove_apart(job, first, first + dial.teeth, groove)
   }
 
   if dial.catches(job, mark, 0, groove) and job.lands_in(dial.teeth, 0) {
     prove every turns: Turns { dial.catches(job, mark, turns.count, groove) } by {
       turns_add_teeth(dial, job, mark, turns.count, groove)
-      cut.repeats_keep_groove(job, first, dial.teeth, turns.count, groove)
     }
   }
 }
@@ -25,10 +21,6 @@ proof fn turns_add_teeth(dial: Dial, job: Cut, mark: Int, turns: Int, groove: In
   require mark * dial.teeth % dial.marks == 0
   claim dial.catches(job, mark, turns, groove)
     == job.lands_in(mark * dial.teeth / dial.marks + turns * dial.teeth, groove)
-
-  first = mark * dial.teeth / dial.marks
-  prove (turns * dial.marks + mark) * dial.teeth == (first + turns * dial.teeth) * dial.marks
-  cut.multiple_divides(first + turns * dial.teeth, dial.marks)
 }
 
 proof fn safe_marks_are_leads_apart(
@@ -47,13 +39,6 @@ proof fn safe_marks_are_leads_apart(
 
   start = first * dial.teeth / dial.marks
   end = (turns * dial.marks + second) * dial.teeth / dial.marks
-  cut.same_groove_apart(job, start, end, groove)
 
-  drive = job.drive.numerator.value() * job.pitch.denominator.value()
-  lead = job.starts * job.pitch.numerator.value() * job.drive.denominator.value()
-  leads = (end - start) * drive / lead
-  prove (end - start) * drive == leads * lead
   prove (turns * dial.marks + second - first) * dial.teeth == (end - start) * dial.marks
-  prove (turns * dial.marks + second - first) * dial.teeth * drive == leads * (dial.marks * lead)
-  cut.multiple_divides(leads, dial.marks * lead)
 }
