@@ -4,11 +4,12 @@
 The model shares nothing with the program. It tries each mark on several turns of the dial, and
 finds distances by moving a drive pitch at a time.
 """
-import itertools
+import collections
 import os
 import random
 import re
 import subprocess
+import unicodedata
 from fractions import Fraction
 
 INCH = Fraction("25.4")
@@ -18,6 +19,12 @@ PITCHES = ["0.5mm", "0.7mm", "1mm", "1.25mm", "1.5mm", "1.75mm", "2mm", "3mm", "
            "2.25tpi", "6tpi", "8tpi", "10tpi", "11.5tpi", "12tpi", "13tpi", "3/16in", "0.2in"]
 GEARS = [1, 14, 15, 16, 18, 20, 21, 24, 30, 32, 35, 40, 48, 60, 127]
 MARKS = [1, 2, 3, 4, 5, 6, 7, 8, 12, 20, 60]
+STARTS = [1, 1, 2, 3, 4, 6]
+# The numbers are here so that a mark's name may be another mark's position.
+NAMES = [*map(str, range(61)), *"ABCDEFいろはにほへと甲乙丙丁",
+         "1½", "2.5", "long line", "赤 1", "any"]
+
+seen = collections.Counter()
 
 
 def millimeters(pitch):
@@ -26,89 +33,192 @@ def millimeters(pitch):
     return {"mm": amount, "in": amount * INCH, "tpi": INCH / amount}[unit]
 
 
-def read_distance(cell):
+def read_distance(cell, is_metric):
     """Returns millimeters, having checked that the inches and any rounded figures agree."""
-    lengths = set()
-    for side in cell.split(" = "):
+    lengths, units = set(), []
+    for side in " ".join(cell).split(" = "):
         number, unit, about = re.fullmatch(r"([\d./ ]+) (mm|in)(?: \(about (.+)\))?", side).groups()
         amount = sum(map(Fraction, number.split()))
+        decimal_ends = (amount * 10**60).denominator == 1
+        assert bool(about) == ("/" in number) == (not decimal_ends)
         if about:
             assert abs(Fraction(about) - amount) <= Fraction(1, 2000 if unit == "mm" else 20000)
         lengths.add(amount if unit == "mm" else amount * INCH)
+        units.append(unit)
     (length,) = lengths
+    assert units == (["mm"] if is_metric or length == 0 else ["mm", "in"])
     return length
 
 
-def read_table(section):
-    """Returns the rows. A line with nothing in its second column continues the row above."""
-    _, rule, *lines = section.splitlines()
+def columns(line):
+    """Returns what's in each column of the paper. A Japanese character takes two."""
+    return [part for c in line
+            for part in ([c, ""] if unicodedata.east_asian_width(c) in "WF" else [c])]
+
+
+def read_table(section, titles):
+    """Returns rows of cells of lines. A line with no second column continues the row above."""
+    header, rule, *lines = section.splitlines()
+    assert re.split("  +", header) == titles
     edges = [dashes.start() for dashes in re.finditer("-+", rule)] + [None]
     rows = []
-    for line in lines:
-        cells = [line[start:end].strip() for start, end in zip(edges, edges[1:])]
-        if cells[1]:
-            rows.append(cells)
-        else:
-            rows[-1] = [f"{above} {cell}".strip() for above, cell in zip(rows[-1], cells)]
+    for line in map(columns, lines):
+        texts = ["".join(line[start:end]).rstrip() for start, end in zip(edges, edges[1:])]
+        if texts[1]:
+            rows.append([[] for _ in titles])
+        for cell, text in zip(rows[-1], texts):
+            if text:
+                cell.append(text)
     return rows
 
 
-def check(drive_text, gears, marks, pitch_text, starts):
-    arguments = ["--drive", drive_text, "--marks", str(marks), f"{pitch_text}:{starts}"]
-    arguments += [f"--gear={teeth}" for teeth in gears]
-    print(*arguments)
-    sections = subprocess.check_output([os.environ["PROGRAM"], *arguments], text=True).split("\n\n")
-    drive, pitch = millimeters(drive_text), millimeters(pitch_text)
+def split_at_titles(rows):
+    """Returns each title in the first column, with the rest of the rows that it stands for."""
+    groups = []
+    for title, *rest in rows:
+        if title:
+            groups.append((*title, []))
+        groups[-1][1].append(rest)
+    return groups
 
-    def lands(travel, groove, slide=0):
-        return travel % drive == 0 and (travel + slide - groove * pitch) % (starts * pitch) == 0
 
-    def safe_marks(teeth, groove, slide=0):
-        return [mark + 1 for mark in range(marks) if all(
-            lands((turns + Fraction(mark, marks)) * teeth * drive, groove, slide)
+def title_of(pitch):
+    number, unit = re.fullmatch(r"([\d./]+)(\w+)", pitch).groups()
+    return f"{float(Fraction(number)):g} {unit}"
+
+
+class Job:
+    """One thread on the model lathe."""
+
+    def __init__(self, drive, gears, names, pitch, starts):
+        self.drive, self.pitch = millimeters(drive), millimeters(pitch)
+        self.names, self.starts, self.lead = names, starts, starts * self.pitch
+        self.is_metric = drive.endswith("mm") and pitch.endswith("mm")
+        self.title = title_of(pitch) + (f", {starts} starts" if starts > 1 else "")
+        self.useful_gears = [teeth for teeth in gears if self.safe_marks(teeth, 0)]
+
+        # Move a drive pitch at a time until the tool is back, noting each place in the lead.
+        self.first_visits, self.repeat = {}, 0
+        while (place := self.repeat % self.lead) not in self.first_visits:
+            self.first_visits[place] = self.repeat
+            self.repeat += self.drive
+
+    def lands(self, travel, groove, slide=0):
+        return travel % self.drive == 0 and (travel + slide - groove * self.pitch) % self.lead == 0
+
+    def safe_marks(self, teeth, groove, slide=0):
+        spacing = teeth * self.drive / len(self.names)
+        return [name for mark, name in enumerate(self.names) if all(
+            self.lands((turns * len(self.names) + mark) * spacing, groove, slide)
             for turns in range(-2, 4))]
 
-    def read_marks(cell):
-        if cell == "any mark":
-            return list(range(1, marks + 1))
-        return [int(mark) for mark in re.split(",? ", cell)]
+    def shortest_move(self, groove, slide):
+        return self.first_visits.get((groove * self.pitch - slide) % self.lead)
 
-    useful = [teeth for teeth in gears if safe_marks(teeth, 0)]
-    rows = read_table(sections[2])
-    if useful:
-        assert [(int(row[1]), read_marks(row[2])) for row in rows] \
-            == [(teeth, safe_marks(teeth, 0)) for teeth in useful]
-    else:
-        assert [row[1:3] for row in rows] == [["-", KEEP_ENGAGED]]
+    def least_slide(self, works):
+        return next(count * self.pitch for count in range(self.starts) if works(count * self.pitch))
 
-    repeat = next(count for count in itertools.count(1) if lands(count * drive, 0))
-    assert read_distance(rows[0][3]) == repeat * drive
-    if starts == 1:
-        assert len(sections) == 4
-        return
+    def distance(self, cell):
+        return read_distance(cell, self.is_metric)
 
-    pitch_and_lead = [read_distance(line[7:]) for line in sections[4].splitlines()[1:]]
-    assert pitch_and_lead == [pitch, starts * pitch]
-    methods = [f"Marks, gear {teeth}" for teeth in useful] or ["No mark works"]
-    expected = list(itertools.product(methods + ["By carriage"], range(starts)))
-    rows = read_table(sections[5])
-    assert len(rows) == len(expected)
-    for (method, groove), (title, number, place, slide_text) in zip(expected, rows):
-        assert (title, number) == (method if groove == 0 else "", str(groove + 1))
-        slide = read_distance(slide_text)
+    def check_marks(self, cell, safe):
+        if safe == self.names and len(safe) > 1:
+            assert cell == ["any mark"]
+            seen["any mark"] += 1
+        else:
+            assert [name for line in cell for name in line.split(", ")] == safe
+            seen["marks on several lines" if len(cell) > 1 else "marks on one line"] += 1
+
+    def check_same_groove(self, title, rows):
+        assert title == self.title
+        if self.useful_gears:
+            assert [row[0] for row in rows] == [[str(teeth)] for teeth in self.useful_gears]
+            for teeth, row in zip(self.useful_gears, rows):
+                self.check_marks(row[1], self.safe_marks(teeth, 0))
+        else:
+            assert [row[:2] for row in rows] == [[["-"], [KEEP_ENGAGED]]]
+        assert self.distance(rows[0][2]) == self.repeat
+        assert not any(row[2] for row in rows[1:])
+
+    def check_grooves(self, heading, table):
+        pattern = "GROOVES OF (.*)\nPitch  (.*)\nLead   (.*)"
+        title, pitch, lead = re.fullmatch(pattern, heading).groups()
+        assert title == self.title
+        assert self.distance([pitch]) == self.pitch
+        assert self.distance([lead]) == self.lead
+
+        titles = ["Method", "Groove", "Safe marks or distance", "Top slide"]
+        methods = split_at_titles(read_table(table, titles))
+        by_dial = [f"Marks, gear {teeth}" for teeth in self.useful_gears] or ["No mark works"]
+        assert [method for method, _ in methods] == by_dial + ["By carriage"]
+        for method, rows in methods:
+            assert [row[0] for row in rows] == [[str(groove + 1)] for groove in range(self.starts)]
+            for groove, (_, place, slide) in enumerate(rows):
+                self.check_groove(method, groove, place, self.distance(slide))
+
+    def check_groove(self, method, groove, place, slide):
         if method == "No mark works":
-            assert place == KEEP_ENGAGED and lands(0, groove, slide)
+            assert place == [KEEP_ENGAGED]
+            assert slide == self.least_slide(lambda by: self.lands(0, groove, by))
         elif method == "By carriage":
-            travel = read_distance(place)
-            assert lands(travel, groove, slide) and travel < repeat * drive
-            assert (slide == 0) == any(lands(count * drive, groove) for count in range(repeat))
+            assert slide == self.least_slide(lambda by: self.shortest_move(groove, by) is not None)
+            assert self.distance(place) == self.shortest_move(groove, slide)
+            assert self.lands(self.distance(place), groove, slide)
         else:
             teeth = int(method.split()[-1])
-            assert read_marks(place) == safe_marks(teeth, groove, slide)
-            assert (slide == 0) == bool(safe_marks(teeth, groove))
+            assert slide == self.least_slide(lambda by: self.safe_marks(teeth, groove, by))
+            self.check_marks(place, self.safe_marks(teeth, groove, slide))
+        seen[method.split(",")[0], "with the top slide" if slide else "alone"] += 1
+
+
+def check(drive, gears, marks, threads, given_names=None):
+    arguments = ["--drive", drive, "--marks", str(marks)]
+    arguments += [f"{pitch}:{starts}" for pitch, starts in threads]
+    arguments += [f"--gear={teeth}" for teeth in gears]
+    arguments += ["--names", ",".join(given_names)] if given_names else []
+    print(ascii(arguments))
+    chart = subprocess.check_output([os.environ["PROGRAM"], *arguments], encoding="utf-8")
+    _, heading, table, directions, *rest = chart.split("\n\n")
+
+    names = given_names or [str(mark + 1) for mark in range(marks)]
+    dial = f"{marks} {'mark' if marks == 1 else 'marks'}, evenly spaced"
+    assert heading.splitlines() == [
+        f"Drive screw  {title_of(drive)}",
+        f"Dial         {dial}" + (f": {', '.join(names)}" if given_names else ""),
+        f"Dial gears   {', '.join(map(str, gears))} teeth"]
+    assert f"take the first pass on mark {names[0]}. " in directions
+
+    jobs = [Job(drive, gears, names, pitch, starts) for pitch, starts in threads]
+    titles = ["Thread", "Gear", "Safe marks", "Carriage distance"]
+    groups = split_at_titles(read_table(table, titles))
+    assert len(groups) == len(jobs)
+    for job, (title, rows) in zip(jobs, groups):
+        job.check_same_groove(title, rows)
+
+    multi_start = [job for job in jobs if job.starts > 1]
+    if multi_start:
+        assert rest.pop().startswith("GROOVES: ")
+    assert len(rest) == 2 * len(multi_start)
+    for job, heading, table in zip(multi_start, rest[::2], rest[1::2]):
+        job.check_grooves(heading, table)
 
 
 choose = random.Random(1)
+
+
+def some_thread():
+    return choose.choice(PITCHES), choose.choice(STARTS)
+
+
 for _ in range(600):
-    check(choose.choice(DRIVES), choose.sample(GEARS, 3), choose.choice(MARKS),
-          choose.choice(PITCHES), choose.choice([1, 1, 2, 3, 4, 6]))
+    check(choose.choice(DRIVES), choose.sample(GEARS, 3), choose.choice(MARKS), [some_thread()])
+
+# Several threads and any number of gears, either of which may repeat, mostly with named marks.
+for _ in range(400):
+    marks = choose.choice(MARKS)
+    check(choose.choice(DRIVES), choose.choices(GEARS, k=choose.randint(1, 6)), marks,
+          [some_thread() for _ in range(choose.randint(2, 5))],
+          choose.sample(NAMES, marks) if choose.random() < 0.75 else None)
+
+# Each of three ways to list marks came up, and each of three methods with and without the slide.
+assert len(seen) == 9 and min(seen.values()) >= 20, seen
