@@ -8,15 +8,20 @@ import ./fraction { Fraction, natural }
 import ./layout { Cell, Row }
 import ./pitch { Count, Pitch, Thread }
 
+pub const any_mark = "any mark"
+pub const keep_engaged = "KEEP THE DRIVE ENGAGED"
+
+// A name can't be what the chart prints in place of names, or read as a list of several.
+pub type MarkName = Text where it != any_mark and it != keep_engaged and not it.has(',')
+
 // Without names, the marks are numbered from 1.
-pub data Lathe { drive: Pitch, gears: List<Count>, marks: Count, names: List<Text>? }
+pub data Lathe { drive: Pitch, gears: List<Count>, marks: Count, names: List<MarkName>? }
   where if names is some(listed) { listed.size == marks } else { true }
 
 fn Lathe.mark_name(self, mark: Int) -> Text {
   if @names is some(names) { names[mark] } else { "{mark + 1}" }
 }
 
-const keep_engaged = "KEEP THE DRIVE ENGAGED"
 const marks_per_line = 8
 const distance_width = 30
 
@@ -122,7 +127,7 @@ fn groove_row(method: Str, groove: Int, take place: Cell, take slide: Cell) -> R
 }
 
 fn marks_cell(lathe: Lathe, marks: [Int]) -> Cell {
-  if marks.size == lathe.marks and marks.size > 1 { return ["any mark"] }
+  if marks.size == lathe.marks and marks.size > 1 { return [any_mark] }
 
   marks.chunks(marks_per_line).map(line => line.map(mark => lathe.mark_name(mark)).join(", "))
 }

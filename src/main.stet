@@ -1,7 +1,7 @@
 import cli
 import io
 import unicode
-import ./chart { Lathe }
+import ./chart { Lathe, MarkName }
 import ./pitch { Count, Thread }
 
 // Prints a wall chart of where to close a lathe's half nuts to catch the same thread again.
@@ -34,19 +34,27 @@ fn read_lathe(options: Options) -> Lathe {
 }
 
 // A name that could be taken for another mark's would send the tool into the wrong place.
-fn read_names(list: Str, marks: Count) -> List<Text> {
+fn read_names(list: Str, marks: Count) -> List<MarkName> {
   names = list.split(',').map(name => copy unicode.trim(name))
   if names.size != marks { fail mistake("--names needs one name for each mark") }
 
-  keys = names.map(name => unicode.name_key(unicode.nfkc(name)))
+  keys = names.map(name => appearance(name))
   if keys.any(key => key.is_empty()) or list.char_list().any(is_unprintable) {
     fail mistake("--names has a name that's blank or can't be printed")
   }
 
   if Set.of(keys).size != marks { fail mistake("--names has two names that look alike") }
 
-  names
+  phrases = [appearance(chart.any_mark), appearance(chart.keep_engaged)]
+  if keys.any(key => phrases.has(key) or key.has(',')) {
+    fail mistake("--names has a name that looks like the chart's own words, or like two names")
+  }
+
+  names.map(name => MarkName.of(name) else panic("whatever looks like that was refused"))
 }
+
+// Names that differ only in case or width have the same appearance.
+fn appearance(name: Str) -> Text { unicode.name_key(unicode.nfkc(name)) }
 
 fn is_unprintable(c: Char) -> Bool { c.is_unsafe_to_print() or unicode.is_default_ignorable(c) }
 

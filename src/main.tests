@@ -57,7 +57,16 @@ test "each mark needs a name of its own" with scenarios {
       == refusal("--names needs one name for each mark")
     expect run_command("{lathe} {each("a,", "a,\u{200b}", "a,b\u{1b}")}")
       == refusal("--names has a name that's blank or can't be printed")
-    expect run_command("{lathe} {each("a,a", "1,１")}")
+    expect run_command("{lathe} {each("a,a", "a,A", "1,１")}")
       == refusal("--names has two names that look alike")
+  })
+}
+
+// Only the first mark is safe here, and a chart that called it "any mark" would ruin the part.
+test "a name can't pass for the chart's own words, or for two names" with scenarios {
+  name = each("any mark", "Any Mark", "ａｎｙ mark", "KEEP THE DRIVE ENGAGED", "a，b")
+  with_tool(() => {
+    expect run_command("--drive 8tpi --gear 32 --marks 2 --names '{name},b' 2.25tpi")
+      == refusal("--names has a name that looks like the chart's own words, or like two names")
   })
 }
