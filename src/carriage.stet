@@ -3,24 +3,27 @@
 import big { Nat }
 import ./cut { Cut }
 import ./fraction { Positive, divide, natural }
+import ./multiples { fewest_steps, is_period, period_decides }
 import ./route { Route }
+
+part proofs/carriage
 
 // The shortest move that returns to the same groove: the least common multiple of the drive pitch
 // and the lead.
 pub fn repeat(job: Cut) -> Positive {
-  claim every times: Int { job.lands_in(times * result.value(), 0) }
-
-  lead = job.pitch_ticks().mul(natural(job.starts))
-  drive_pitches = divide(lead, lead.gcd(job.drive_ticks())).quotient
-
-  // The library's gcd isn't proved, so its answer is checked.
-  if job.groove_after(drive_pitches) != 0 { panic("a common multiple keeps the groove") }
-
-  prove every times: Int { job.lands_in(times * drive_pitches.value(), 0) } by {
-    cut.repeats_keep_groove(job, 0, drive_pitches.value(), times, 0)
+  claim is_repeat(job, result.value())
+  claim every times: Int { job.lands_in(times * result.value(), 0) } by {
+    cut.repeats_keep_groove(job, 0, result.value(), times, 0)
   }
 
+  drive_pitches = fewest_steps(job.drive_ticks(), job.pitch_ticks().mul(natural(job.starts)))
+  proof period_is_repeat(job, drive_pitches.value())
   drive_pitches
+}
+
+// This move returns to the same groove, and no shorter one does.
+pub spec fn is_repeat(job: Cut, move: Int) -> Bool {
+  move > 0 and job.lands_in(move, 0) and every shorter in 1..move { not job.lands_in(shorter, 0) }
 }
 
 // Returns where to close the half nuts for each groove, in drive pitches from a place in groove 0.
