@@ -28,7 +28,8 @@ SPEC.md is a short brief. These are the readings that the program takes.
   the first mark, is never listed.
 - A gear with no safe mark for a thread is left out of that thread's rows.
 - A pitch always needs its unit. A mistake in any argument prints no chart, and exits with 2.
-- A carriage distance is the shortest that works.
+- A carriage distance is the shortest that works. One to another groove is the shortest in the
+  direction that the grooves are numbered, even if going the other way would be shorter.
 - Distances are in millimeters, and in inches too unless the drive and the thread are both metric.
   One whose decimal never ends is a fraction, followed by "about" and a rounded decimal.
 - The top slide is only used for a groove that the method can't reach without it, and is then

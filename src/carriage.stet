@@ -2,8 +2,8 @@
 // in drive pitches, since the half nuts can't close anywhere else.
 import big { Nat }
 import ./cut { Cut }
-import ./fraction { Positive, divide, natural }
-import ./multiples { fewest_steps, is_period, period_decides }
+import ./fraction { Positive, natural }
+import ./multiples { Whole, fewest_steps, is_period, period_decides }
 import ./route { Route }
 
 part proofs/carriage
@@ -29,20 +29,49 @@ pub spec fn is_repeat(job: Cut, move: Int) -> Bool {
 // Returns where to close the half nuts for each groove, in drive pitches from a place in groove 0.
 pub fn routes(job: Cut) -> List<Route<Nat>> {
   claim result.size == job.starts
-  claim every groove, each in result { job.lands_in(each.way.value(), groove - each.slide) }
+  claim every groove, each in result { is_exact(job, groove, each.way.value(), each.slide) }
 
   // Only the multiples of this land in any groove.
-  step = divide(job.pitch_ticks(), job.pitch_ticks().gcd(job.drive_ticks())).quotient
+  step = fewest_steps(job.drive_ticks(), job.pitch_ticks())
   var direct = List<Nat?>.filled(job.starts, none)
   for count in 0..job.starts {
-    invariant every groove, way in direct {
-      if way is some(move) { job.lands_in(move.value(), groove) }
-    }
+    invariant direct.size == job.starts
+    invariant every groove, way in direct { is_first_below(job, groove, way, step.value() * count) }
 
     drive_pitches = step.mul(natural(count))
-    groove = job.groove_after(drive_pitches) else panic("a common multiple lands in a groove")
+    proof nothing_lands_between_steps(job, step.value(), count)
+    landing = job.groove_after(drive_pitches)
+
+    // So the panic below can't happen.
+    prove landing is not none by { every_step_lands(job, step.value(), count) }
+
+    groove = landing else panic("a common multiple lands in a groove")
     if direct[groove] is none { direct[groove] = drive_pitches }
   }
 
+  prove every groove, way in direct {
+    if way is none { not reaches(job, groove) }
+  } by {
+    search_is_complete(job, step.value(), groove)
+  }
+
   route.to_every_groove(direct)
+}
+
+// With the top slide advanced, the move lands in the groove. No shorter move in that direction
+// does, and no move at all does with less of the top slide.
+pub spec fn is_exact(job: Cut, groove: Int, move: Int, slide: Int) -> Bool {
+  0 <= slide <= groove
+    and job.lands_in(move, groove - slide)
+    and misses_below(job, groove - slide, move)
+    and every nearer in groove - slide + 1..=groove { not reaches(job, nearer) }
+}
+
+pub spec fn misses_below(job: Cut, groove: Int, limit: Int) -> Bool {
+  every move in 0..limit { not job.lands_in(move, groove) }
+}
+
+// Some move, of any length and in either direction, lands in the groove.
+pub spec fn reaches(job: Cut, groove: Int) -> Bool {
+  any move: Whole { job.lands_in(move.value, groove) }
 }

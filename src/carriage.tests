@@ -22,3 +22,6 @@ expect places("6mm", "2mm:4") == "0+0 3+0 2+0 1+0"
 expect places("6mm", "3mm:4") == "0+0 0+1 1+0 1+1"
 expect places("6mm", "2mm:3") == "0+0 0+1 0+2"
 expect places("8tpi", "1mm:2") == "0+0 40+0"
+
+// The top slide starts from the nearest groove that the carriage reaches, and not from the first.
+expect places("6mm", "2mm:6") == "0+0 0+1 0+2 1+0 1+1 1+2"

@@ -57,7 +57,7 @@ pub fn Dial.safe_marks(self, job: Cut, groove: Int) -> List<Int> {
 
 // Returns the marks for each groove, or none if no mark works and the drive has to stay engaged.
 pub fn Dial.routes(self, job: Cut) -> List<Route<List<Int>>>? {
-  claim (result is none) == every mark in 0..@marks { not @is_safe(job, mark, 0) }
+  claim (result is none) == not @reaches(job, 0)
   claim if result is some(routes) {
     routes.size == job.starts and every groove, each in routes { @is_exact(job, groove, each) }
   }
@@ -80,17 +80,21 @@ spec fn Dial.lists(self, job: Cut, groove: Int, way: List<Int>?) -> Bool {
   if way is some(marks) {
     marks.size > 0 and @are_the_safe_marks(job, groove, marks)
   } else {
-    every mark in 0..@marks { not @is_safe(job, mark, groove) }
+    not @reaches(job, groove)
   }
 }
 
 // The route has a mark, and its marks are just those that reach the groove once the top slide is
-// advanced. It only uses the top slide if no mark works without it.
+// advanced. No mark works with less of the top slide.
 pub spec fn Dial.is_exact(self, job: Cut, groove: Int, chosen: Route<List<Int>>) -> Bool {
   0 <= chosen.slide <= groove
     and chosen.way.size > 0
     and @are_the_safe_marks(job, groove - chosen.slide, chosen.way)
-    and (chosen.slide == 0 or every mark in 0..@marks { not @is_safe(job, mark, groove) })
+    and every nearer in groove - chosen.slide + 1..=groove { not @reaches(job, nearer) }
+}
+
+pub spec fn Dial.reaches(self, job: Cut, groove: Int) -> Bool {
+  any mark in 0..@marks { @is_safe(job, mark, groove) }
 }
 
 pub spec fn Dial.are_the_safe_marks(self, job: Cut, groove: Int, listed: [Int]) -> Bool {

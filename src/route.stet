@@ -22,8 +22,9 @@ pub fn to_every_groove<T: Copy>(direct: [T?]) -> List<Route<T>> {
   routes
 }
 
+// The route starts from the nearest groove that can be reached, which may be its own.
 pub spec fn is_route<T: Copy>(direct: [T?], groove: Int, route: Route<T>) -> Bool {
   0 <= route.slide <= groove < direct.size
     and identical(direct[groove - route.slide], some(route.way))
-    and (route.slide == 0 or direct[groove] is none)
+    and every nearer in groove - route.slide + 1..=groove { direct[nearer] is none }
 }
