@@ -1,5 +1,8 @@
 // Exact fractions of any size, as people type and read them.
 import big { Nat }
+import ./multiples { common_divisor }
+
+part proofs/fraction
 
 pub type Positive = Nat where not it.is_zero()
 
@@ -36,8 +39,42 @@ pub fn Fraction.reciprocal(self) -> Fraction {
   Fraction { numerator: @denominator, denominator: @numerator }
 }
 
+// A person who reads the text, such as 8, 1.25, 3/16 or 1 62/65, gets exactly this value.
+pub spec fn spells(text: [u8], numerator: Int, denominator: Int) -> Bool {
+  (above, some(below)) = text.cut('/') else return spells_decimal(text, numerator, denominator)
+  (whole, part) = if above.cut(' ') is (before, some(after)) {
+    (before, after)
+  } else {
+    ("", above)
+  }
+
+  are_digits(whole)
+    and are_digits(part)
+    and are_digits(below)
+    and number(below) > 0
+    and (number(whole) * number(below) + number(part)) * denominator == numerator * number(below)
+}
+
+pub spec fn spells_decimal(text: [u8], numerator: Int, denominator: Int) -> Bool {
+  (whole, after_point) = text.cut('.')
+  places = after_point else ""
+  (whole + places).size > 0
+    and are_digits(whole + places)
+    and number(whole + places) * denominator == numerator * big.power(10, places.size)
+}
+
+pub spec fn are_digits(text: [u8]) -> Bool {
+  every c in text { '0' <= c <= '9' }
+}
+
+pub spec fn number(digits: [u8]) -> Int { value_of_digits(digits, 10) }
+
 // Reads a number above zero, such as 8, 1.25, .5 or 3/16.
 pub fn parse(text: Str) -> Fraction? {
+  claim if result is some(amount) {
+    spells(text, amount.numerator.value(), amount.denominator.value())
+  }
+
   if text.cut('/') is (above, some(below)) {
     return Fraction { numerator: try parse_positive(above), denominator: try parse_positive(below) }
   }
@@ -51,29 +88,61 @@ pub fn parse(text: Str) -> Fraction? {
 }
 
 fn parse_positive(digits: Str) -> Positive? {
+  claim if result is some(n) {
+    digits.size > 0 and are_digits(digits) and n.value() == number(digits)
+  }
+
   Positive.of(try Nat.parse_decimal(digits, max_digits: digits.size))
 }
 
 // Writes the exact value: as a decimal if that ends, and otherwise as in 1 62/65.
 pub fn Fraction.text(self) -> Text {
-  if @decimal() is some(decimal) { return decimal }
+  claim spells(result, @numerator.value(), @denominator.value())
 
-  common = @numerator.gcd(@denominator)
+  if @decimal() is some(decimal) {
+    proof decimal_spells(decimal, @numerator.value(), @denominator.value())
+    return decimal
+  }
+
+  common = common_divisor(@numerator, @denominator)
   denominator = divide(@denominator, common).quotient
+  spec below = denominator.value()
   mixed = divide(divide(@numerator, common).quotient, denominator)
-  part = "{mixed.remainder}/{denominator}"
-  if mixed.quotient.is_zero() { part } else { "{mixed.quotient} {part}" }
+  proof lowest_terms(@numerator.value(), @denominator.value(), common.value())
+  proof mixed_number_spells(
+    mixed.quotient.value(),
+    mixed.remainder.value(),
+    below,
+    @numerator.value(),
+    @denominator.value(),
+  )
+  part = "{mixed.remainder.decimal()}/{denominator.decimal()}"
+  if mixed.quotient.is_zero() { part } else { "{mixed.quotient.decimal()} {part}" }
 }
 
 // Returns none if the decimal never ends.
 pub fn Fraction.decimal(self) -> Text? {
+  claim if result is some(text) {
+    spells_decimal(text, @numerator.value(), @denominator.value())
+  }
+
   // A decimal that ends needs at most a place for each factor of 2 or 5 in the denominator.
   places = @denominator.bit_length()
   scaled = divide(@numerator.mul(natural(10).pow(places)), @denominator)
   if not scaled.remainder.is_zero() { return none }
 
+  spec quotient = scaled.quotient.value()
+  prove quotient * @denominator.value() == @numerator.value() * big.power(10, places)
   var digits = with_point(scaled.quotient, places)
-  while digits.ends_with("0") { _ = digits.pop() }
+  proof scaled_spells(digits, quotient, places, @numerator.value(), @denominator.value())
+  while digits.ends_with("0") {
+    invariant has_point(digits) and spells_decimal(digits, @numerator.value(), @denominator.value())
+
+    proof last_zero_can_go(digits, @numerator.value(), @denominator.value())
+    _ = digits.pop()
+  }
+
+  proof last_point_can_go(digits, @numerator.value(), @denominator.value())
   copy digits.trim_suffix(".")
 }
 
@@ -84,7 +153,12 @@ pub fn Fraction.rounded(self, places: Size) -> Text {
 }
 
 fn with_point(scaled: Nat, places: Size) -> Text {
+  claim is_scaled(result, scaled.value(), places)
+
   digits = scaled.decimal().pad_start(places + 1, '0')
   point = digits.size - places
+  proof padding_keeps_value(scaled.value(), places + 1 - decimal(scaled.value()).char_count())
+  proof cut_join(digits[..point], '.', digits[point..])
+  prove digits.bytes[..point] + digits.bytes[point..] == digits.bytes
   "{digits[..point]}.{digits[point..]}"
 }

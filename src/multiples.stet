@@ -32,8 +32,11 @@ spec fn decides(period: Int, step: Int, span: Int, count: Int) -> Bool {
 }
 
 // This is Euclid's algorithm. The library has a gcd too, but that one isn't proved.
-fn common_divisor(first: Positive, second: Nat) -> Positive {
+pub fn common_divisor(first: Positive, second: Nat) -> Positive {
   claim result.value() == gcd(first.value(), second.value())
+  claim first.value() % result.value() == 0 and second.value() % result.value() == 0 by {
+    gcd_divides(first.value(), second.value())
+  }
 
   var divisor: Nat = first, rest = second
   while divisor.div_rem(rest) is some(division) {
