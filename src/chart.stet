@@ -8,6 +8,8 @@ import ./fraction { Fraction, natural }
 import ./layout { Cell, Row }
 import ./pitch { Count, Pitch, Thread }
 
+part reading, proofs/chart
+
 pub const any_mark = "any mark"
 pub const keep_engaged = "KEEP THE DRIVE ENGAGED"
 
@@ -134,18 +136,30 @@ fn marks_cell(lathe: Lathe, marks: [Int]) -> Cell {
 
 // Writes `count` times a length in millimeters, and in inches unless the whole job is metric.
 fn distance_cell(lathe: Lathe, thread: Thread, length: Fraction, count: Nat) -> Cell {
-  if count.is_zero() { return ["0 mm"] }
+  claim shows_length(result, length, count.value())
+
+  if count.is_zero() {
+    proof zero_is_shown(length)
+    return ["0 mm"]
+  }
 
   millimeters = length.times(count)
   metric = measurement(millimeters, "mm", places: 3)
   if lathe.drive.unit is :millimeters and thread.pitch.unit is :millimeters { return [metric] }
 
-  inches = "= {measurement(pitch.millimeters_to_inches(millimeters), "in", places: 4)}"
-  if metric.size + inches.size < distance_width { ["{metric} {inches}"] } else { [metric, inches] }
+  in_inches = pitch.millimeters_to_inches(millimeters)
+  inches = measurement(in_inches, "in", places: 4)
+  proof both_units(metric, inches, in_inches, length, count.value())
+  both = "{metric} = {inches}"
+  if both.size <= distance_width { [both] } else { [metric, "= {inches}"] }
 }
 
 // A fraction such as 62/65 is on no scale, so a rounded decimal goes beside it.
 fn measurement(amount: Fraction, unit: Str, places: Size) -> Text {
-  exact = "{amount.text()} {unit}"
-  if amount.decimal() is none { "{exact} (about {amount.rounded(places)})" } else { exact }
+  claim measures(result, unit, amount.numerator.value(), amount.denominator.value())
+
+  number = amount.text()
+  aid = if amount.decimal() is none { " (about {amount.rounded(places)})" } else { "" }
+  proof number_then_unit(number, unit, aid, amount.numerator.value(), amount.denominator.value())
+  "{number} {unit}{aid}"
 }

@@ -97,3 +97,43 @@ proof fn mixed_number_spells(whole: Int, part: Int, below: Int, numerator: Int, 
   cut_join(decimal(whole) + " " + decimal(part), '/', decimal(below))
   cut_join(decimal(whole), ' ', decimal(part))
 }
+
+pub proof fn spells_equal_value(text: [u8], amount: Fraction, numerator: Int, denominator: Int) {
+  require spells(text, amount.numerator.value(), amount.denominator.value())
+  require amount.equals(numerator, denominator)
+  claim spells(text, numerator, denominator)
+
+  if text.cut('/') is (above, some(below)) {
+    (whole, part) = if above.cut(' ') is (before, some(after)) {
+      (before, after)
+    } else {
+      ("", above)
+    }
+
+    ratios_chain(
+      number(whole) * number(below) + number(part),
+      number(below),
+      amount,
+      numerator,
+      denominator,
+    )
+  } else {
+    places = text.cut('.').1 else ""
+    ratios_chain(
+      number(text.cut('.').0 + places),
+      big.power(10, places.size),
+      amount,
+      numerator,
+      denominator,
+    )
+  }
+}
+
+proof fn ratios_chain(above: Int, below: Int, amount: Fraction, numerator: Int, denominator: Int) {
+  require above * amount.denominator.value() == amount.numerator.value() * below
+  require amount.equals(numerator, denominator)
+  claim above * denominator == numerator * below
+
+  prove above * denominator * amount.denominator.value()
+    == numerator * below * amount.denominator.value()
+}
