@@ -21,6 +21,9 @@ pub data Lathe { drive: Pitch, gears: List<Count>, marks: Count, names: List<Mar
   where if names is some(listed) { listed.size == marks } else { true }
 
 fn Lathe.mark_name(self, mark: Int) -> Text {
+  require 0 <= mark < @marks
+  claim result == @name_of(mark)
+
   if @names is some(names) { names[mark] } else { "{mark + 1}" }
 }
 
@@ -129,9 +132,31 @@ fn groove_row(method: Str, groove: Int, take place: Cell, take slide: Cell) -> R
 }
 
 fn marks_cell(lathe: Lathe, marks: [Int]) -> Cell {
+  proved require marks.size > 0, every mark in marks { 0 <= mark < lathe.marks }
+  claim lathe.shows_marks(result, marks)
+
   if marks.size == lathe.marks and marks.size > 1 { return [any_mark] }
 
-  marks.chunks(marks_per_line).map(line => line.map(mark => lathe.mark_name(mark)).join(", "))
+  lines = wrapped(marks.map(mark => lathe.mark_name(mark)))
+  proof names_are_no_phrase(lathe, marks)
+  lines
+}
+
+fn wrapped(names: [Text]) -> Cell {
+  claim result.join(", ") == names.join(", ")
+
+  var lines = List<Text>(), done = 0
+  while done < names.size {
+    invariant 0 <= done <= names.size and (lines.size == 0) == (done == 0)
+    invariant lines.join(", ") == names[..done].join(", ")
+
+    end = min(done + marks_per_line, names.size)
+    proof joins_in_two(names[..end], done)
+    lines.push(names[done..end].join(", "))
+    done = end
+  }
+
+  lines
 }
 
 // Writes `count` times a length in millimeters, and in inches unless the whole job is metric.

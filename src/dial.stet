@@ -49,6 +49,8 @@ pub fn Dial.safe_marks(self, job: Cut, groove: Int) -> List<Int> {
 
   var safe = List<Int>()
   for mark in 0..@marks {
+    invariant safe == range_list(0, mark).filter(each => @is_safe(job, each, groove))
+
     if @groove_at(job, mark) == groove { safe.push(mark) }
   }
 
@@ -97,11 +99,17 @@ pub spec fn Dial.reaches(self, job: Cut, groove: Int) -> Bool {
   any mark in 0..@marks { @is_safe(job, mark, groove) }
 }
 
+// Each is listed once, in the order that they come up.
 pub spec fn Dial.are_the_safe_marks(self, job: Cut, groove: Int, listed: [Int]) -> Bool {
-  (every mark in listed { 0 <= mark < @marks and @is_safe(job, mark, groove) })
+  listed == @safe_list(job, groove)
+    and (every mark in listed { 0 <= mark < @marks and @is_safe(job, mark, groove) })
     and every mark in 0..@marks {
       if @is_safe(job, mark, groove) { listed.has(mark) }
     }
+}
+
+pub spec fn Dial.safe_list(self, job: Cut, groove: Int) -> [Int] {
+  range_list(0, @marks).filter(mark => @is_safe(job, mark, groove))
 }
 
 // The harm, in lengths alone: two passes on marks that are listed for one groove are never anything

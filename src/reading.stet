@@ -29,3 +29,19 @@ spec fn in_both_units(text: [u8], numerator: Int, denominator: Int) -> Bool {
       and measures(text[end + 3..], "in", 10 * numerator, 254 * denominator)
   }
 }
+
+spec fn Lathe.name_of(self, mark: Int) -> [u8] {
+  if @names is some(names) and 0 <= mark < names.size {
+    names[mark]
+  } else {
+    signed_decimal(mark + 1)
+  }
+}
+
+// The cell names just these marks, or says "any mark" if they're all that the dial has. A dial
+// with one mark has it named.
+spec fn Lathe.shows_marks(self, cell: [Text], marks: [Int]) -> Bool {
+  (cell == [any_mark]) == (marks.size == @marks and @marks > 1)
+    and cell != [keep_engaged]
+    and (cell == [any_mark] or cell.join(", ") == marks.map(mark => @name_of(mark)).join(", "))
+}

@@ -45,3 +45,33 @@ proof fn both_units(metric: [u8], inches: [u8], in_inches: Fraction, length: Fra
   prove text[metric.size..metric.size + 3] == " = "
   prove text[metric.size + 3..] == inches
 }
+
+proof fn joins_in_two(names: [[u8]], at: Int) {
+  require 0 <= at < names.size
+  decreases names.size
+  claim if at > 0 {
+    names.join(", ") == names[..at].join(", ") + ", " + names[at..].join(", ")
+  }
+
+  if at < names.size - 1 {
+    joins_in_two(names[..names.size - 1], at)
+    prove names[..names.size - 1][..at] == names[..at]
+    prove names[..names.size - 1][at..] == names[at..][..names.size - at - 1]
+  }
+}
+
+// One name isn't a phrase of the chart's, and several have a comma, which no phrase has.
+proof fn names_are_no_phrase(lathe: Lathe, marks: [Int]) {
+  require marks.size > 0
+  claim marks.map(mark => lathe.name_of(mark)).join(", ") != any_mark
+  claim marks.map(mark => lathe.name_of(mark)).join(", ") != keep_engaged
+
+  names = marks.map(mark => lathe.name_of(mark))
+  if marks.size == 1 {
+    prove names.join(", ") == lathe.name_of(marks[0])
+    prove signed_decimal(marks[0] + 1)[0] <= '9'
+  } else {
+    prove names.join(", ")[names[..names.size - 1].join(", ").size] == ','
+    prove names.join(", ").has(',')
+  }
+}
