@@ -6,6 +6,7 @@ import ./cut { Cut }
 import ./dial { Dial }
 import ./fraction { Fraction, natural }
 import ./layout { Cell, Row }
+import ./multiples { Whole }
 import ./pitch { Count, Pitch, Thread }
 
 part reading, proofs/chart
@@ -19,6 +20,8 @@ pub type MarkName = Text where it != any_mark and it != keep_engaged and not it.
 // Without names, the marks are numbered from 1.
 pub data Lathe { drive: Pitch, gears: List<Count>, marks: Count, names: List<MarkName>? }
   where if names is some(listed) { listed.size == marks } else { true }
+
+fn Lathe.dial(self, teeth: Count) -> Dial { Dial { teeth, marks: @marks } }
 
 fn Lathe.mark_name(self, mark: Int) -> Text {
   require 0 <= mark < @marks
@@ -82,18 +85,50 @@ fn same_groove_table(lathe: Lathe, threads: [Thread]) -> Text {
   layout.ruled_table(["Thread", "Gear", "Safe marks", "Carriage distance"], rows)
 }
 
+// Each row has the thread, the gear, the safe marks and the carriage distance. Only the first
+// gives the thread and the distance.
 fn same_groove_rows(lathe: Lathe, thread: Thread) -> List<Row> {
+  spec asked = Cut.new(lathe.drive, thread)
+  claim result.size > 0 and result[0].size == 4 and result[0][0] == [thread.text()]
+  claim shows_repeat(result[0][3], asked)
+  claim lathe.shows_gears(result, asked)
+
+  // Nobody is told to open the half nuts without a safe mark, or to keep them closed with one.
+  claim every row in result {
+    row.size >= 3 and (row[2] == [keep_engaged]) == (lathe.useful_gears(asked).size == 0)
+  }
+
   job = Cut.new(lathe.drive, thread)
+  var rows = gear_rows(lathe, job)
+  repeat = carriage.repeat(job)
+  distance = distance_cell(lathe, thread, job.drive, repeat)
+  proof repeat_is_shown(distance, job, repeat.value())
+  rows[0][0] = [thread.text()]
+  rows[0].push(distance)
+  rows
+}
+
+fn gear_rows(lathe: Lathe, job: Cut) -> List<Row> {
+  claim result.size > 0 and every row in result { row.size == 3 }
+  claim lathe.shows_gears(result, job)
+
   var rows = List<Row>()
-  for teeth in lathe.gears {
-    safe = Dial { teeth, marks: lathe.marks }.safe_marks(job, 0)
-    if not safe.is_empty() { rows.push([[], ["{teeth}"], marks_cell(lathe, safe)]) }
+  for done, teeth in lathe.gears {
+    spec useful = lathe.gears[..done].filter(each => lathe.dial(each).reaches(job, 0))
+
+    invariant rows.size == useful.size
+    invariant every at, row in rows { row.size == 3 and lathe.shows_gear(row, useful[at], job) }
+
+    safe = lathe.dial(teeth).safe_marks(job, 0)
+    if safe.is_empty() { continue }
+
+    marks = marks_cell(lathe, safe)
+    proof safe_marks_are_shown(lathe, marks, teeth, job, 0)
+    rows.push([[], ["{teeth}"], marks])
   }
 
   if rows.is_empty() { rows.push([[], ["-"], [keep_engaged]]) }
 
-  rows[0][0] = [thread.text()]
-  rows[0].push(distance_cell(lathe, thread, job.drive, carriage.repeat(job)))
   rows
 }
 
@@ -101,7 +136,7 @@ fn grooves_table(lathe: Lathe, thread: Thread) -> Text {
   job = Cut.new(lathe.drive, thread)
   var rows = List<Row>()
   for teeth in lathe.gears {
-    routes = Dial { teeth, marks: lathe.marks }.routes(job) else continue
+    routes = lathe.dial(teeth).routes(job) else continue
     for groove, route in routes {
       slide = distance_cell(lathe, thread, job.pitch, natural(route.slide))
       rows.push(groove_row("Marks, gear {teeth}", groove, marks_cell(lathe, route.way), slide))

@@ -12,6 +12,9 @@ part proofs/cut
 pub data Cut { drive: Fraction, pitch: Fraction, starts: Count }
 
 pub fn Cut.new(drive: Pitch, thread: Thread) -> Cut {
+  claim result.drive == drive.millimeters() and result.pitch == thread.pitch.millimeters()
+  claim result.starts == thread.starts
+
   Cut { drive: drive.millimeters(), pitch: thread.pitch.millimeters(), starts: thread.starts }
 }
 

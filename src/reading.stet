@@ -14,6 +14,8 @@ spec fn is_unit(text: [u8], unit: [u8]) -> Bool {
 
 // The cell is exactly `count` times the length, in millimeters and perhaps in inches too.
 spec fn shows_length(cell: [Text], length: Fraction, count: Int) -> Bool {
+  opaque
+
   text = cell.join(" ")
   numerator = count * length.numerator.value()
   denominator = length.denominator.value()
@@ -41,7 +43,45 @@ spec fn Lathe.name_of(self, mark: Int) -> [u8] {
 // The cell names just these marks, or says "any mark" if they're all that the dial has. A dial
 // with one mark has it named.
 spec fn Lathe.shows_marks(self, cell: [Text], marks: [Int]) -> Bool {
+  opaque
+
   (cell == [any_mark]) == (marks.size == @marks and @marks > 1)
     and cell != [keep_engaged]
     and (cell == [any_mark] or cell.join(", ") == marks.map(mark => @name_of(mark)).join(", "))
+}
+
+// The cell names just the marks that are safe for the groove with this gear, and there is one.
+spec fn Lathe.shows_safe_marks(self, cell: [Text], teeth: Count, job: Cut, groove: Int) -> Bool {
+  fitted = @dial(teeth)
+  fitted.reaches(job, groove)
+    and @shows_marks(cell, fitted.safe_list(job, groove))
+    and cell != [keep_engaged]
+    and (cell == [any_mark])
+      == (@marks > 1 and every mark in 0..@marks { fitted.is_safe(job, mark, groove) })
+}
+
+spec fn Lathe.useful_gears(self, job: Cut) -> [Count] {
+  @gears.filter(teeth => @dial(teeth).reaches(job, 0))
+}
+
+// There's a row for each gear that has a safe mark, in order, or else one to keep the drive
+// engaged.
+spec fn Lathe.shows_gears(self, rows: [Row], job: Cut) -> Bool {
+  useful = @useful_gears(job)
+  if useful.size == 0 {
+    rows.size == 1 and rows[0].size >= 3 and rows[0][1] == ["-"] and rows[0][2] == [keep_engaged]
+  } else {
+    rows.size == useful.size and every at, row in rows { @shows_gear(row, useful[at], job) }
+  }
+}
+
+spec fn Lathe.shows_gear(self, row: [Cell], teeth: Count, job: Cut) -> Bool {
+  row.size >= 3 and row[1] == [signed_decimal(teeth)] and @shows_safe_marks(row[2], teeth, job, 0)
+}
+
+// The cell is the shortest move that returns to the same groove.
+spec fn shows_repeat(cell: [Text], job: Cut) -> Bool {
+  any move: Whole {
+    carriage.is_repeat(job, move.value) and shows_length(cell, job.drive, move.value)
+  }
 }

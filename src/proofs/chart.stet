@@ -75,3 +75,18 @@ proof fn names_are_no_phrase(lathe: Lathe, marks: [Int]) {
     prove names.join(", ").has(',')
   }
 }
+
+proof fn safe_marks_are_shown(lathe: Lathe, cell: [Text], teeth: Count, job: Cut, groove: Int) {
+  require lathe.dial(teeth).reaches(job, groove)
+  require lathe.shows_marks(cell, lathe.dial(teeth).safe_list(job, groove))
+  claim lathe.shows_safe_marks(cell, teeth, job, groove)
+
+  dial.all_are_listed(lathe.dial(teeth), job, groove)
+}
+
+proof fn repeat_is_shown(cell: [Text], job: Cut, move: Int) {
+  require carriage.is_repeat(job, move), shows_length(cell, job.drive, move)
+  claim shows_repeat(cell, job)
+
+  prove carriage.is_repeat(job, Whole { value: move }.value)
+}

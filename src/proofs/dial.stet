@@ -42,3 +42,8 @@ proof fn safe_marks_are_leads_apart(
 
   prove (turns * dial.marks + second - first) * dial.teeth == (end - start) * dial.marks
 }
+
+pub proof fn all_are_listed(dial: Dial, job: Cut, groove: Int) {
+  claim (dial.safe_list(job, groove).size == dial.marks)
+    == every mark in 0..dial.marks { dial.is_safe(job, mark, groove) }
+}
