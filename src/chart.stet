@@ -134,32 +134,88 @@ fn gear_rows(lathe: Lathe, job: Cut) -> List<Row> {
 
 fn grooves_table(lathe: Lathe, thread: Thread) -> Text {
   job = Cut.new(lathe.drive, thread)
+  spacing = distance_cell(lathe, thread, job.pitch, natural(1)).join(" ")
+  lead = distance_cell(lathe, thread, job.pitch, natural(job.starts)).join(" ")
+  rows = methods(lathe, thread, job).flat_map(method => method)
+  grooves = layout.ruled_table(["Method", "Groove", "Safe marks or distance", "Top slide"], rows)
+  "GROOVES OF {thread.text()}\nPitch  {spacing}\nLead   {lead}\n\n{grooves}"
+}
+
+// Returns the rows of each way to cut all the grooves.
+fn methods(lathe: Lathe, thread: Thread, job: Cut) -> List<List<Row>> {
+  spec useful = lathe.useful_gears(job)
+  claim result.size == max(useful.size, 1) + 1
+  claim every at, teeth in useful { lathe.cuts_by_marks(result[at], teeth, job) }
+  claim if useful.size == 0 { cuts_engaged(result[0], job) }
+  claim cuts_by_carriage(result[result.size - 1], job)
+
+  var found = List<List<Row>>()
+  for done, teeth in lathe.gears {
+    spec so_far = lathe.gears[..done].filter(each => lathe.dial(each).reaches(job, 0))
+
+    invariant found.size == so_far.size
+    invariant every at, rows in found { lathe.cuts_by_marks(rows, so_far[at], job) }
+
+    if rows_by_marks(lathe, thread, job, teeth) is some(rows) { found.push(rows) }
+  }
+
+  if found.is_empty() { found.push(rows_engaged(lathe, thread, job)) }
+
+  found.push(rows_by_carriage(lathe, thread, job))
+  found
+}
+
+fn rows_by_marks(lathe: Lathe, thread: Thread, job: Cut, teeth: Count) -> List<Row>? {
+  claim (result is none) == not lathe.dial(teeth).reaches(job, 0)
+  claim if result is some(rows) { lathe.cuts_by_marks(rows, teeth, job) }
+
   var rows = List<Row>()
-  for teeth in lathe.gears {
-    routes = lathe.dial(teeth).routes(job) else continue
-    for groove, route in routes {
-      slide = distance_cell(lathe, thread, job.pitch, natural(route.slide))
-      rows.push(groove_row("Marks, gear {teeth}", groove, marks_cell(lathe, route.way), slide))
-    }
+  for groove, route in try lathe.dial(teeth).routes(job) {
+    invariant rows.size == groove
+    invariant every done, row in rows { lathe.is_row_by_marks(row, teeth, job, done) }
+
+    marks = marks_cell(lathe, route.way)
+    proof safe_marks_are_shown(lathe, marks, teeth, job, groove - route.slide)
+    slide = distance_cell(lathe, thread, job.pitch, natural(route.slide))
+    rows.push(groove_row("Marks, gear {teeth}", groove, marks, slide))
   }
 
-  if rows.is_empty() {
-    for groove in 0..job.starts {
-      slide = distance_cell(lathe, thread, job.pitch, natural(groove))
-      rows.push(groove_row("No mark works", groove, [keep_engaged], slide))
-    }
+  rows
+}
+
+fn rows_engaged(lathe: Lathe, thread: Thread, job: Cut) -> List<Row> {
+  claim cuts_engaged(result, job)
+
+  var rows = List<Row>()
+  for groove in 0..job.starts {
+    invariant rows.size == groove
+    invariant every done, row in rows { is_row_engaged(row, job, done) }
+
+    slide = distance_cell(lathe, thread, job.pitch, natural(groove))
+    rows.push(groove_row("No mark works", groove, [keep_engaged], slide))
   }
 
+  rows
+}
+
+fn rows_by_carriage(lathe: Lathe, thread: Thread, job: Cut) -> List<Row> {
+  claim cuts_by_carriage(result, job)
+
+  var rows = List<Row>()
   for groove, route in carriage.routes(job) {
+    invariant rows.size == groove
+    invariant every done, row in rows { is_row_by_carriage(row, job, done) }
+
     place = distance_cell(lathe, thread, job.drive, route.way)
     slide = distance_cell(lathe, thread, job.pitch, natural(route.slide))
+    prove shows_move(place, job, groove, route.slide) by {
+      move_is_shown(place, job, groove, route.way.value(), route.slide)
+    }
+
     rows.push(groove_row("By carriage", groove, place, slide))
   }
 
-  spacing = distance_cell(lathe, thread, job.pitch, natural(1)).join(" ")
-  lead = distance_cell(lathe, thread, job.pitch, natural(job.starts)).join(" ")
-  grooves = layout.ruled_table(["Method", "Groove", "Safe marks or distance", "Top slide"], rows)
-  "GROOVES OF {thread.text()}\nPitch  {spacing}\nLead   {lead}\n\n{grooves}"
+  rows
 }
 
 fn groove_row(method: Str, groove: Int, take place: Cell, take slide: Cell) -> Row {

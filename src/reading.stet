@@ -85,3 +85,54 @@ spec fn shows_repeat(cell: [Text], job: Cut) -> Bool {
     carriage.is_repeat(job, move.value) and shows_length(cell, job.drive, move.value)
   }
 }
+
+// A method has a row for each groove: the method's title, the groove, where to close the half nuts
+// and how far to advance the top slide.
+spec fn is_labeled(row: [Cell], method: [u8], groove: Int) -> Bool {
+  row.size == 4
+    and (if groove == 0 { row[0] == [method] } else { row[0].size == 0 })
+    and row[1] == [signed_decimal(groove + 1)]
+}
+
+spec fn Lathe.cuts_by_marks(self, rows: [Row], teeth: Count, job: Cut) -> Bool {
+  rows.size == job.starts
+    and every groove, row in rows { @is_row_by_marks(row, teeth, job, groove) }
+}
+
+// The marks are those that reach the groove with the top slide as shown, and none would with less.
+spec fn Lathe.is_row_by_marks(self, row: [Cell], teeth: Count, job: Cut, groove: Int) -> Bool {
+  is_labeled(row, "Marks, gear " + signed_decimal(teeth), groove) and any slide in 0..=groove {
+    shows_length(row[3], job.pitch, slide)
+      and @shows_safe_marks(row[2], teeth, job, groove - slide)
+      and every nearer in groove - slide + 1..=groove { not @dial(teeth).reaches(job, nearer) }
+  }
+}
+
+spec fn cuts_engaged(rows: [Row], job: Cut) -> Bool {
+  rows.size == job.starts and every groove, row in rows { is_row_engaged(row, job, groove) }
+}
+
+// The half nuts never open, so the top slide alone has to put the tool in the groove.
+spec fn is_row_engaged(row: [Cell], job: Cut, groove: Int) -> Bool {
+  is_labeled(row, "No mark works", groove)
+    and row[2] == [keep_engaged]
+    and any slide in 0..=groove {
+      shows_length(row[3], job.pitch, slide) and job.lands_in(0, groove - slide)
+    }
+}
+
+spec fn cuts_by_carriage(rows: [Row], job: Cut) -> Bool {
+  rows.size == job.starts and every groove, row in rows { is_row_by_carriage(row, job, groove) }
+}
+
+spec fn is_row_by_carriage(row: [Cell], job: Cut, groove: Int) -> Bool {
+  is_labeled(row, "By carriage", groove) and any slide in 0..=groove {
+    shows_length(row[3], job.pitch, slide) and shows_move(row[2], job, groove, slide)
+  }
+}
+
+spec fn shows_move(cell: [Text], job: Cut, groove: Int, slide: Int) -> Bool {
+  any move: Whole {
+    carriage.is_exact(job, groove, move.value, slide) and shows_length(cell, job.drive, move.value)
+  }
+}

@@ -90,3 +90,10 @@ proof fn repeat_is_shown(cell: [Text], job: Cut, move: Int) {
 
   prove carriage.is_repeat(job, Whole { value: move }.value)
 }
+
+proof fn move_is_shown(cell: [Text], job: Cut, groove: Int, move: Int, slide: Int) {
+  require carriage.is_exact(job, groove, move, slide), shows_length(cell, job.drive, move)
+  claim shows_move(cell, job, groove, slide)
+
+  prove carriage.is_exact(job, groove, Whole { value: move }.value, slide)
+}
