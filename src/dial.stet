@@ -112,6 +112,16 @@ pub spec fn Dial.safe_list(self, job: Cut, groove: Int) -> [Int] {
   range_list(0, @marks).filter(mark => @is_safe(job, mark, groove))
 }
 
+// The chart only asks whether a gear has a safe mark for groove 0. So it has to be true that a gear
+// without one has none for any groove, and that a gear with one can start on the first mark.
+pub proof fn first_mark_works_if_any_does(dial: Dial, job: Cut, mark: Int, groove: Int) {
+  require 0 <= mark < dial.marks
+  claim if dial.is_safe(job, mark, groove) { dial.is_safe(job, 0, 0) }
+
+  two_turns_decide(dial, job, mark, groove)
+  two_turns_decide(dial, job, 0, 0)
+}
+
 // The harm, in lengths alone: two passes on marks that are listed for one groove are never anything
 // but whole leads apart, however far the dial turned between them.
 pub proof fn passes_never_split_a_groove(
