@@ -136,7 +136,8 @@ fn grooves_table(lathe: Lathe, thread: Thread) -> Text {
   job = Cut.new(lathe.drive, thread)
   spacing = distance_cell(lathe, thread, job.pitch, natural(1)).join(" ")
   lead = distance_cell(lathe, thread, job.pitch, natural(job.starts)).join(" ")
-  rows = methods(lathe, thread, job).flat_map(method => method)
+  var rows = List<Row>()
+  for method in methods(lathe, thread, job) { rows.append(method) }
   grooves = layout.ruled_table(["Method", "Groove", "Safe marks or distance", "Top slide"], rows)
   "GROOVES OF {thread.text()}\nPitch  {spacing}\nLead   {lead}\n\n{grooves}"
 }
@@ -228,25 +229,21 @@ fn marks_cell(lathe: Lathe, marks: [Int]) -> Cell {
 
   if marks.size == lathe.marks and marks.size > 1 { return [any_mark] }
 
-  lines = wrapped(marks.map(mark => lathe.mark_name(mark)))
-  proof names_are_no_phrase(lathe, marks)
-  lines
-}
-
-fn wrapped(names: [Text]) -> Cell {
-  claim result.join(", ") == names.join(", ")
-
+  spec names = marks.map(mark => lathe.name_of(mark))
   var lines = List<Text>(), done = 0
-  while done < names.size {
+  while done < marks.size {
     invariant 0 <= done <= names.size and (lines.size == 0) == (done == 0)
     invariant lines.join(", ") == names[..done].join(", ")
 
-    end = min(done + marks_per_line, names.size)
+    end = min(done + marks_per_line, marks.size)
     proof joins_in_two(names[..end], done)
-    lines.push(names[done..end].join(", "))
+    line = marks[done..end].map(mark => lathe.mark_name(mark))
+    prove line == names[done..end]
+    lines.push(line.join(", "))
     done = end
   }
 
+  proof names_are_no_phrase(lathe, marks)
   lines
 }
 
