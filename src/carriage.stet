@@ -12,9 +12,7 @@ part proofs/carriage
 // and the lead.
 pub fn repeat(job: Cut) -> Positive {
   claim is_repeat(job, result.value())
-  claim every times: Int { job.lands_in(times * result.value(), 0) } by {
-    cut.repeats_keep_groove(job, 0, result.value(), times, 0)
-  }
+  claim every times: Int { job.lands_in(times * result.value(), 0) }
 
   drive_pitches = fewest_steps(job.drive_ticks(), job.pitch_ticks().mul(natural(job.starts)))
   proof period_is_repeat(job, drive_pitches.value())
@@ -35,7 +33,6 @@ pub fn routes(job: Cut) -> List<Route<Nat>> {
   step = fewest_steps(job.drive_ticks(), job.pitch_ticks())
   var direct = List<Nat?>.filled(job.starts, none)
   for count in 0..job.starts {
-    invariant direct.size == job.starts
     invariant every groove, way in direct { is_first_below(job, groove, way, step.value() * count) }
 
     drive_pitches = step.mul(natural(count))

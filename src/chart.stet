@@ -102,7 +102,6 @@ fn same_groove_rows(lathe: Lathe, thread: Thread) -> List<Row> {
   var rows = gear_rows(lathe, job)
   repeat = carriage.repeat(job)
   distance = distance_cell(lathe, thread, job.drive, repeat)
-  proof repeat_is_shown(distance, job, repeat.value())
   rows[0][0] = [thread.text()]
   rows[0].push(distance)
   rows
@@ -173,7 +172,6 @@ fn rows_by_marks(lathe: Lathe, thread: Thread, job: Cut, teeth: Count) -> List<R
   var rows = List<Row>()
   for groove, route in try lathe.dial(teeth).routes(job) {
     invariant rows.size == groove
-    invariant every done, row in rows { lathe.is_row_by_marks(row, teeth, job, done) }
 
     marks = marks_cell(lathe, route.way)
     proof safe_marks_are_shown(lathe, marks, teeth, job, groove - route.slide)
@@ -190,7 +188,6 @@ fn rows_engaged(lathe: Lathe, thread: Thread, job: Cut) -> List<Row> {
   var rows = List<Row>()
   for groove in 0..job.starts {
     invariant rows.size == groove
-    invariant every done, row in rows { is_row_engaged(row, job, done) }
 
     slide = distance_cell(lathe, thread, job.pitch, natural(groove))
     rows.push(groove_row("No mark works", groove, [keep_engaged], slide))
@@ -205,7 +202,6 @@ fn rows_by_carriage(lathe: Lathe, thread: Thread, job: Cut) -> List<Row> {
   var rows = List<Row>()
   for groove, route in carriage.routes(job) {
     invariant rows.size == groove
-    invariant every done, row in rows { is_row_by_carriage(row, job, done) }
 
     place = distance_cell(lathe, thread, job.drive, route.way)
     slide = distance_cell(lathe, thread, job.pitch, natural(route.slide))
@@ -243,7 +239,6 @@ fn marks_cell(lathe: Lathe, marks: [Int]) -> Cell {
     done = end
   }
 
-  proof names_are_no_phrase(lathe, marks)
   lines
 }
 

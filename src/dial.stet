@@ -49,8 +49,6 @@ pub fn Dial.safe_marks(self, job: Cut, groove: Int) -> List<Int> {
 
   var safe = List<Int>()
   for mark in 0..@marks {
-    invariant safe == range_list(0, mark).filter(each => @is_safe(job, each, groove))
-
     if @groove_at(job, mark) == groove { safe.push(mark) }
   }
 
@@ -119,7 +117,6 @@ pub proof fn first_mark_works_if_any_does(dial: Dial, job: Cut, mark: Int, groov
   claim if dial.is_safe(job, mark, groove) { dial.is_safe(job, 0, 0) }
 
   two_turns_decide(dial, job, mark, groove)
-  two_turns_decide(dial, job, 0, 0)
 }
 
 // The harm, in lengths alone: two passes on marks that are listed for one groove are never anything

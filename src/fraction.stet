@@ -99,16 +99,12 @@ fn parse_positive(digits: Str) -> Positive? {
 pub fn Fraction.text(self) -> Text {
   claim spells(result, @numerator.value(), @denominator.value())
 
-  if @decimal() is some(decimal) {
-    proof decimal_spells(decimal, @numerator.value(), @denominator.value())
-    return decimal
-  }
+  if @decimal() is some(decimal) { return decimal }
 
   common = common_divisor(@numerator, @denominator)
   denominator = divide(@denominator, common).quotient
   spec below = denominator.value()
   mixed = divide(divide(@numerator, common).quotient, denominator)
-  proof lowest_terms(@numerator.value(), @denominator.value(), common.value())
   proof mixed_number_spells(
     mixed.quotient.value(),
     mixed.remainder.value(),
@@ -131,10 +127,7 @@ pub fn Fraction.decimal(self) -> Text? {
   scaled = divide(@numerator.mul(natural(10).pow(places)), @denominator)
   if not scaled.remainder.is_zero() { return none }
 
-  spec quotient = scaled.quotient.value()
-  prove quotient * @denominator.value() == @numerator.value() * big.power(10, places)
   var digits = with_point(scaled.quotient, places)
-  proof scaled_spells(digits, quotient, places, @numerator.value(), @denominator.value())
   while digits.ends_with("0") {
     invariant has_point(digits) and spells_decimal(digits, @numerator.value(), @denominator.value())
 

@@ -10,7 +10,6 @@ pub fn fewest_steps(step: Positive, span: Positive) -> Positive {
   claim is_period(result.value(), step.value(), span.value())
 
   steps = divide(span, common_divisor(span, step)).quotient
-  proof gcd_divides(span.value(), step.value())
   prove every count: Whole {
     decides(steps.value(), step.value(), span.value(), count.value)
   } by {
@@ -40,7 +39,6 @@ pub fn common_divisor(first: Positive, second: Nat) -> Positive {
 
   var divisor: Nat = first, rest = second
   while divisor.div_rem(rest) is some(division) {
-    invariant divisor.value() > 0
     invariant gcd(divisor.value(), rest.value()) == gcd(first.value(), second.value())
 
     divisor = division.remainder

@@ -56,7 +56,6 @@ proof fn nothing_lands_between_steps(job: Cut, step: Int, count: Int) {
     }
   } by {
     prove every move in step * count + 1..step * (count + 1) { not job.lands_in(move, groove) } by {
-      division_is_unique(move, step, count, move - step * count)
       if job.lands_in(move, groove) { only_steps_land(job, step, move, groove) }
     }
   }
@@ -72,12 +71,10 @@ proof fn search_is_complete(job: Cut, step: Int, groove: Int) {
   round = step * job.starts
   pitches = step * drive_length(job) / pitch_length(job)
   prove round * drive_length(job) == pitches * (job.starts * pitch_length(job))
-  prove job.lands_in(round, 0)
   prove every move: Whole { not job.lands_in(move.value, groove) } by {
     if job.lands_in(move.value, groove) {
       rounds = move.value.floor_div(round)
       cut.repeats_keep_groove(job, move.value, round, -rounds, groove)
-      prove 0 <= move.value + -rounds * round < round
     }
   }
 }

@@ -36,11 +36,6 @@ proof fn safe_marks_are_leads_apart(
 
   prove dial.catches(job, first, Turns { count: 0 }.count, groove)
   prove dial.catches(job, second, Turns { count: turns }.count, groove)
-
-  start = first * dial.teeth / dial.marks
-  end = (turns * dial.marks + second) * dial.teeth / dial.marks
-
-  prove (turns * dial.marks + second - first) * dial.teeth == (end - start) * dial.marks
 }
 
 pub proof fn all_are_listed(dial: Dial, job: Cut, groove: Int) {

@@ -16,18 +16,6 @@ proof fn padding_keeps_value(n: Int, zeros: Int) {
   require n >= 0
   claim are_digits(repeated_byte('0', zeros) + decimal(n))
   claim number(repeated_byte('0', zeros) + decimal(n)) == n
-
-  decimal_back(n)
-  zeros_add_nothing(zeros, decimal(n))
-}
-
-proof fn zeros_add_nothing(zeros: Int, digits: [u8]) {
-  claim number(repeated_byte('0', zeros) + digits) == number(digits)
-}
-
-proof fn scaled_spells(text: [u8], scaled: Int, places: Int, numerator: Int, denominator: Int) {
-  require is_scaled(text, scaled, places), scaled * denominator == numerator * big.power(10, places)
-  claim has_point(text) and spells_decimal(text, numerator, denominator)
 }
 
 proof fn last_zero_can_go(text: [u8], numerator: Int, denominator: Int) {
@@ -35,16 +23,10 @@ proof fn last_zero_can_go(text: [u8], numerator: Int, denominator: Int) {
   claim has_point(text[..text.size - 1])
   claim spells_decimal(text[..text.size - 1], numerator, denominator)
 
-  cut_is(text, '.')
   whole = text.cut('.').0
   places = text.cut('.').1 else ""
-  prove places.size > 0
   fewer = places[..places.size - 1]
-  prove text[..text.size - 1] == whole + ['.'] + fewer
-  cut_join(whole, '.', fewer)
-  prove whole + places == whole + fewer + ['0']
   prove number(whole + places) == 10 * number(whole + fewer)
-  prove big.power(10, places.size) == 10 * big.power(10, fewer.size)
 }
 
 proof fn last_point_can_go(text: [u8], numerator: Int, denominator: Int) {
@@ -52,32 +34,6 @@ proof fn last_point_can_go(text: [u8], numerator: Int, denominator: Int) {
   claim if text.ends_with(".") {
     spells_decimal(text[..text.size - 1], numerator, denominator)
   }
-
-  cut_is(text, '.')
-  whole = text.cut('.').0
-  places = text.cut('.').1 else ""
-  if text.ends_with(".") {
-    prove if places.size > 0 { (whole + places)[(whole + places).size - 1] == '.' }
-    prove text[..text.size - 1] == whole
-    cut_join(whole, '.', "")
-  }
-}
-
-proof fn decimal_spells(text: [u8], numerator: Int, denominator: Int) {
-  require spells_decimal(text, numerator, denominator)
-  claim spells(text, numerator, denominator)
-
-  cut_is(text, '.')
-  whole = text.cut('.').0
-  places = text.cut('.').1 else ""
-  prove not (whole + places).has('/')
-  prove not text.has('/')
-}
-
-proof fn lowest_terms(numerator: Int, denominator: Int, common: Int) {
-  require numerator > 0, denominator > 0, common > 0
-  require numerator % common == 0, denominator % common == 0
-  claim numerator / common * denominator == numerator * (denominator / common)
 }
 
 proof fn mixed_number_spells(whole: Int, part: Int, below: Int, numerator: Int, denominator: Int) {
@@ -93,7 +49,6 @@ proof fn mixed_number_spells(whole: Int, part: Int, below: Int, numerator: Int, 
   decimal_back(part)
   decimal_back(below)
   cut_join(decimal(part), '/', decimal(below))
-  cut_join(decimal(part), ' ', "")
   cut_join(decimal(whole) + " " + decimal(part), '/', decimal(below))
   cut_join(decimal(whole), ' ', decimal(part))
 }
@@ -102,38 +57,4 @@ pub proof fn spells_equal_value(text: [u8], amount: Fraction, numerator: Int, de
   require spells(text, amount.numerator.value(), amount.denominator.value())
   require amount.equals(numerator, denominator)
   claim spells(text, numerator, denominator)
-
-  if text.cut('/') is (above, some(below)) {
-    (whole, part) = if above.cut(' ') is (before, some(after)) {
-      (before, after)
-    } else {
-      ("", above)
-    }
-
-    ratios_chain(
-      number(whole) * number(below) + number(part),
-      number(below),
-      amount,
-      numerator,
-      denominator,
-    )
-  } else {
-    places = text.cut('.').1 else ""
-    ratios_chain(
-      number(text.cut('.').0 + places),
-      big.power(10, places.size),
-      amount,
-      numerator,
-      denominator,
-    )
-  }
-}
-
-proof fn ratios_chain(above: Int, below: Int, amount: Fraction, numerator: Int, denominator: Int) {
-  require above * amount.denominator.value() == amount.numerator.value() * below
-  require amount.equals(numerator, denominator)
-  claim above * denominator == numerator * below
-
-  prove above * denominator * amount.denominator.value()
-    == numerator * below * amount.denominator.value()
 }

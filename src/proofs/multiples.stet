@@ -22,6 +22,7 @@ proof fn divides_multiple_of_gcd(a: Int, b: Int, count: Int, span: Int) {
   claim count * gcd(a, b) % span == 0
 
   if b > 0 {
+    // Euclid's step keeps the multiple: the remainder is `a` less some number of `b`s.
     prove count * (a % b) == (count * a / span - a / b * (count * b / span)) * span
     divides_multiple_of_gcd(b, a % b, count, span)
   }
@@ -35,12 +36,8 @@ proof fn steps_cover_spans(count: Int, step: Int, span: Int) {
   gcd_divides(span, step)
   common = gcd(span, step)
   period = span / common
-  prove span == period * common
   cancel_factor(count, period, common)
   if count * step % span == 0 { divides_multiple_of_gcd(span, step, count, span) }
-  if count % period == 0 {
-    prove count * step == count / period * (step / common) * span
-  }
 }
 
 proof fn cancel_factor(a: Int, b: Int, factor: Int) {
