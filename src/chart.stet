@@ -21,8 +21,6 @@ pub type MarkName = Text where it != any_mark and it != keep_engaged and not it.
 pub data Lathe { drive: Pitch, gears: List<Count>, marks: Count, names: List<MarkName>? }
   where if names is some(listed) { listed.size == marks } else { true }
 
-fn Lathe.dial(self, teeth: Count) -> Dial { Dial { teeth, marks: @marks } }
-
 fn Lathe.mark_name(self, mark: Int) -> Text {
   require 0 <= mark < @marks
   claim result == @name_of(mark)
@@ -118,7 +116,7 @@ fn gear_rows(lathe: Lathe, job: Cut) -> List<Row> {
     invariant rows.size == useful.size
     invariant every at, row in rows { row.size == 3 and lathe.shows_gear(row, useful[at], job) }
 
-    safe = lathe.dial(teeth).safe_marks(job, 0)
+    safe = Dial { teeth, marks: lathe.marks }.safe_marks(job, 0)
     if safe.is_empty() { continue }
 
     marks = marks_cell(lathe, safe)
@@ -169,8 +167,9 @@ fn rows_by_marks(lathe: Lathe, thread: Thread, job: Cut, teeth: Count) -> List<R
   claim (result is none) == not lathe.dial(teeth).reaches(job, 0)
   claim if result is some(rows) { lathe.cuts_by_marks(rows, teeth, job) }
 
+  routes = try Dial { teeth, marks: lathe.marks }.routes(job)
   var rows = List<Row>()
-  for groove, route in try lathe.dial(teeth).routes(job) {
+  for groove, route in routes {
     invariant rows.size == groove
 
     marks = marks_cell(lathe, route.way)
@@ -264,6 +263,7 @@ fn distance_cell(lathe: Lathe, thread: Thread, length: Fraction, count: Nat) -> 
 
 // A fraction such as 62/65 is on no scale, so a rounded decimal goes beside it.
 fn measurement(amount: Fraction, unit: Str, places: Size) -> Text {
+  require not unit.has('=')
   claim measures(result, unit, amount.numerator.value(), amount.denominator.value())
 
   number = amount.text()

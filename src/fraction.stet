@@ -141,6 +141,8 @@ pub fn Fraction.decimal(self) -> Text? {
 
 // Writes the nearest decimal with this many places. A half is rounded up.
 pub fn Fraction.rounded(self, places: Size) -> Text {
+  claim every c in result.bytes { c == '.' or '0' <= c <= '9' }
+
   doubled = @numerator.mul(natural(10).pow(places)).shl(1)
   with_point(divide(doubled.add(@denominator), @denominator.shl(1)).quotient, places)
 }

@@ -8,8 +8,9 @@ spec fn measures(text: [u8], unit: [u8], numerator: Int, denominator: Int) -> Bo
   }
 }
 
+// An equals sign would start another exact amount, which mustn't hide behind the approximate one.
 spec fn is_unit(text: [u8], unit: [u8]) -> Bool {
-  text == " " + unit or text.starts_with(" " + unit + " (about ")
+  text == " " + unit or (text.starts_with(" " + unit + " (about ") and not text.has('='))
 }
 
 // The cell is exactly `count` times the length, in millimeters and perhaps in inches too.
@@ -31,6 +32,8 @@ spec fn in_both_units(text: [u8], numerator: Int, denominator: Int) -> Bool {
       and measures(text[end + 3..], "in", 10 * numerator, 254 * denominator)
   }
 }
+
+spec fn Lathe.dial(self, teeth: Count) -> Dial { Dial { teeth, marks: @marks } }
 
 spec fn Lathe.name_of(self, mark: Int) -> [u8] {
   if @names is some(names) and 0 <= mark < names.size {

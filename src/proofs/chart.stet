@@ -2,6 +2,7 @@ part of chart
 
 proof fn number_then_unit(number: [u8], unit: [u8], aid: [u8], numerator: Int, denominator: Int) {
   require fraction.spells(number, numerator, denominator), aid == "" or aid.starts_with(" (about ")
+  require not unit.has('='), not aid.has('=')
   claim measures(number + " " + unit + aid, unit, numerator, denominator)
 }
 
