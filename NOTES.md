@@ -26,6 +26,7 @@ SPEC.md is a short brief. These are the readings that the program takes.
 ## Other rules
 - A mark at which the half nuts can't close, because it isn't a whole number of drive pitches from
   the first mark, is never listed.
+- "Any mark" stands for all of the dial's marks, but a dial with only one mark has it named.
 - A gear with no safe mark for a thread is left out of that thread's rows.
 - A pitch always needs its unit. A mistake in any argument prints no chart, and exits with 2.
 - A carriage distance is the shortest that works. One to another groove is the shortest in the

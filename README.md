@@ -44,18 +44,38 @@ A metric lathe with three gears and lettered marks, saved for printing:
 
 - A mark is found safe for a groove just when the half nuts close on it and the tool lands in that
   groove with exactly zero offset, on every turn of the dial. So no unsafe mark is found, and no
-  safe one is missed.
-- Two passes on marks that are found safe for one groove are a whole number of leads apart.
-- If any mark is safe for the first groove, every groove gets marks and a top slide setting that
-  reach it exactly.
-- Inches and threads per inch convert at exactly 25.4 mm to the inch.
+  safe one is missed. Landing in one groove never counts as landing in another.
+- Two passes on marks that are found safe for one groove are a whole number of leads apart. If any
+  mark is safe for any groove, the first mark is safe for the first groove.
+- A thread's rows pair each gear that has a safe mark with just that gear's safe marks, by name.
+  They say "any mark" just when the dial has several marks and all are safe, and KEEP THE DRIVE
+  ENGAGED just when no gear has a safe mark.
+- A thread's carriage distance is the shortest that returns to the same groove, and its multiples
+  return there too.
+- Each method has a row for every groove, whose marks or distance and top slide setting reach that
+  groove exactly. That includes the "No mark works" rows. The setting is the least that the method
+  allows, so it's zero wherever the dial or the carriage reaches the groove alone. A distance is
+  the shortest in the direction that the grooves are numbered.
+- The distances and settings in those rows are written with their exact values, in millimeters and
+  wherever they're given in inches. A number in a pitch is read with its exact value, and inches
+  and threads per inch convert at exactly 25.4 mm to the inch.
 
-**Checked on every run:** each carriage distance goes through the proved test of where the tool
-lands, and the program stops rather than print one that misses.
+The proofs reach the text in each row's cells, and src/reading.stet says how they read it. They
+cover the runs that finish, and rely on the claims of Stet's own libraries.
 
-**Only tested:** reading the arguments, that a carriage distance is the shortest, and turning the
-answers into the printed chart, including its lengths, the marks' names and the rows that say to
-keep the drive engaged. test/read_chart.py follows 600 printed charts on a separate model lathe.
+**Checked on every run:** there's a name for each mark, and none is "any mark" or KEEP THE DRIVE
+ENGAGED, or has a comma. The proofs about the rows rely on that.
+
+**Only tested:**
+
+- Reading the arguments, including a pitch's unit, the count of starts, and that names differ.
+- Putting the rows on the page: that each thread gets its rows and its table of grooves, and that
+  the cells line up under the right titles.
+- The heading, the threads' titles, the Pitch and Lead lines, and the directions.
+- When a distance is also given in inches, and the rounded figures that are marked "about".
+
+test/read_chart.py follows 1,000 printed charts on a separate model lathe. Of those, 400 have two to
+five threads and one to six gears, and most of the 400 have named marks.
 
 The model has no backlash or wear, and hasn't been tried on a real lathe. Take a scratch pass when
 you first use a chart. NOTES.md says what's assumed about the dial.
