@@ -127,7 +127,12 @@ pub fn Fraction.decimal(self) -> Text? {
   scaled = divide(@numerator.mul(natural(10).pow(places)), @denominator)
   if not scaled.remainder.is_zero() { return none }
 
+  spec quotient = scaled.quotient.value()
   var digits = with_point(scaled.quotient, places)
+
+  // Nothing was left over, so these digits are exact before any zeros are dropped.
+  proof scaled_spells(digits, quotient, places, @numerator.value(), @denominator.value())
+
   while digits.ends_with("0") {
     invariant has_point(digits) and spells_decimal(digits, @numerator.value(), @denominator.value())
 

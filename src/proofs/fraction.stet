@@ -18,6 +18,11 @@ proof fn padding_keeps_value(n: Int, zeros: Int) {
   claim number(repeated_byte('0', zeros) + decimal(n)) == n
 }
 
+proof fn scaled_spells(text: [u8], scaled: Int, places: Int, numerator: Int, denominator: Int) {
+  require is_scaled(text, scaled, places), scaled * denominator == numerator * big.power(10, places)
+  claim has_point(text) and spells_decimal(text, numerator, denominator)
+}
+
 proof fn last_zero_can_go(text: [u8], numerator: Int, denominator: Int) {
   require has_point(text), spells_decimal(text, numerator, denominator), text.ends_with("0")
   claim has_point(text[..text.size - 1])
