@@ -137,7 +137,7 @@ pub fn Fraction.decimal(self) -> Text? {
     invariant has_point(digits) and spells_decimal(digits, @numerator.value(), @denominator.value())
 
     proof last_zero_can_go(digits, @numerator.value(), @denominator.value())
-    _ = digits.pop()
+    digits.truncate(digits.size - 1)
   }
 
   proof last_point_can_go(digits, @numerator.value(), @denominator.value())
