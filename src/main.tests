@@ -70,3 +70,19 @@ test "a name can't pass for the chart's own words, or for two names" with scenar
       == refusal("--names has a name that looks like the chart's own words, or like two names")
   })
 }
+
+test "spaces, punctuation and unseen characters don't disguise a name" with scenarios {
+  passing = "a name that looks like the chart's own words, or like two names"
+  (names, fault) = each(
+    ("any  mark,b", passing),
+    ("any mark.,b", passing),
+    ("イ、ロ,ロ", passing),
+    ("赤 1,赤1", "two names that look alike"),
+    ("\u{2800},b", "a name that's blank or can't be printed"),
+    ("\u{3099},b", "a name that's blank or can't be printed"),
+  )
+  with_tool(() => {
+    expect run_command("--drive 8tpi --gear 32 --marks 2 --names '{names}' 2.25tpi")
+      == refusal("--names has {fault}")
+  })
+}
