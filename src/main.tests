@@ -86,3 +86,42 @@ test "spaces, punctuation and unseen characters don't disguise a name" with scen
       == refusal("--names has {fault}")
   })
 }
+
+// Ways to retype a name that leave it reading the same.
+type Position = Int where 0 <= it < 32
+type Retyping = space(Position) | wide_space(Position) | capital(Position) | full_width(Position)
+
+fn retyped(name: Str, changes: [Retyping]) -> Text {
+  var chars = name.char_list()
+  for change in changes {
+    match change {
+      :space(at) => chars.insert(at % (chars.size + 1), ' ')
+      :wide_space(at) => chars.insert(at % (chars.size + 1), '\u{3000}')
+      :capital(at) => chars[at % chars.size] = unicode.upper_char(chars[at % chars.size])
+      :full_width(at) => chars[at % chars.size] = full_width(chars[at % chars.size])
+    }
+  }
+
+  chars.map(c => "{c}").join("")
+}
+
+fn full_width(c: Char) -> Char {
+  if c is not '!'..='~' { return c }
+  Char.of(u32(Int(c) + 0xfee0)) else panic("each of those has a full-width form")
+}
+
+test "a name that reads as something else is refused" (changes: List<Retyping>) {
+  name = each("any mark", "keep the drive engaged", "line 1", "a，b", "イ、ロ", "イ､ロ", "\u{2800}")
+  expect read_names("line 1,{retyped(name, changes)}", 2) fails _
+}
+
+test "punctuation doesn't hide the chart's own words" (at: Position, changes: List<Retyping>) {
+  var name: Text = each("any mark", "keep the drive engaged")
+  name.insert(at % (name.size + 1), each(".", "-", "_", "*", "。", "・", "「"))
+  expect read_names("line 1,{retyped(name, changes)}", 2) fails _
+}
+
+test "a name that reads as itself is kept as it was typed" (changes: List<Retyping>) {
+  name = retyped(each("line 2", "line 1.", "line -1", "any", "が", "○", "▲", "-", "|"), changes)
+  expect read_names("line 1,か,●,{name}", 4) == ["line 1", "か", "●", copy unicode.trim(name)]
+}
