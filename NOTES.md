@@ -36,5 +36,6 @@ SPEC.md is a short brief. These are the readings that the program takes.
 - The top slide is only used for a groove that the method can't reach without it, and is then
   advanced from the nearest groove before it that the method can reach.
 - Grooves are numbered in the direction in which moving the carriage brings up the marks in order.
-- Names for the marks are refused if one is blank, or if two differ only in case or width. So is
-  one that reads as "any mark" or "keep the drive engaged", or that has a full-width comma.
+- Names for the marks are refused if one is blank or can't be printed, or if two differ only in
+  case, width, spacing or form, as 1 and ① do. So is one that has a full-width or Japanese comma,
+  or that reads as "any mark" or "keep the drive engaged", whatever its punctuation.

@@ -38,23 +38,34 @@ fn read_names(list: Str, marks: Count) -> List<MarkName> {
   names = list.split(',').map(name => copy unicode.trim(name))
   if names.size != marks { fail mistake("--names needs one name for each mark") }
 
-  keys = names.map(name => appearance(name))
-  if keys.any(key => key.is_empty()) or list.char_list().any(is_unprintable) {
+  if names.any(name => looks_blank(name)) or list.char_list().any(is_unprintable) {
     fail mistake("--names has a name that's blank or can't be printed")
   }
 
+  keys = names.map(name => appearance(name))
   if Set.of(keys).size != marks { fail mistake("--names has two names that look alike") }
 
   phrases = [appearance(chart.any_mark), appearance(chart.keep_engaged)]
-  if keys.any(key => phrases.has(key) or key.has(',')) {
+  wordings = keys.map(key => without(key, unicode.is_punctuation_or_symbol))
+  has_comma = keys.any(key => key.contains(",") or key.contains("、"))
+  if has_comma or wordings.any(wording => phrases.has(wording)) {
     fail mistake("--names has a name that looks like the chart's own words, or like two names")
   }
 
   names.map(name => MarkName.of(name) else panic("whatever looks like that was refused"))
 }
 
-// Names that differ only in case or width have the same appearance.
-fn appearance(name: Str) -> Text { unicode.name_key(unicode.nfkc(name)) }
+// Names that differ only in case, width or spacing have the same appearance.
+fn appearance(name: Str) -> Text { unicode.name_key(without(unicode.nfkc(name), is_gap)) }
+
+fn without(text: Str, is_dropped: fn(Char) -> Bool) -> Text {
+  unicode.split_where(text, is_dropped).join("")
+}
+
+fn looks_blank(name: Str) -> Bool { unicode.display_width(without(name, is_gap)) == 0 }
+
+// The Braille cell with no dots prints as a space, though Unicode calls it a symbol.
+fn is_gap(c: Char) -> Bool { c.is_space() or c == '\u{2800}' }
 
 fn is_unprintable(c: Char) -> Bool { c.is_unsafe_to_print() or unicode.is_default_ignorable(c) }
 
