@@ -125,3 +125,16 @@ test "a name that reads as itself is kept as it was typed" (changes: List<Retypi
   name = retyped(each("line 2", "line 1.", "line -1", "any", "が", "○", "▲", "-", "|"), changes)
   expect read_names("line 1,か,●,{name}", 4) == ["line 1", "か", "●", copy unicode.trim(name)]
 }
+
+test "a count that's far too large is refused, and doesn't hang" with scenarios {
+  counts = each(
+    "--marks 9223372036854775807 2mm",
+    "--marks 8 2mm:3333333333",
+    "--marks 8 1mm 2mm:9223372036854775807",
+    "--marks 1000000 6mm:100000",
+  )
+  with_tool(() => {
+    expect run_command("--drive 6mm --gear 14 {counts}")
+      == refusal("--marks times a thread's starts can be at most 1000000")
+  })
+}
