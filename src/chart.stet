@@ -41,7 +41,13 @@ const more_grooves_directions = """
 
   """
 
+// Every mark is tried for every groove, and may be printed in its row. So a thread's time and
+// memory grow as marks times starts. This is far more than any lathe has, and takes seconds.
+pub const max_marks_times_starts = 1_000_000
+
 pub fn wall_chart(lathe: Lathe, threads: [Thread]) -> Text {
+  proved require every thread in threads { lathe.marks * thread.starts <= max_marks_times_starts }
+
   var sections: List<Text> = [
     heading(lathe),
     same_groove_table(lathe, threads),
