@@ -77,7 +77,13 @@ fn read_thread(text: Str) -> Thread {
 fn requested_chart() -> Text {
   // A second --drive or --marks is a slip, and a chart for the wrong one would ruin parts.
   options = cli.read<Options>("threadchart", reject_repeats: true)
-  chart.wall_chart(read_lathe(options), options.threads.map(text => read_thread(text)))
+  lathe = read_lathe(options)
+  threads = options.threads.map(text => read_thread(text))
+  if threads.any(thread => thread.starts > chart.max_marks_times_starts / lathe.marks) {
+    fail mistake("--marks times a thread's starts can be at most {chart.max_marks_times_starts}")
+  }
+
+  chart.wall_chart(lathe, threads)
 }
 
 fn main() -> u8 {

@@ -132,6 +132,7 @@ test "a count that's far too large is refused, and doesn't hang" with scenarios 
     "--marks 8 2mm:3333333333",
     "--marks 8 1mm 2mm:9223372036854775807",
     "--marks 1000000 6mm:100000",
+    "--marks 101 2mm:9901",  // This is one over the limit. test/size.sh runs at it.
   )
   with_tool(() => {
     expect run_command("--drive 6mm --gear 14 {counts}")

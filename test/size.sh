@@ -1,5 +1,5 @@
 #!/bin/sh
-# Nothing limits a count or a pitch's digits, so this tries far more than any lathe has.
+# Tries far more than any lathe has. Only marks times starts has a limit, which is a million.
 set -eu
 
 "$PROGRAM" --drive 6mm --gear 1000000 --marks 1000000 4mm > marks
@@ -7,6 +7,10 @@ grep -q ' 999997, 999999$' marks
 
 "$PROGRAM" --drive 6mm --gear 14 --marks 8 6mm:100000 > starts
 grep -Eq '^ +100000 +599994 mm +0 mm$' starts
+
+# Half of the marks are in each groove's row.
+"$PROGRAM" --drive 6mm --gear 1000 --marks 1000 0.012mm:1000 > both
+grep -Eq '^ +1000 +2, 4, 6, 8, 10, 12, 14, 16 +5.988 mm$' both
 
 "$PROGRAM" --drive 6mm --gear 9223372036854775807 --marks 7 6mm > teeth
 grep -Eq '^6 mm +9223372036854775807 +any mark +6 mm$' teeth
