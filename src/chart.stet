@@ -96,6 +96,7 @@ fn same_groove_rows(lathe: Lathe, thread: Thread) -> List<Row> {
   claim result.size > 0 and result[0].size == 4 and result[0][0] == [thread.text()]
   claim shows_repeat(result[0][3], asked)
   claim lathe.shows_gears(result, asked)
+  claim every at in 1..result.size { result[at].size == 3 and result[at][0].size == 0 }
 
   // Nobody is told to open the half nuts without a safe mark, or to keep them closed with one.
   claim every row in result {
@@ -112,7 +113,7 @@ fn same_groove_rows(lathe: Lathe, thread: Thread) -> List<Row> {
 }
 
 fn gear_rows(lathe: Lathe, job: Cut) -> List<Row> {
-  claim result.size > 0 and every row in result { row.size == 3 }
+  claim result.size > 0 and every row in result { row.size == 3 and row[0].size == 0 }
   claim lathe.shows_gears(result, job)
 
   var rows = List<Row>()
@@ -120,7 +121,8 @@ fn gear_rows(lathe: Lathe, job: Cut) -> List<Row> {
     spec useful = lathe.gears[..done].filter(each => lathe.dial(each).reaches(job, 0))
 
     invariant rows.size == useful.size
-    invariant every at, row in rows { row.size == 3 and lathe.shows_gear(row, useful[at], job) }
+    invariant every row in rows { row.size == 3 and row[0].size == 0 }
+    invariant every at, row in rows { lathe.shows_gear(row, useful[at], job) }
 
     safe = Dial { teeth, marks: lathe.marks }.safe_marks(job, 0)
     if safe.is_empty() { continue }
