@@ -44,6 +44,8 @@ pub fn millimeters_to_inches(millimeters: Fraction) -> Fraction {
 
 // Reads a pitch such as 1.5mm, 1/8in or 13tpi. The unit is never guessed.
 pub fn parse_pitch(text: Str) -> Pitch? {
+  claim if result is some(pitch) { pitch.is_typed_as(text) }
+
   for unit in Unit.all {
     if text.strip_suffix(unit.symbol) is some(number) {
       return Pitch { amount: try fraction.parse(number.trim()), unit }
@@ -55,13 +57,57 @@ pub fn parse_pitch(text: Str) -> Pitch? {
 
 // Reads a pitch, and then any count of starts after a colon, as in 2mm:3.
 pub fn parse_thread(text: Str) -> Thread? {
+  claim if result is some(thread) { thread.is_typed_as(text) }
+
   (pitch, count) = text.cut(':')
   starts = if count is some(digits) { try Count.of(try digits.parse_digits(10)) } else { 1 }
   Thread { pitch: try parse_pitch(pitch), starts }
 }
 
-pub fn Pitch.text(self) -> Text { "{@amount.text()} {@unit.symbol}" }
+pub fn Pitch.text(self) -> Text {
+  claim @is_printed_as(result)
+
+  "{@amount.text()} {@unit.symbol}"
+}
 
 pub fn Thread.text(self) -> Text {
+  claim @is_printed_as(result)
+
   if @starts == 1 { @pitch.text() } else { "{@pitch.text()}, {@starts} starts" }
+}
+
+// What a machinist calls the unit. It's apart from the table, so that a slip there is caught.
+spec fn Unit.word(self) -> [u8] {
+  match self {
+    :millimeters => "mm"
+    :inches => "in"
+    :threads_per_inch => "tpi"
+  }
+}
+
+spec fn Pitch.has_amount(self, number: [u8]) -> Bool {
+  fraction.spells(number, @amount.numerator.value(), @amount.denominator.value())
+}
+
+spec fn Pitch.is_typed_as(self, text: [u8]) -> Bool {
+  ending = @unit.word()
+  text.ends_with(ending) and @has_amount(text[..text.size - ending.size].trim())
+}
+
+spec fn Thread.is_typed_as(self, text: [u8]) -> Bool {
+  (pitch, count) = text.cut(':')
+  @pitch.is_typed_as(pitch)
+    and @starts == if count is some(digits) { fraction.number(digits) } else { 1 }
+}
+
+spec fn Pitch.is_printed_as(self, text: [u8]) -> Bool {
+  ending = " " + @unit.word()
+  text.ends_with(ending) and @has_amount(text[..text.size - ending.size])
+}
+
+spec fn Thread.is_printed_as(self, text: [u8]) -> Bool {
+  if @starts == 1 { return @pitch.is_printed_as(text) }
+
+  ending = ", " + signed_decimal(@starts) + " starts"
+  text.ends_with(ending) and @pitch.is_printed_as(text[..text.size - ending.size])
 }
