@@ -271,11 +271,18 @@ fn distance_cell(lathe: Lathe, thread: Thread, length: Fraction, count: Nat) -> 
 
 // A fraction such as 62/65 is on no scale, so a rounded decimal goes beside it.
 fn measurement(amount: Fraction, unit: Str, places: Size) -> Text {
-  require not unit.has('=')
+  proved require places == places_for(unit)
   claim measures(result, unit, amount.numerator.value(), amount.denominator.value())
 
   number = amount.text()
-  aid = if amount.decimal() is none { " (about {amount.rounded(places)})" } else { "" }
-  proof number_then_unit(number, unit, aid, amount.numerator.value(), amount.denominator.value())
-  "{number} {unit}{aid}"
+  spec numerator = amount.numerator.value()
+  spec denominator = amount.denominator.value()
+  if amount.decimal() is not none {
+    proof number_then_unit(number, unit, numerator, denominator)
+    return "{number} {unit}"
+  }
+
+  rounded = amount.rounded(places)
+  proof number_then_rounded(number, unit, rounded, numerator, denominator)
+  "{number} {unit} (about {rounded})"
 }

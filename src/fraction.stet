@@ -63,6 +63,14 @@ pub spec fn spells_decimal(text: [u8], numerator: Int, denominator: Int) -> Bool
     and number(whole + places) * denominator == numerator * big.power(10, places.size)
 }
 
+// The decimal has this many places, and is off by at most half of the last one.
+pub spec fn rounds(text: [u8], places: Size, numerator: Int, denominator: Int) -> Bool {
+  (whole, some(after_point)) = text.cut('.') else return false
+  scaled = number(whole + after_point)
+  error = scaled * denominator - numerator * big.power(10, places)
+  is_scaled(text, scaled, places) and -denominator <= 2 * error <= denominator
+}
+
 pub spec fn are_digits(text: [u8]) -> Bool {
   every c in text { '0' <= c <= '9' }
 }
@@ -146,7 +154,7 @@ pub fn Fraction.decimal(self) -> Text? {
 
 // Writes the nearest decimal with this many places. A half is rounded up.
 pub fn Fraction.rounded(self, places: Size) -> Text {
-  claim every c in result.bytes { c == '.' or '0' <= c <= '9' }
+  claim rounds(result, places, @numerator.value(), @denominator.value())
 
   doubled = @numerator.mul(natural(10).pow(places)).shl(1)
   with_point(divide(doubled.add(@denominator), @denominator.shl(1)).quotient, places)

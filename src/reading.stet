@@ -1,16 +1,27 @@
 // What the chart's cells tell a machinist who reads them. Only claims use these.
 part of chart
 
-// The text is this exact amount and its unit. Anything after that is marked as approximate.
+// The text is this exact amount and its unit.
 spec fn measures(text: [u8], unit: [u8], numerator: Int, denominator: Int) -> Bool {
   any end in 0..text.size {
-    fraction.spells(text[..end], numerator, denominator) and is_unit(text[end..], unit)
+    fraction.spells(text[..end], numerator, denominator)
+      and is_unit(text[end..], unit, numerator, denominator)
   }
 }
 
-// An equals sign would start another exact amount, which mustn't hide behind the approximate one.
-spec fn is_unit(text: [u8], unit: [u8]) -> Bool {
-  text == " " + unit or (text.starts_with(" " + unit + " (about ") and not text.has('='))
+// All that may follow the unit is the same amount, rounded and marked as approximate.
+spec fn is_unit(text: [u8], unit: [u8], numerator: Int, denominator: Int) -> Bool {
+  if text == " " + unit { return true }
+
+  opening = " " + unit + " (about "
+  text.size > opening.size
+    and text.starts_with(opening)
+    and text.ends_with(")")
+    and fraction.rounds(text[opening.size..text.size - 1], places_for(unit), numerator, denominator)
+}
+
+spec fn places_for(unit: [u8]) -> Size {
+  if unit == "in" { 4 } else { 3 }
 }
 
 // The cell is exactly `count` times the length, in millimeters and perhaps in inches too.

@@ -63,3 +63,15 @@ pub proof fn spells_equal_value(text: [u8], amount: Fraction, numerator: Int, de
   require amount.equals(numerator, denominator)
   claim spells(text, numerator, denominator)
 }
+
+pub proof fn rounds_equal_value(
+  text: [u8],
+  places: Size,
+  amount: Fraction,
+  numerator: Int,
+  denominator: Int,
+) {
+  require rounds(text, places, amount.numerator.value(), amount.denominator.value())
+  require amount.equals(numerator, denominator), denominator > 0
+  claim rounds(text, places, numerator, denominator)
+}
