@@ -29,6 +29,7 @@ SPEC.md is a short brief. These are the readings that the program takes.
 - "Any mark" stands for all of the dial's marks, but a dial with only one mark has it named.
 - A gear with no safe mark for a thread is left out of that thread's rows.
 - A pitch always needs its unit. A mistake in any argument prints no chart, and exits with 2.
+- If a full disk or a closed pipe cuts the chart short, the command says so and exits with 1.
 - The count of marks times any one thread's starts can be at most 1,000,000.
 - A carriage distance is the shortest that works. One to another groove is the shortest in the
   direction that the grooves are numbered, even if going the other way would be shorter.
