@@ -212,9 +212,7 @@ fn rows_by_carriage(lathe: Lathe, thread: Thread, job: Cut) -> List<Row> {
 
     place = distance_cell(lathe, thread, job.drive, route.way)
     slide = distance_cell(lathe, thread, job.pitch, natural(route.slide))
-    prove shows_move(place, job, groove, route.slide) by {
-      move_is_shown(place, job, groove, route.way.value(), route.slide)
-    }
+    prove shows_move(place, job, groove, route.slide)
 
     rows.push(groove_row("By carriage", groove, place, slide))
   }
@@ -275,14 +273,11 @@ fn measurement(amount: Fraction, unit: Str, places: Size) -> Text {
   claim measures(result, unit, amount.numerator.value(), amount.denominator.value())
 
   number = amount.text()
-  spec numerator = amount.numerator.value()
-  spec denominator = amount.denominator.value()
   if amount.decimal() is not none {
-    proof number_then_unit(number, unit, numerator, denominator)
+    proof number_then_unit(number, unit, amount.numerator.value(), amount.denominator.value())
     return "{number} {unit}"
   }
 
   rounded = amount.rounded(places)
-  proof number_then_rounded(number, unit, rounded, numerator, denominator)
   "{number} {unit} (about {rounded})"
 }

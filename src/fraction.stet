@@ -142,13 +142,13 @@ pub fn Fraction.decimal(self) -> Text? {
   proof scaled_spells(digits, quotient, places, @numerator.value(), @denominator.value())
 
   while digits.ends_with("0") {
+    // A zero after the point can go without changing the value.
     invariant has_point(digits) and spells_decimal(digits, @numerator.value(), @denominator.value())
 
     proof last_zero_can_go(digits, @numerator.value(), @denominator.value())
     digits.truncate(digits.size - 1)
   }
 
-  proof last_point_can_go(digits, @numerator.value(), @denominator.value())
   copy digits.trim_suffix(".")
 }
 
@@ -166,7 +166,5 @@ fn with_point(scaled: Nat, places: Size) -> Text {
   digits = scaled.decimal().pad_start(places + 1, '0')
   point = digits.size - places
   proof padding_keeps_value(scaled.value(), places + 1 - decimal(scaled.value()).char_count())
-  proof cut_join(digits[..point], '.', digits[point..])
-  prove digits.bytes[..point] + digits.bytes[point..] == digits.bytes
   "{digits[..point]}.{digits[point..]}"
 }

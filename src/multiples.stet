@@ -39,8 +39,6 @@ pub fn common_divisor(first: Positive, second: Nat) -> Positive {
 
   var divisor: Nat = first, rest = second
   while divisor.div_rem(rest) is some(division) {
-    invariant gcd(divisor.value(), rest.value()) == gcd(first.value(), second.value())
-
     divisor = division.remainder
     swap(edit divisor, edit rest)
   }

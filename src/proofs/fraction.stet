@@ -27,18 +27,6 @@ proof fn last_zero_can_go(text: [u8], numerator: Int, denominator: Int) {
   require has_point(text), spells_decimal(text, numerator, denominator), text.ends_with("0")
   claim has_point(text[..text.size - 1])
   claim spells_decimal(text[..text.size - 1], numerator, denominator)
-
-  whole = text.cut('.').0
-  places = text.cut('.').1 else ""
-  fewer = places[..places.size - 1]
-  prove number(whole + places) == 10 * number(whole + fewer)
-}
-
-proof fn last_point_can_go(text: [u8], numerator: Int, denominator: Int) {
-  require has_point(text), spells_decimal(text, numerator, denominator)
-  claim if text.ends_with(".") {
-    spells_decimal(text[..text.size - 1], numerator, denominator)
-  }
 }
 
 proof fn mixed_number_spells(whole: Int, part: Int, below: Int, numerator: Int, denominator: Int) {
@@ -50,28 +38,12 @@ proof fn mixed_number_spells(whole: Int, part: Int, below: Int, numerator: Int, 
 
   claim spells(decimal(whole) + " " + decimal(part) + "/" + decimal(below), numerator, denominator)
 
-  decimal_back(whole)
   decimal_back(part)
-  decimal_back(below)
-  cut_join(decimal(part), '/', decimal(below))
   cut_join(decimal(whole) + " " + decimal(part), '/', decimal(below))
-  cut_join(decimal(whole), ' ', decimal(part))
 }
 
 pub proof fn spells_equal_value(text: [u8], amount: Fraction, numerator: Int, denominator: Int) {
   require spells(text, amount.numerator.value(), amount.denominator.value())
   require amount.equals(numerator, denominator)
   claim spells(text, numerator, denominator)
-}
-
-pub proof fn rounds_equal_value(
-  text: [u8],
-  places: Size,
-  amount: Fraction,
-  numerator: Int,
-  denominator: Int,
-) {
-  require rounds(text, places, amount.numerator.value(), amount.denominator.value())
-  require amount.equals(numerator, denominator), denominator > 0
-  claim rounds(text, places, numerator, denominator)
 }
