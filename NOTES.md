@@ -13,6 +13,14 @@ SPEC.md is a short brief. These are the readings that the program takes.
 - **What are the "exact carriage distances"?** Taken as how far the carriage may be moved by hand,
   with the spindle stopped, to close the half nuts in a given groove. They exist even when no mark
   works, so the chart gives them beside "keep the drive engaged".
+- **Should the chart insist on `--names`?** Taken as optional. Without it every mark is counted
+  from 1, numbered or not, and the chart doesn't say so. On a dial with 8 marks that's numbered 1
+  to 4, the chart's "2" is the line between 1 and 2, and the engraved 2 may be another groove's.
+- **Should a distance to another groove go whichever way is shorter?** Taken as always one way, so
+  that a row needs no direction. Groove 2 of `2mm:4` on a 6 mm screw is given as 18 mm, though 6 mm
+  the other way lands there too.
+- **How large can a job be?** Taken as a million for the marks times a thread's starts, since the
+  work grows as that product. A job at the limit can take 2 GB, so a lower one may suit better.
 
 ## Rules that must always hold
 1. A mark on the chart puts my tool in the groove that the chart says, with exactly zero offset,
@@ -30,7 +38,6 @@ SPEC.md is a short brief. These are the readings that the program takes.
 - A gear with no safe mark for a thread is left out of that thread's rows.
 - A pitch always needs its unit. A mistake in any argument prints no chart, and exits with 2.
 - If a full disk or a closed pipe cuts the chart short, the command says so and exits with 1.
-- The count of marks times any one thread's starts can be at most 1,000,000.
 - A carriage distance is the shortest that works. One to another groove is the shortest in the
   direction that the grooves are numbered, even if going the other way would be shorter.
 - Distances are in millimeters, and in inches too unless the drive and the thread are both metric.
@@ -41,3 +48,4 @@ SPEC.md is a short brief. These are the readings that the program takes.
 - Names for the marks are refused if one is blank or can't be printed, or if two differ only in
   case, width, spacing or form, as 1 and ① do. So is one that has a full-width or Japanese comma,
   or that reads as "any mark" or "keep the drive engaged", whatever its punctuation.
+  Different characters that only resemble each other, such as ロ and 口, are accepted.

@@ -57,8 +57,12 @@ A metric lathe with three gears and lettered marks, saved for printing:
   allows, so it's zero wherever the dial or the carriage reaches the groove alone. A distance is
   the shortest in the direction that the grooves are numbered.
 - The distances and settings in those rows are written with their exact values, in millimeters and
-  wherever they're given in inches. A number in a pitch is read with its exact value, and inches
-  and threads per inch convert at exactly 25.4 mm to the inch.
+  wherever they're given in inches. A figure marked "about" is that value to the nearest 0.001 mm
+  or 0.0001 in.
+- A pitch or a thread that's accepted has the exact number, the unit and the starts that were
+  typed, and its title on its first row gives the same. Inches and threads per inch convert at
+  exactly 25.4 mm to the inch.
+- No chart is begun for a thread whose starts times the dial's marks are over 1,000,000.
 
 The proofs reach the text in each row's cells, and src/reading.stet says how they read it. They
 cover the runs that finish, and rely on the claims of Stet's own libraries.
@@ -68,11 +72,13 @@ ENGAGED, or has a comma. The proofs about the rows rely on that.
 
 **Only tested:**
 
-- Reading the arguments, including a pitch's unit, the count of starts, and that names differ.
-- Putting the rows on the page: that each thread gets its rows and its table of grooves, and that
-  the cells line up under the right titles.
-- The heading, the threads' titles, the Pitch and Lead lines, and the directions.
-- When a distance is also given in inches, and the rounded figures that are marked "about".
+- Reading the command line: that valid arguments are accepted, that each is used for what it
+  names, and that names which could be misread are refused.
+- Putting the rows on the page: that each thread gets its own rows and its own table of grooves,
+  and that the cells line up under the right titles.
+- The headings, the Pitch and Lead lines, and the directions.
+- When a distance is also given in inches, or with a figure marked "about".
+- That a chart which is cut short is reported.
 
 test/read_chart.py follows 1,000 printed charts on a separate model lathe. Of those, 400 have two to
 five threads and one to six gears, and most of the 400 have named marks.
