@@ -1,27 +1,5 @@
 # Notes
 
-## Open questions
-SPEC.md is a short brief. These are the readings that the program takes.
-
-- **What are the dial's "gears"?** Taken as interchangeable worm gears that mesh with the drive
-  screw, one at a time, on the dial's own shaft. So a gear of 32 teeth turns the dial once in 32
-  drive pitches. For a dial with a gear train, give the number of drive pitches in one turn.
-- **Are the marks evenly spaced?** Taken to be, and the same for every gear. A dial with a scale
-  for each gear needs a chart for each scale.
-- **Is the size of a thread with several starts its pitch or its lead?** Taken as the pitch, from
-  one groove to the next. The chart prints both, so that a mix-up shows before the cut.
-- **What are the "exact carriage distances"?** Taken as how far the carriage may be moved by hand,
-  with the spindle stopped, to close the half nuts in a given groove. They exist even when no mark
-  works, so the chart gives them beside "keep the drive engaged".
-- **Should the chart insist on `--names`?** Taken as optional. Without it every mark is counted
-  from 1, numbered or not, and the chart doesn't say so. On a dial with 8 marks that's numbered 1
-  to 4, the chart's "2" is the line between 1 and 2, and the engraved 2 may be another groove's.
-- **Should a distance to another groove go whichever way is shorter?** Taken as always one way, so
-  that a row needs no direction. Groove 2 of `2mm:4` on a 6 mm screw is given as 18 mm, though 6 mm
-  the other way lands there too.
-- **How large can a job be?** Taken as a million for the marks times a thread's starts, since the
-  work grows as that product. A job at the limit can take 2 GB, so a lower one may suit better.
-
 ## Rules that must always hold
 1. A mark on the chart puts my tool in the groove that the chart says, with exactly zero offset,
    however many times the dial has gone round while I waited.
@@ -30,16 +8,32 @@ SPEC.md is a short brief. These are the readings that the program takes.
    groove, and the chart gives me a way to cut every groove.
 4. A carriage distance on the chart lets the half nuts close, and lands exactly in its groove.
 5. An inch is exactly 25.4 mm. Nothing is rounded, but for a reading aid that's marked as one.
+6. If the chart numbers a dial's marks itself, and there are two or more, it tells me how to count
+   them before it lists any.
+7. However many starts my thread has, the chart gives me its exact lead and a row for every groove.
 
 ## Other rules
+- The dial's gears are interchangeable worm gears that mesh with the drive screw, one at a time, on
+  the dial's own shaft. So a gear of 32 teeth turns the dial once in 32 drive pitches. For a dial
+  with a gear train, give the number of drive pitches in one turn.
+- The marks are evenly spaced, and the same for every gear. A dial with a scale for each gear needs
+  a chart for each scale.
+- `--names` is optional. Without it every line on the dial is counted from 1, numbered or not, and
+  two lines headed MARK NUMBERS say so between the heading and the first table, even if no mark
+  works. They're left out for a dial with one mark, and whenever `--names` is given.
+- A thread's size is its pitch, from one groove to the next. For several starts the chart prints
+  the lead too, so that a mix-up shows before the cut.
+- The marks times a thread's starts may be a million at most.
 - A mark at which the half nuts can't close, because it isn't a whole number of drive pitches from
   the first mark, is never listed.
-- "Any mark" stands for all of the dial's marks, but a dial with only one mark has it named.
+- "Any mark" stands for all of the dial's marks, but a dial's only mark is always named.
 - A gear with no safe mark for a thread is left out of that thread's rows.
 - A pitch always needs its unit. A mistake in any argument prints no chart, and exits with 2.
 - If a full disk or a closed pipe cuts the chart short, the command says so and exits with 1.
-- A carriage distance is the shortest that works. One to another groove is the shortest in the
-  direction that the grooves are numbered, even if going the other way would be shorter.
+- A carriage distance is a move with the spindle stopped, so the chart gives one even beside "keep
+  the drive engaged".
+- A carriage distance is the shortest that works. One to another groove always runs the way that
+  the grooves are numbered, even if going the other way would be shorter.
 - Distances are in millimeters, and in inches too unless the drive and the thread are both metric.
   One whose decimal never ends is a fraction, followed by "about" and a rounded decimal.
 - The top slide is only used for a groove that the method can't reach without it, and is then
@@ -48,4 +42,5 @@ SPEC.md is a short brief. These are the readings that the program takes.
 - Names for the marks are refused if one is blank or can't be printed, or if two differ only in
   case, width, spacing or form, as 1 and ① do. So is one that has a full-width or Japanese comma,
   or that reads as "any mark" or "keep the drive engaged", whatever its punctuation.
-  Different characters that only resemble each other, such as ロ and 口, are accepted.
+- Names such as "any" and "all" are accepted, and so are different characters that only resemble
+  each other, such as ロ and 口. The dial's owner chose them, and the heading lists them.
