@@ -38,6 +38,22 @@ A metric lathe with three gears and lettered marks, saved for printing:
 
     out/threadchart --drive 6mm --gear 14 --gear 15 --gear 20 --marks 4 --names A,B,C,D 1.25mm 1.75mm 2mm:4 > chart.txt
 
+## Naming the marks
+
+The program can't know what is engraved on your dial unless you tell it. Without `--names` it counts
+every line from 1, numbered or not, and if there are two or more, the chart says so above its first
+table.
+
+A common dial has eight lines, and every other one is engraved 1 to 4. Its engraved 2 is then the
+chart's mark 3, which may lead into another groove. Name its lines, and the chart matches the dial:
+
+    out/threadchart --drive 8tpi --gear 32 --marks 8 --names 1,1.5,2,2.5,3,3.5,4,4.5 10tpi:2
+
+Names are refused if two differ only in case, width, spacing or form, or if one reads as "any mark",
+as KEEP THE DRIVE ENGAGED or as two names. That check has a limit: it accepts names such as "any"
+and "all", and different characters that only resemble each other, such as ロ and 口. The chart's
+heading lists the names, so look them over there.
+
 ## How far to trust it
 
 **Proved,** for every pitch, gear and count of marks and starts:

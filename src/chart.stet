@@ -48,11 +48,10 @@ pub const max_marks_times_starts = 1_000_000
 pub fn wall_chart(lathe: Lathe, threads: [Thread]) -> Text {
   proved require every thread in threads { lathe.marks * thread.starts <= max_marks_times_starts }
 
-  var sections: List<Text> = [
-    heading(lathe),
-    same_groove_table(lathe, threads),
-    same_groove_directions(lathe),
-  ]
+  var sections: List<Text> = [heading(lathe)]
+  if lathe.names is none and lathe.marks > 1 { sections.push(counting_directions(lathe)) }
+  sections.push(same_groove_table(lathe, threads))
+  sections.push(same_groove_directions(lathe))
 
   multi_start = threads.filter(thread => thread.starts > 1)
   for thread in multi_start { sections.push(grooves_table(lathe, thread)) }
@@ -70,6 +69,15 @@ fn heading(lathe: Lathe) -> Text {
   ]
 
   "CATCH THE SAME THREAD AGAIN\n\n{unicode.format_table(rows, [])}"
+}
+
+// Many dials number every other line, so the chart's mark 2 needn't be the one that's engraved 2.
+fn counting_directions(lathe: Lathe) -> Text {
+  """
+    MARK NUMBERS: Pick one line on the dial as mark 1, and count every line as it
+      comes up, numbered or not, to mark {lathe.marks}. The engraved numbers may differ.
+
+    """
 }
 
 fn same_groove_directions(lathe: Lathe) -> Text {

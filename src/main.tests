@@ -3,8 +3,15 @@ import server/scenarios { CommandResult, run_command }
 const inch_lathe = "--drive 8tpi --gear 32 --marks 8"
 const inch_chart: [u8] = embed "../test/charts/inch.txt"
 const starts_chart: [u8] = embed "../test/charts/starts.txt"
+const counted_chart: [u8] = embed "../test/charts/counted.txt"
+const no_safe_mark_chart: [u8] = embed "../test/charts/no_safe_mark.txt"
+const engraved_chart: [u8] = embed "../test/charts/engraved.txt"
+const named_as_counted_chart: [u8] = embed "../test/charts/named_as_counted.txt"
+const one_mark_chart: [u8] = embed "../test/charts/one_mark.txt"
 
 fn with_tool(scene: fn()) { scenarios.run(main, autostart: false, scene) }
+
+fn printed(page: [u8]) -> CommandResult { CommandResult { stdout: page.utf8_lossy() } }
 
 fn refusal(message: Str) -> CommandResult {
   CommandResult { exit_code: 2, stderr: "threadchart: {message} (see --help)\n" }
@@ -13,14 +20,31 @@ fn refusal(message: Str) -> CommandResult {
 test "a whole chart for an inch lathe" with scenarios {
   with_tool(() => {
     expect run_command("{inch_lathe} --gear 40 12tpi 13tpi 11.5tpi 1mm 1.5mm")
-      == CommandResult { stdout: inch_chart.utf8_lossy() }
+      == printed(inch_chart)
   })
 }
 
 test "a whole chart of threads with several starts" with scenarios {
   with_tool(() => {
     expect run_command("--drive 6mm --gear 14 --gear 20 --marks 4 1.75mm 2mm:4 3mm:4 13tpi:2")
-      == CommandResult { stdout: starts_chart.utf8_lossy() }
+      == printed(starts_chart)
+  })
+}
+
+test "a chart that numbers the marks says how to count them, even if none works" with scenarios {
+  with_tool(() => {
+    expect run_command("{inch_lathe} 10tpi:2") == printed(counted_chart)
+    expect run_command("--drive 8tpi --gear 32 --marks 2 1.5mm") == printed(no_safe_mark_chart)
+  })
+}
+
+test "named marks and a dial's only mark need no counting" with scenarios {
+  with_tool(() => {
+    expect run_command("{inch_lathe} --names 1,1.5,2,2.5,3,3.5,4,4.5 10tpi:2")
+      == printed(engraved_chart)
+    expect run_command("--drive 6mm --gear 14 --marks 2 --names 1,2 4mm")
+      == printed(named_as_counted_chart)
+    expect run_command("--drive 6mm --gear 14 --marks 1 1.75mm") == printed(one_mark_chart)
   })
 }
 

@@ -178,7 +178,12 @@ def check(drive, gears, marks, threads, given_names=None):
     arguments += ["--names", ",".join(given_names)] if given_names else []
     print(ascii(arguments))
     chart = subprocess.check_output([os.environ["PROGRAM"], *arguments], encoding="utf-8")
-    _, heading, table, directions, *rest = chart.split("\n\n")
+    _, heading, *sections = chart.split("\n\n")
+    if not given_names and marks >= 2:
+        assert sections.pop(0).splitlines() == [
+            "MARK NUMBERS: Pick one line on the dial as mark 1, and count every line as it",
+            f"  comes up, numbered or not, to mark {marks}. The engraved numbers may differ."]
+    table, directions, *rest = sections
 
     names = given_names or [str(mark + 1) for mark in range(marks)]
     dial = f"{marks} {'mark' if marks == 1 else 'marks'}, evenly spaced"

@@ -4,6 +4,7 @@ set -eu
 
 "$PROGRAM" --drive 6mm --gear 1000000 --marks 1000000 4mm > marks
 grep -q ' 999997, 999999$' marks
+grep -q '^  comes up, numbered or not, to mark 1000000\. The engraved numbers may differ\.$' marks
 
 "$PROGRAM" --drive 6mm --gear 14 --marks 8 6mm:100000 > starts
 grep -Eq '^ +100000 +599994 mm +0 mm$' starts

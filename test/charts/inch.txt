@@ -4,6 +4,9 @@ Drive screw  8 tpi
 Dial         8 marks, evenly spaced
 Dial gears   32, 40 teeth
 
+MARK NUMBERS: Pick one line on the dial as mark 1, and count every line as it
+  comes up, numbered or not, to mark 8. The engraved numbers may differ.
+
 Thread    Gear  Safe marks              Carriage distance
 ------    ----  ----------              -----------------
 12 tpi    32    any mark                6.35 mm = 0.25 in

@@ -4,6 +4,9 @@ Drive screw  6 mm
 Dial         4 marks, evenly spaced
 Dial gears   14, 20 teeth
 
+MARK NUMBERS: Pick one line on the dial as mark 1, and count every line as it
+  comes up, numbered or not, to mark 4. The engraved numbers may differ.
+
 Thread            Gear  Safe marks              Carriage distance
 ------            ----  ----------              -----------------
 1.75 mm           14    1, 3                    42 mm

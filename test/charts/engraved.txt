@@ -1,0 +1,34 @@
+CATCH THE SAME THREAD AGAIN
+
+Drive screw  8 tpi
+Dial         8 marks, evenly spaced: 1, 1.5, 2, 2.5, 3, 3.5, 4, 4.5
+Dial gears   32 teeth
+
+Thread            Gear  Safe marks  Carriage distance
+------            ----  ----------  -----------------
+10 tpi, 2 starts  32    1, 2, 3, 4  25.4 mm = 1 in
+
+MARKS: Fit the gear, and take the first pass on mark 1. Take each later pass
+  on a safe mark. Don't shift any gear or lift the dial until the part is done.
+KEEP THE DRIVE ENGAGED: No mark works. Leave the half nuts closed, back the
+  tool out, and reverse the spindle to return.
+CARRIAGE DISTANCE: Only with the spindle stopped. Open the half nuts, move the
+  carriage this far or a multiple of it, and close them before you restart.
+
+GROOVES OF 10 tpi, 2 starts
+Pitch  2.54 mm = 0.1 in
+Lead   5.08 mm = 0.2 in
+
+Method          Groove  Safe marks or distance  Top slide
+------          ------  ----------------------  ---------
+Marks, gear 32  1       1, 2, 3, 4              0 mm
+                2       1.5, 2.5, 3.5, 4.5      0 mm
+By carriage     1       0 mm                    0 mm
+                2       12.7 mm = 0.5 in        0 mm
+
+GROOVES: Set the gearbox to the lead, and keep to one method for the part. Take
+  every pass of a groove by its own row. The first table's marks are groove 1's.
+TOP SLIDE: Set it parallel to the bed, and zero it on groove 1. Advance it
+  the way that the carriage goes when moving it brings up the marks in order.
+BY CARRIAGE: Only with the spindle stopped. Distances run that same way from
+  groove 1. To go between two other grooves, move by their difference.
