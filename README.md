@@ -96,8 +96,9 @@ ENGAGED, or has a comma. The proofs about the rows rely on that.
 - When a distance is also given in inches, or with a figure marked "about".
 - That a chart which is cut short is reported.
 
-test/read_chart.py follows 1,000 printed charts on a separate model lathe. Of those, 400 have two to
-five threads and one to six gears, and most of the 400 have named marks.
+test/read_chart.py follows 1,200 printed charts on a separate model lathe. Of those, 400 have two to
+five threads and one to six gears, and most of the 400 have named marks. Another 200 try every count
+of starts up to 100.
 
 The model has no backlash or wear, and hasn't been tried on a real lathe. Take a scratch pass when
 you first use a chart. NOTES.md says what's assumed about the dial.

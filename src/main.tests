@@ -8,6 +8,8 @@ const no_safe_mark_chart: [u8] = embed "../test/charts/no_safe_mark.txt"
 const engraved_chart: [u8] = embed "../test/charts/engraved.txt"
 const named_as_counted_chart: [u8] = embed "../test/charts/named_as_counted.txt"
 const one_mark_chart: [u8] = embed "../test/charts/one_mark.txt"
+const five_starts_chart: [u8] = embed "../test/charts/five_starts.txt"
+const eight_starts_chart: [u8] = embed "../test/charts/eight_starts.txt"
 
 fn with_tool(scene: fn()) { scenarios.run(main, autostart: false, scene) }
 
@@ -28,6 +30,13 @@ test "a whole chart of threads with several starts" with scenarios {
   with_tool(() => {
     expect run_command("--drive 6mm --gear 14 --gear 20 --marks 4 1.75mm 2mm:4 3mm:4 13tpi:2")
       == printed(starts_chart)
+  })
+}
+
+test "five starts and eight get their lead and a row for every groove" with scenarios {
+  with_tool(() => {
+    expect run_command("--drive 6mm --gear 20 --marks 4 2mm:5") == printed(five_starts_chart)
+    expect run_command("--drive 4tpi --gear 16 --marks 8 16tpi:8") == printed(eight_starts_chart)
   })
 }
 
@@ -153,6 +162,7 @@ test "a name that reads as itself is kept as it was typed" (changes: List<Retypi
 test "a count that's far too large is refused, and doesn't hang" with scenarios {
   counts = each(
     "--marks 9223372036854775807 2mm",
+    "--marks 8 1mm:125001",
     "--marks 8 2mm:3333333333",
     "--marks 8 1mm 2mm:9223372036854775807",
     "--marks 1000000 6mm:100000",

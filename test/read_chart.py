@@ -225,5 +225,11 @@ for _ in range(400):
           [some_thread() for _ in range(choose.randint(2, 5))],
           choose.sample(NAMES, marks) if choose.random() < 0.75 else None)
 
+# Every count of starts up to 100, alone and then beside another thread.
+for starts in range(1, 101):
+    for others in [], [some_thread()]:
+        check(choose.choice(DRIVES), choose.sample(GEARS, 2), choose.choice(MARKS),
+              [*others, (choose.choice(PITCHES), starts)])
+
 # Each of three ways to list marks came up, and each of three methods with and without the slide.
 assert len(seen) == 9 and min(seen.values()) >= 20, seen

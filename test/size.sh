@@ -7,10 +7,12 @@ grep -q ' 999997, 999999$' marks
 grep -q '^  comes up, numbered or not, to mark 1000000\. The engraved numbers may differ\.$' marks
 
 "$PROGRAM" --drive 6mm --gear 14 --marks 8 6mm:100000 > starts
+grep -q '^Lead   600000 mm$' starts
 grep -Eq '^ +100000 +599994 mm +0 mm$' starts
 
 # Half of the marks are in each groove's row.
 "$PROGRAM" --drive 6mm --gear 1000 --marks 1000 0.012mm:1000 > both
+grep -q '^Lead   12 mm$' both
 grep -Eq '^ +1000 +2, 4, 6, 8, 10, 12, 14, 16 +5.988 mm$' both
 
 "$PROGRAM" --drive 6mm --gear 9223372036854775807 --marks 7 6mm > teeth
