@@ -146,6 +146,9 @@ fn gear_rows(lathe: Lathe, job: Cut) -> List<Row> {
 }
 
 fn grooves_table(lathe: Lathe, thread: Thread) -> Text {
+  spec asked = Cut.new(lathe.drive, thread)
+  claim gives_lead(result, thread.text(), asked.pitch, thread.starts)
+
   job = Cut.new(lathe.drive, thread)
   spacing = distance_cell(lathe, thread, job.pitch, natural(1)).join(" ")
   lead = distance_cell(lathe, thread, job.pitch, natural(job.starts)).join(" ")

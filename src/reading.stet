@@ -100,6 +100,25 @@ spec fn shows_repeat(cell: [Text], job: Cut) -> Bool {
   }
 }
 
+// The section opens with the thread's title, its pitch, and its lead of a pitch for each start.
+spec fn gives_lead(section: [u8], title: [u8], spacing: Fraction, starts: Count) -> Bool {
+  any pitch_cell: Cell {
+    any lead_cell: Cell {
+      shows_length(pitch_cell, spacing, 1)
+        and shows_length(lead_cell, spacing, starts)
+        and section.starts_with(
+          "GROOVES OF "
+            + title
+            + "\nPitch  "
+            + pitch_cell.join(" ")
+            + "\nLead   "
+            + lead_cell.join(" ")
+            + "\n\n"
+        )
+    }
+  }
+}
+
 // A method has a row for each groove: the method's title, the groove, where to close the half nuts
 // and how far to advance the top slide.
 spec fn is_labeled(row: [Cell], method: [u8], groove: Int) -> Bool {
