@@ -30,6 +30,7 @@ fn Lathe.mark_name(self, mark: Int) -> Text {
 
 const marks_per_line = 8
 const distance_width = 30
+const groove_titles: [Str] = ["Method", "Groove", "Safe marks or distance", "Top slide"]
 
 const more_grooves_directions = """
   GROOVES: Set the gearbox to the lead, and keep to one method for the part. Take
@@ -48,15 +49,21 @@ pub const max_marks_times_starts = 1_000_000
 pub fn wall_chart(lathe: Lathe, threads: [Thread]) -> Text {
   proved require every thread in threads { lathe.marks * thread.starts <= max_marks_times_starts }
 
+  // However many starts a thread has, it gets its lead and its grooves.
+  claim every thread in threads {
+    if thread.starts > 1 { result.contains(grooves_table(lathe, thread)) }
+  }
+
   var sections: List<Text> = [heading(lathe)]
   if lathe.names is none and lathe.marks > 1 { sections.push(counting_directions(lathe)) }
   sections.push(same_groove_table(lathe, threads))
   sections.push(same_groove_directions(lathe))
 
   multi_start = threads.filter(thread => thread.starts > 1)
-  for thread in multi_start { sections.push(grooves_table(lathe, thread)) }
+  sections.append(multi_start.map(thread => grooves_table(lathe, thread)))
   if not multi_start.is_empty() { sections.push(more_grooves_directions) }
 
+  proof joined_has_each(sections)
   sections.join("\n")
 }
 
@@ -148,14 +155,24 @@ fn gear_rows(lathe: Lathe, job: Cut) -> List<Row> {
 fn grooves_table(lathe: Lathe, thread: Thread) -> Text {
   spec asked = Cut.new(lathe.drive, thread)
   claim gives_lead(result, thread.text(), asked.pitch, thread.starts)
+  claim result.ends_with("\n\n" + layout.ruled_table(groove_titles, groove_rows(lathe, thread)))
 
   job = Cut.new(lathe.drive, thread)
   spacing = distance_cell(lathe, thread, job.pitch, natural(1)).join(" ")
   lead = distance_cell(lathe, thread, job.pitch, natural(job.starts)).join(" ")
-  var rows = List<Row>()
-  for method in methods(lathe, thread, job) { rows.append(method) }
-  grooves = layout.ruled_table(["Method", "Groove", "Safe marks or distance", "Top slide"], rows)
+  grooves = layout.ruled_table(groove_titles, groove_rows(lathe, thread))
   "GROOVES OF {thread.text()}\nPitch  {spacing}\nLead   {lead}\n\n{grooves}"
+}
+
+fn groove_rows(lathe: Lathe, thread: Thread) -> List<Row> {
+  spec asked = Cut.new(lathe.drive, thread)
+  claim result == methods(lathe, thread, asked).flat_map(method => method)
+
+  // Whatever the dial can do, no groove is left without a way to cut it.
+  claim result.size >= thread.starts
+    and cuts_by_carriage(result[result.size - thread.starts..], asked)
+
+  methods(lathe, thread, Cut.new(lathe.drive, thread)).flat_map(method => method)
 }
 
 // Returns the rows of each way to cut all the grooves.

@@ -52,6 +52,13 @@ proof fn joins_in_two(names: [[u8]], at: Int) {
   if at < names.size - 1 { joins_in_two(names[..names.size - 1], at) }
 }
 
+proof fn joined_has_each(sections: [[u8]]) {
+  decreases sections.size
+  claim every section in sections { sections.join("\n").contains(section) }
+
+  if sections.size > 1 { joined_has_each(sections[..sections.size - 1]) }
+}
+
 proof fn safe_marks_are_shown(lathe: Lathe, cell: [Text], teeth: Count, job: Cut, groove: Int) {
   require lathe.dial(teeth).reaches(job, groove)
   require lathe.shows_marks(cell, lathe.dial(teeth).safe_list(job, groove))
