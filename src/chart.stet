@@ -49,6 +49,11 @@ pub const max_marks_times_starts = 1_000_000
 pub fn wall_chart(lathe: Lathe, threads: [Thread]) -> Text {
   proved require every thread in threads { lathe.marks * thread.starts <= max_marks_times_starts }
 
+  // No mark is listed by a number of the chart's own until it has said how to count them.
+  claim result.starts_with(
+    heading(lathe) + lathe.below_heading() + same_groove_table(lathe, threads)
+  )
+
   // However many starts a thread has, it gets its lead and its grooves.
   claim every thread in threads {
     if thread.starts > 1 { result.contains(grooves_table(lathe, thread)) }
@@ -57,12 +62,16 @@ pub fn wall_chart(lathe: Lathe, threads: [Thread]) -> Text {
   var sections: List<Text> = [heading(lathe)]
   if lathe.names is none and lathe.marks > 1 { sections.push(counting_directions(lathe)) }
   sections.push(same_groove_table(lathe, threads))
+  spec opening = sections
+  prove opening.join("\n")
+    == heading(lathe) + lathe.below_heading() + same_groove_table(lathe, threads)
   sections.push(same_groove_directions(lathe))
 
   multi_start = threads.filter(thread => thread.starts > 1)
   sections.append(multi_start.map(thread => grooves_table(lathe, thread)))
   if not multi_start.is_empty() { sections.push(more_grooves_directions) }
 
+  proof joined_starts_with(sections, opening)
   proof joined_has_each(sections)
   sections.join("\n")
 }
@@ -80,6 +89,8 @@ fn heading(lathe: Lathe) -> Text {
 
 // Many dials number every other line, so the chart's mark 2 needn't be the one that's engraved 2.
 fn counting_directions(lathe: Lathe) -> Text {
+  claim result == how_to_count(lathe.marks)
+
   """
     MARK NUMBERS: Pick one line on the dial as mark 1, and count every line as it
       comes up, numbered or not, to mark {lathe.marks}. The engraved numbers may differ.

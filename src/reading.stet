@@ -54,6 +54,20 @@ spec fn Lathe.name_of(self, mark: Int) -> [u8] {
   }
 }
 
+// All that stands between the heading and the first table.
+spec fn Lathe.below_heading(self) -> [u8] {
+  if @names is not none or @marks == 1 { "\n" } else { "\n" + how_to_count(@marks) + "\n" }
+}
+
+spec fn how_to_count(marks: Count) -> [u8] {
+  opaque
+
+  "MARK NUMBERS: Pick one line on the dial as mark 1, and count every line as it\n"
+    + "  comes up, numbered or not, to mark "
+    + signed_decimal(marks)
+    + ". The engraved numbers may differ.\n"
+}
+
 // The cell names just these marks, or says "any mark" if they're all that the dial has. A dial
 // with one mark has it named.
 spec fn Lathe.shows_marks(self, cell: [Text], marks: [Int]) -> Bool {

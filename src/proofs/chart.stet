@@ -52,6 +52,14 @@ proof fn joins_in_two(names: [[u8]], at: Int) {
   if at < names.size - 1 { joins_in_two(names[..names.size - 1], at) }
 }
 
+proof fn joined_starts_with(sections: [[u8]], opening: [[u8]]) {
+  require opening.is_prefix_of(sections)
+  decreases sections.size
+  claim sections.join("\n").starts_with(opening.join("\n"))
+
+  if opening.size < sections.size { joined_starts_with(sections[..sections.size - 1], opening) }
+}
+
 proof fn joined_has_each(sections: [[u8]]) {
   decreases sections.size
   claim every section in sections { sections.join("\n").contains(section) }
