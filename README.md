@@ -78,10 +78,16 @@ heading lists the names, so look them over there.
 - A pitch or a thread that's accepted has the exact number, the unit and the starts that were
   typed, and its title on its first row gives the same. Inches and threads per inch convert at
   exactly 25.4 mm to the inch.
+- However many starts a thread has above one, the chart has its own table of grooves. That opens
+  with the thread's title, its exact pitch and its exact lead, and is laid out from every row of
+  every method.
+- If the marks have no names and there are two or more, the MARK NUMBERS lines come between the
+  heading and the first table, with the dial's count of marks. Otherwise only a blank line does.
 - No chart is begun for a thread whose starts times the dial's marks are over 1,000,000.
 
-The proofs reach the text in each row's cells, and src/reading.stet says how they read it. They
-cover the runs that finish, and rely on the claims of Stet's own libraries.
+The proofs reach the text in each row's cells and in the Pitch, Lead and MARK NUMBERS lines, and
+src/reading.stet says how they read it. They cover the runs that finish, and rely on the claims of
+Stet's own libraries.
 
 **Checked on every run:** there's a name for each mark, and none is "any mark" or KEEP THE DRIVE
 ENGAGED, or has a comma. The proofs about the rows rely on that.
@@ -90,9 +96,10 @@ ENGAGED, or has a comma. The proofs about the rows rely on that.
 
 - Reading the command line: that valid arguments are accepted, that each is used for what it
   names, and that names which could be misread are refused.
-- Putting the rows on the page: that each thread gets its own rows and its own table of grooves,
-  and that the cells line up under the right titles.
-- The headings, the Pitch and Lead lines, and the directions.
+- Putting the rows on the page: that each thread gets its own rows in the first table, that laying
+  out a table loses no row, and that the cells line up under the right titles.
+- That the tables of grooves come in the threads' order, and that there are no others.
+- The chart's heading, and the directions under the tables.
 - When a distance is also given in inches, or with a figure marked "about".
 - That a chart which is cut short is reported.
 
