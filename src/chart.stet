@@ -183,7 +183,17 @@ fn groove_rows(lathe: Lathe, thread: Thread) -> List<Row> {
   claim result.size >= thread.starts
     and cuts_by_carriage(result[result.size - thread.starts..], asked)
 
-  methods(lathe, thread, Cut.new(lathe.drive, thread)).flat_map(method => method)
+  // A flat_map would copy every row.
+  found = methods(lathe, thread, Cut.new(lathe.drive, thread))
+  spec all = found
+  var rows = List<Row>()
+  for done, method in take found {
+    invariant rows == all[..done].flat_map(each => each)
+
+    rows.append(method)
+  }
+
+  rows
 }
 
 // Returns the rows of each way to cut all the grooves.
