@@ -11,6 +11,10 @@
 6. If the chart numbers a dial's marks itself, and there are two or more, it tells me how to count
    them before it lists any.
 7. However many starts my thread has, the chart gives me its exact lead and a row for every groove.
+8. A step's rows and its move back keep my tool exactly in the right groove, and the move covers the
+   whole pass.
+9. No choice among the candidates needs fewer gear changes than my plan.
+10. I'm never given a carriage move beyond my travel without TOO FAR.
 
 ## Other rules
 - The dial's gears are interchangeable worm gears that mesh with the drive screw, one at a time, on
@@ -44,3 +48,8 @@
   or that reads as "any mark" or "keep the drive engaged", whatever its punctuation.
 - Names such as "any" and "all" are accepted, and so are different characters that only resemble
   each other, such as ロ and 口. The dial's owner chose them, and the heading lists them.
+- A pass length and the travel are printed in the unit that they were typed in. Their units don't
+  decide whether a distance or a move back is also given in inches.
+- A step exactly as long as the travel is accepted. One whose move back is TOO FAR is still planned.
+- Two `--gear` options with the same teeth are one gear to the plan, which never changes between them.
+- The plan's counts of steps, changes, turns and seconds are plain digits, with no commas.
