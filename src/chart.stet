@@ -7,19 +7,24 @@ import ./dial { Dial }
 import ./fraction { Fraction, natural }
 import ./layout { Cell, Row }
 import ./multiples { Whole }
-import ./pitch { Count, Pitch, Thread }
+import ./pitch { Count, Length, Pitch, Thread }
 
 part reading, proofs/chart
 
 pub const any_mark = "any mark"
 pub const keep_engaged = "KEEP THE DRIVE ENGAGED"
+const too_far = "TOO FAR"
 
 // A name can't be what the chart prints in place of names, or read as a list of several.
 pub type MarkName = Text where it != any_mark and it != keep_engaged and not it.has(',')
 
-// Without names, the marks are numbered from 1.
-pub data Lathe { drive: Pitch, gears: List<Count>, marks: Count, names: List<MarkName>? }
-  where if names is some(listed) { listed.size == marks } else { true }
+pub data Lathe {
+  drive: Pitch,
+  gears: List<Count>,
+  marks: Count,
+  names: List<MarkName>?,  // Without names, the marks are numbered from 1.
+  travel: Length?,         // Without it, no move is too far.
+} where if names is some(listed) { listed.size == marks } else { true }
 
 fn Lathe.mark_name(self, mark: Int) -> Text {
   require 0 <= mark < @marks
@@ -78,11 +83,13 @@ pub fn wall_chart(lathe: Lathe, threads: [Thread]) -> Text {
 
 fn heading(lathe: Lathe) -> Text {
   names = if lathe.names is some(listed) { ": {listed.join(", ")}" } else { "" }
-  rows: List<List<Text>> = [
+  var rows: List<List<Text>> = [
     ["Drive screw", lathe.drive.text()],
     ["Dial", "{lathe.marks.with_noun("mark", "marks")}, evenly spaced{names}"],
     ["Dial gears", "{lathe.gears.map(teeth => "{teeth}").join(", ")} teeth"],
   ]
+
+  if lathe.travel is some(travel) { rows.push(["Travel", travel.text()]) }
 
   "CATCH THE SAME THREAD AGAIN\n\n{unicode.format_table(rows, [])}"
 }
@@ -99,7 +106,7 @@ fn counting_directions(lathe: Lathe) -> Text {
 }
 
 fn same_groove_directions(lathe: Lathe) -> Text {
-  """
+  var directions = """
     MARKS: Fit the gear, and take the first pass on mark {lathe.mark_name(0)}. Take each later pass
       on a safe mark. Don't shift any gear or lift the dial until the part is done.
     KEEP THE DRIVE ENGAGED: No mark works. Leave the half nuts closed, back the
@@ -108,6 +115,11 @@ fn same_groove_directions(lathe: Lathe) -> Text {
       carriage this far or a multiple of it, and close them before you restart.
 
     """
+  if lathe.travel is not none {
+    directions.add("{too_far}: The carriage has no room for this move. Don't use it.\n")
+  }
+
+  directions
 }
 
 fn same_groove_table(lathe: Lathe, threads: [Thread]) -> Text {
@@ -120,7 +132,7 @@ fn same_groove_table(lathe: Lathe, threads: [Thread]) -> Text {
 fn same_groove_rows(lathe: Lathe, thread: Thread) -> List<Row> {
   spec asked = Cut.new(lathe.drive, thread)
   claim result.size > 0 and result[0].size == 4 and result[0][0] == [thread.text()]
-  claim shows_repeat(result[0][3], asked)
+  claim lathe.shows_repeat(result[0][3], asked)
   claim lathe.shows_gears(result, asked)
   claim every at in 1..result.size { result[at].size == 3 and result[at][0].size == 0 }
 
@@ -132,7 +144,7 @@ fn same_groove_rows(lathe: Lathe, thread: Thread) -> List<Row> {
   job = Cut.new(lathe.drive, thread)
   var rows = gear_rows(lathe, job)
   repeat = carriage.repeat(job)
-  distance = distance_cell(lathe, thread, job.drive, repeat)
+  distance = move_cell(lathe, thread, job.drive, repeat)
   rows[0][0] = [thread.text()]
   rows[0].push(distance)
   rows
@@ -181,7 +193,7 @@ fn groove_rows(lathe: Lathe, thread: Thread) -> List<Row> {
 
   // Whatever the dial can do, no groove is left without a way to cut it.
   claim result.size >= thread.starts
-    and cuts_by_carriage(result[result.size - thread.starts..], asked)
+    and lathe.cuts_by_carriage(result[result.size - thread.starts..], asked)
 
   // A flat_map would copy every row.
   found = methods(lathe, thread, Cut.new(lathe.drive, thread))
@@ -202,7 +214,7 @@ fn methods(lathe: Lathe, thread: Thread, job: Cut) -> List<List<Row>> {
   claim result.size == max(useful.size, 1) + 1
   claim every at, teeth in useful { lathe.cuts_by_marks(result[at], teeth, job) }
   claim if useful.size == 0 { cuts_engaged(result[0], job) }
-  claim cuts_by_carriage(result[result.size - 1], job)
+  claim lathe.cuts_by_carriage(result[result.size - 1], job)
 
   var found = List<List<Row>>()
   for done, teeth in lathe.gears {
@@ -253,15 +265,15 @@ fn rows_engaged(lathe: Lathe, thread: Thread, job: Cut) -> List<Row> {
 }
 
 fn rows_by_carriage(lathe: Lathe, thread: Thread, job: Cut) -> List<Row> {
-  claim cuts_by_carriage(result, job)
+  claim lathe.cuts_by_carriage(result, job)
 
   var rows = List<Row>()
   for groove, route in carriage.routes(job) {
     invariant rows.size == groove
 
-    place = distance_cell(lathe, thread, job.drive, route.way)
+    place = move_cell(lathe, thread, job.drive, route.way)
     slide = distance_cell(lathe, thread, job.pitch, natural(route.slide))
-    prove shows_move(place, job, groove, route.slide)
+    prove lathe.shows_move(place, job, groove, route.slide)
 
     rows.push(groove_row("By carriage", groove, place, slide))
   }
@@ -294,6 +306,20 @@ fn marks_cell(lathe: Lathe, marks: [Int]) -> Cell {
   }
 
   lines
+}
+
+// Writes a move of the carriage by `count` drive pitches, with a warning if there's no room for it.
+fn move_cell(lathe: Lathe, thread: Thread, drive: Fraction, count: Nat) -> Cell {
+  claim lathe.shows_distance(result, drive, count.value())
+
+  var cell = distance_cell(lathe, thread, drive, count)
+  if lathe.travel is some(travel)
+      and not count.is_zero()
+      and drive.times(count).exceeds(travel.millimeters()) {
+    cell.push(too_far)
+  }
+
+  cell
 }
 
 // Writes `count` times a length in millimeters, and in inches unless the whole job is metric.

@@ -39,6 +39,10 @@ pub fn Fraction.reciprocal(self) -> Fraction {
   Fraction { numerator: @denominator, denominator: @numerator }
 }
 
+pub fn Fraction.exceeds(self, other: Fraction) -> Bool {
+  @numerator.mul(other.denominator).compare(other.numerator.mul(@denominator)) > 0
+}
+
 // A person who reads the text, such as 8, 1.25, 3/16 or 1 62/65, gets exactly this value.
 pub spec fn spells(text: [u8], numerator: Int, denominator: Int) -> Bool {
   (above, some(below)) = text.cut('/') else return spells_decimal(text, numerator, denominator)

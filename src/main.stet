@@ -2,7 +2,7 @@ import cli
 import io
 import unicode
 import ./chart { Lathe, MarkName }
-import ./pitch { Count, Thread }
+import ./pitch { Count, Length, Thread }
 
 // Prints a wall chart of where to close a lathe's half nuts to catch the same thread again.
 data Options {
@@ -10,6 +10,7 @@ data Options {
   gears: Gears,      // the teeth on one of the dial's gears
   marks: Count,      // how many evenly spaced marks the dial has
   names: Text?,      // what the marks are called, in order, such as 1,1.5,2,2.5
+  travel: Text?,     // the carriage's room, such as 300mm or 12in; longer moves say TOO FAR
   threads: Threads,  // a pitch such as 1.5mm or 13tpi, or 2mm:3 for three starts
 }
 
@@ -18,6 +19,7 @@ Options is cli.Cli {
   gears as "--gear TEETH",
   marks as "--marks COUNT",
   names as "--names LIST",
+  travel as "--travel LENGTH",
   threads as "THREAD"
 }
 
@@ -30,7 +32,13 @@ fn read_lathe(options: Options) -> Lathe {
   drive = pitch.parse_pitch(options.drive)
     else fail mistake("--drive has to be a pitch above zero, such as 6mm, 8tpi or 1/8in")
   names = options.names.map(list => read_names(list, options.marks))
-  Lathe { drive, gears: options.gears, marks: options.marks, names }
+  travel = options.travel.map(text => read_travel(text))
+  Lathe { drive, gears: options.gears, marks: options.marks, names, travel }
+}
+
+fn read_travel(text: Str) -> Length {
+  pitch.parse_length(text)
+    else fail mistake("--travel has to be a length above zero, such as 300mm or 12in")
 }
 
 // A name that could be taken for another mark's would send the tool into the wrong place.

@@ -10,6 +10,7 @@ const named_as_counted_chart: [u8] = embed "../test/charts/named_as_counted.txt"
 const one_mark_chart: [u8] = embed "../test/charts/one_mark.txt"
 const five_starts_chart: [u8] = embed "../test/charts/five_starts.txt"
 const eight_starts_chart: [u8] = embed "../test/charts/eight_starts.txt"
+const travel_chart: [u8] = embed "../test/charts/travel.txt"
 
 fn with_tool(scene: fn()) { scenarios.run(main, autostart: false, scene) }
 
@@ -171,5 +172,30 @@ test "a count that's far too large is refused, and doesn't hang" with scenarios 
   with_tool(() => {
     expect run_command("--drive 6mm --gear 14 {counts}")
       == refusal("--marks times a thread's starts can be at most 1000000")
+  })
+}
+
+test "a move beyond the travel is too far, and one that equals it fits" with scenarios {
+  with_tool(() => {
+    expect run_command("{inch_lathe} --travel 7.5in 1.5mm 1.5mm:3") == printed(travel_chart)
+    expect run_command("{inch_lathe} --travel 190.4999999999999999999999mm 1.5mm").stdout
+      .contains("190.5 mm = 7.5 in\n{" ".repeat(38)}TOO FAR\n")
+  })
+}
+
+test "a top slide setting, a pitch and a lead are never too far" with scenarios {
+  with_tool(() => {
+    text = run_command("--drive 6mm --gear 14 --marks 2 --travel 1mm 2mm:3").stdout
+    (_, some(grooves)) = text.cut_text("GROOVES OF") else panic("it has three starts")
+    expect grooves.contains(" 4 mm\n") and not grooves.contains("TOO FAR")
+  })
+}
+
+test "the travel is one length" with scenarios {
+  with_tool(() => {
+    expect run_command("{inch_lathe} --travel {each("300", "0mm", "-1mm", "8tpi", "''")} 1mm")
+      == refusal("--travel has to be a length above zero, such as 300mm or 12in")
+    expect run_command("{inch_lathe} --travel 1in --travel 1in 1mm")
+      == refusal("--travel was given twice")
   })
 }

@@ -13,6 +13,9 @@ pub table Unit     | symbol: Str {
 // The distance from one groove to the next, in the unit that it was given in.
 pub data Pitch { amount: Fraction, unit: Unit }
 
+// A distance along the bed. It's typed and printed as a pitch is, but never in threads per inch.
+pub type Length = Pitch where it.unit is not :threads_per_inch
+
 // Its grooves are a pitch apart, so each advances by `starts` pitches a turn, which is the lead.
 pub data Thread { pitch: Pitch, starts: Count }
 
@@ -55,6 +58,12 @@ pub fn parse_pitch(text: Str) -> Pitch? {
   none
 }
 
+pub fn parse_length(text: Str) -> Length? {
+  claim if result is some(length) { length.is_typed_as(text) }
+
+  Length.of(try parse_pitch(text))
+}
+
 // Reads a pitch, and then any count of starts after a colon, as in 2mm:3.
 pub fn parse_thread(text: Str) -> Thread? {
   claim if result is some(thread) { thread.is_typed_as(text) }
@@ -74,6 +83,12 @@ pub fn Thread.text(self) -> Text {
   claim @is_printed_as(result)
 
   if @starts == 1 { @pitch.text() } else { "{@pitch.text()}, {@starts} starts" }
+}
+
+// How far this many millimeters go past the length, scaled so that only its sign means anything.
+pub spec fn overrun(length: Length, numerator: Int, denominator: Int) -> Int {
+  tenths = length.amount.numerator.value() * if length.unit is :inches { 254 } else { 10 }
+  10 * numerator * length.amount.denominator.value() - tenths * denominator
 }
 
 // What a machinist calls the unit. It's apart from the table, so that a slip there is caught.

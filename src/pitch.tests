@@ -10,6 +10,10 @@ expect in_millimeters("11.5tpi") == "2 24/115"
 
 expect fraction.parse("2").map(length => millimeters_to_inches(length).text()) == "10/127"
 
+expect parse_length("40.0mm")?.text() == "40 mm"
+expect parse_length("4/3in")?.text() == "1 1/3 in"
+expect parse_length("8tpi") is none
+
 expect parse_thread("2mm")?.text() == "2 mm"
 expect parse_thread("2mm:1")?.text() == "2 mm"
 expect parse_thread("8tpi:3")?.text() == "8 tpi, 3 starts"

@@ -44,6 +44,21 @@ spec fn in_both_units(text: [u8], numerator: Int, denominator: Int) -> Bool {
   }
 }
 
+// The cell is a move of `count` drive pitches. Its last line is TOO FAR if that's beyond the
+// travel, and otherwise it has only the distance.
+spec fn Lathe.shows_distance(self, cell: [Text], drive: Fraction, count: Int) -> Bool {
+  opaque
+
+  if @travel is some(travel)
+      and pitch.overrun(travel, count * drive.numerator.value(), drive.denominator.value()) > 0 {
+    cell.size > 0
+      and cell[cell.size - 1] == "TOO FAR"
+      and shows_length(cell[..cell.size - 1], drive, count)
+  } else {
+    shows_length(cell, drive, count)
+  }
+}
+
 spec fn Lathe.dial(self, teeth: Count) -> Dial { Dial { teeth, marks: @marks } }
 
 spec fn Lathe.name_of(self, mark: Int) -> [u8] {
@@ -108,9 +123,9 @@ spec fn Lathe.shows_gear(self, row: [Cell], teeth: Count, job: Cut) -> Bool {
 }
 
 // The cell is the shortest move that returns to the same groove.
-spec fn shows_repeat(cell: [Text], job: Cut) -> Bool {
+spec fn Lathe.shows_repeat(self, cell: [Text], job: Cut) -> Bool {
   any move: Whole {
-    carriage.is_repeat(job, move.value) and shows_length(cell, job.drive, move.value)
+    carriage.is_repeat(job, move.value) and @shows_distance(cell, job.drive, move.value)
   }
 }
 
@@ -168,18 +183,19 @@ spec fn is_row_engaged(row: [Cell], job: Cut, groove: Int) -> Bool {
     }
 }
 
-spec fn cuts_by_carriage(rows: [Row], job: Cut) -> Bool {
-  rows.size == job.starts and every groove, row in rows { is_row_by_carriage(row, job, groove) }
+spec fn Lathe.cuts_by_carriage(self, rows: [Row], job: Cut) -> Bool {
+  rows.size == job.starts and every groove, row in rows { @is_row_by_carriage(row, job, groove) }
 }
 
-spec fn is_row_by_carriage(row: [Cell], job: Cut, groove: Int) -> Bool {
+spec fn Lathe.is_row_by_carriage(self, row: [Cell], job: Cut, groove: Int) -> Bool {
   is_labeled(row, "By carriage", groove) and any slide in 0..=groove {
-    shows_length(row[3], job.pitch, slide) and shows_move(row[2], job, groove, slide)
+    shows_length(row[3], job.pitch, slide) and @shows_move(row[2], job, groove, slide)
   }
 }
 
-spec fn shows_move(cell: [Text], job: Cut, groove: Int, slide: Int) -> Bool {
+spec fn Lathe.shows_move(self, cell: [Text], job: Cut, groove: Int, slide: Int) -> Bool {
   any move: Whole {
-    carriage.is_exact(job, groove, move.value, slide) and shows_length(cell, job.drive, move.value)
+    carriage.is_exact(job, groove, move.value, slide)
+      and @shows_distance(cell, job.drive, move.value)
   }
 }
