@@ -2,7 +2,7 @@
 // in drive pitches, since the half nuts can't close anywhere else.
 import big { Nat }
 import ./cut { Cut }
-import ./fraction { Positive, natural }
+import ./fraction { Fraction, Positive, divide_up, natural }
 import ./multiples { Whole, fewest_steps, is_period, period_decides }
 import ./route { Route }
 
@@ -22,6 +22,15 @@ pub fn repeat(job: Cut) -> Positive {
 // This move returns to the same groove, and no shorter one does.
 pub spec fn is_repeat(job: Cut, move: Int) -> Bool {
   move > 0 and job.lands_in(move, 0) and every shorter in 1..move { not job.lands_in(shorter, 0) }
+}
+
+// The least multiple of the repeat that covers a pass of this many millimeters.
+pub fn move_back(job: Cut, pass: Fraction) -> Nat {
+  drive_pitches = repeat(job)
+  distance = job.drive.times(drive_pitches)
+  repeats =
+    divide_up(pass.numerator.mul(distance.denominator), pass.denominator.mul(distance.numerator))
+  repeats.mul(drive_pitches)
 }
 
 // Returns where to close the half nuts for each groove, in drive pitches from a place in groove 0.

@@ -1,3 +1,4 @@
+import ./fraction
 import ./helpers { cut_of }
 
 fn repeat_distance(drive: Str, thread: Str) -> Text {
@@ -12,6 +13,17 @@ expect repeat_distance("8tpi", "13tpi") == "25.4"
 expect repeat_distance("8tpi", "1.5mm") == "190.5"  // That is 60 drive pitches, and 127 turns.
 expect repeat_distance("6mm", "20tpi") == "762"
 expect repeat_distance("6tpi", "12tpi") == "4 7/30"
+
+fn distance_back(drive: Str, thread: Str, millimeters: Str) -> Text {
+  job = cut_of(drive, thread)
+  pass = fraction.parse(millimeters) else panic("a test's length is valid")
+  job.drive.times(move_back(job, pass)).text()
+}
+
+expect distance_back("6mm", "2mm:2", "0.001") == "12"
+expect distance_back("6mm", "2mm:2", "48") == "48"
+expect distance_back("6mm", "2mm:2", "48.0000000000000000000000001") == "60"
+expect distance_back("8tpi", "13tpi", "38.1") == "50.8"
 
 // Each groove's drive pitches, plus its top slide's thread pitches.
 fn places(drive: Str, thread: Str) -> Text {

@@ -1,5 +1,6 @@
 // The indicator dial. Its gear meshes with the drive screw, so it moves by a tooth for each drive
 // pitch between where the half nuts would close now and where they closed on the first pass.
+import big { Nat }
 import ./cut { Cut }
 import ./fraction { divide, natural }
 import ./pitch { Count }
@@ -53,6 +54,20 @@ pub fn Dial.safe_marks(self, job: Cut, groove: Int) -> List<Int> {
   }
 
   safe
+}
+
+// Returns the most turns of the spindle from one of groove 0's safe marks to the next, with the
+// carriage standing. The drive screw's thread then passes the dial by a lead for each turn.
+pub fn Dial.longest_wait(self, job: Cut, safe: [Int]) -> Nat {
+  ticks = natural(@widest_gap(safe)).mul(natural(@teeth)).mul(job.drive_ticks())
+  divide(ticks, natural(@marks).mul(natural(job.starts)).mul(job.pitch_ticks())).quotient
+}
+
+// The last of the listed marks is followed by the first, on the dial's next turn.
+fn Dial.widest_gap(self, listed: [Int]) -> Int {
+  var widest = @marks - listed[listed.size - 1] + listed[0]
+  for at in 1..listed.size { widest = max(widest, listed[at] - listed[at - 1]) }
+  widest
 }
 
 // Returns the marks for each groove, or none if no mark works and the drive has to stay engaged.

@@ -54,3 +54,16 @@ fn plan(thread: Str) -> Text? {
 expect plan("5tpi:2") == "[0, 2]+0 [1, 3]+0"
 expect plan("6tpi:4") == "[0, 2]+0 [0, 2]+1 [1, 3]+0 [1, 3]+1"
 expect plan("8tpi:3") is none
+
+fn turns_waited(drive: Str, teeth: Count, marks: Count, thread: Str) -> Text {
+  (fitted, job) = (Dial { teeth, marks }, cut_of(drive, thread))
+  fitted.longest_wait(job, fitted.safe_marks(job, 0)).decimal()
+}
+
+expect turns_waited("6mm", 12, 12, "6mm") == "1"
+expect turns_waited("8tpi", 32, 8, "13tpi") == "13"
+
+// The half nuts can't close on two of the marks.
+expect turns_waited("6mm", 14, 4, "1.5mm") == "28"
+expect turns_waited("6mm", 14, 2, "2mm:2") == "21"  // The other mark is the second groove's.
+expect turns_waited("6mm", Int.max_value(), 1, "0.6mm") == "92233720368547758070"

@@ -23,6 +23,11 @@ pub fn divide(dividend: Nat, divisor: Positive) -> big.NatDivision {
   dividend.div_rem(divisor) else panic("a positive divisor isn't zero")
 }
 
+pub fn divide_up(dividend: Nat, divisor: Positive) -> Nat {
+  division = divide(dividend, divisor)
+  if division.remainder.is_zero() { division.quotient } else { division.quotient.add(natural(1)) }
+}
+
 pub spec fn Fraction.equals(self, numerator: Int, denominator: Int) -> Bool {
   @numerator.value() * denominator == numerator * @denominator.value()
 }
