@@ -5,11 +5,12 @@ import ./carriage
 import ./cut { Cut }
 import ./dial { Dial }
 import ./fraction { Fraction, natural }
+import ./gearing { Gear }
 import ./layout { Cell, Row }
 import ./multiples { Whole }
-import ./pitch { Count, Length, Pitch, Thread }
+import ./pitch { Count, Length, Pitch, Step, Thread }
 
-part reading, proofs/chart
+part job_plan, reading, proofs/chart
 
 pub const any_mark = "any mark"
 pub const keep_engaged = "KEEP THE DRIVE ENGAGED"
@@ -51,8 +52,9 @@ const more_grooves_directions = """
 // memory grow as marks times starts. This is far more than any lathe has, and takes seconds.
 pub const max_marks_times_starts = 1_000_000
 
-pub fn wall_chart(lathe: Lathe, threads: [Thread]) -> Text {
+pub fn wall_chart(lathe: Lathe, threads: [Thread], steps: [Step]) -> Text {
   proved require every thread in threads { lathe.marks * thread.starts <= max_marks_times_starts }
+  proved require every step in steps { threads.has(step.thread) }
 
   // No mark is listed by a number of the chart's own until it has said how to count them.
   claim result.starts_with(
@@ -75,6 +77,7 @@ pub fn wall_chart(lathe: Lathe, threads: [Thread]) -> Text {
   multi_start = threads.filter(thread => thread.starts > 1)
   sections.append(multi_start.map(thread => grooves_table(lathe, thread)))
   if not multi_start.is_empty() { sections.push(more_grooves_directions) }
+  if not steps.is_empty() { sections.push(job_plan(lathe, steps)) }
 
   proof joined_starts_with(sections, opening)
   proof joined_has_each(sections)

@@ -93,7 +93,9 @@ fn Prospect.beats(self, other: Prospect, fitted: Count?) -> Bool {
   if mine != theirs { mine < theirs } else { @waits.compare(other.waits) < 0 }
 }
 
-// Fitting the first gear isn't a change.
 fn Prospect.changes_from(self, fitted: Count?) -> Int {
-  if fitted is none or fitted == @teeth { @changes } else { @changes + 1 }
+  if is_change(fitted, @teeth) { @changes + 1 } else { @changes }
 }
+
+// Fitting the first gear isn't a change.
+pub fn is_change(fitted: Count?, teeth: Count) -> Bool { fitted is not none and fitted != teeth }

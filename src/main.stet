@@ -2,7 +2,7 @@ import cli
 import io
 import unicode
 import ./chart { Lathe, MarkName }
-import ./pitch { Count, Length, Thread }
+import ./pitch { Count, Length, Step, Thread }
 
 // Prints a wall chart of where to close a lathe's half nuts to catch the same thread again.
 data Options {
@@ -78,20 +78,39 @@ fn is_gap(c: Char) -> Bool { c.is_space() or c == '\u{2800}' }
 fn is_unprintable(c: Char) -> Bool { c.is_unsafe_to_print() or unicode.is_default_ignorable(c) }
 
 fn read_thread(text: Str) -> Thread {
-  pitch.parse_thread(text)
+  (thread, _) = text.cut('@')
+  pitch.parse_thread(thread)
     else fail mistake("{text} isn't a thread, such as 1.5mm, 13tpi, 1/8in or 2mm:3")
+}
+
+// Returns none for a thread that has no pass length, which is only charted.
+fn read_pass(text: Str, travel: Length?) -> Length? {
+  (_, length) = text.cut('@')
+  pass = pitch.parse_length(try length)
+    else fail mistake("{text} needs a length above zero after the @, such as 40mm or 1.5in")
+  if travel is some(room) and pass.millimeters().exceeds(room.millimeters()) {
+    fail mistake("{text} has a pass that's longer than --travel")
+  }
+
+  pass
 }
 
 fn requested_chart() -> Text {
   // A second --drive or --marks is a slip, and a chart for the wrong one would ruin parts.
   options = cli.read<Options>("threadchart", reject_repeats: true)
   lathe = read_lathe(options)
-  threads = options.threads.map(text => read_thread(text))
+  var threads = List<Thread>(), steps = List<Step>()
+  for text in options.threads {
+    thread = read_thread(text)
+    if read_pass(text, lathe.travel) is some(pass) { steps.push(Step { thread, pass }) }
+    threads.push(thread)
+  }
+
   if threads.any(thread => thread.starts > chart.max_marks_times_starts / lathe.marks) {
     fail mistake("--marks times a thread's starts can be at most {chart.max_marks_times_starts}")
   }
 
-  chart.wall_chart(lathe, threads)
+  chart.wall_chart(lathe, threads, steps)
 }
 
 fn main() -> u8 {

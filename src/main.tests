@@ -11,6 +11,8 @@ const one_mark_chart: [u8] = embed "../test/charts/one_mark.txt"
 const five_starts_chart: [u8] = embed "../test/charts/five_starts.txt"
 const eight_starts_chart: [u8] = embed "../test/charts/eight_starts.txt"
 const travel_chart: [u8] = embed "../test/charts/travel.txt"
+const inch_job_chart: [u8] = embed "../test/charts/inch_job.txt"
+const starts_job_chart: [u8] = embed "../test/charts/starts_job.txt"
 
 fn with_tool(scene: fn()) { scenarios.run(main, autostart: false, scene) }
 
@@ -197,5 +199,32 @@ test "the travel is one length" with scenarios {
       == refusal("--travel has to be a length above zero, such as 300mm or 12in")
     expect run_command("{inch_lathe} --travel 1in --travel 1in 1mm")
       == refusal("--travel was given twice")
+  })
+}
+
+test "the threads that have a pass length are the job's steps" with scenarios {
+  lathe = "{inch_lathe} --gear 16 --names 1,1.5,2,2.5,3,3.5,4,4.5 --travel 50.8mm"
+  with_tool(() => {
+    expect run_command("{lathe} 13tpi@1.5in 12tpi 11tpi@2in") == printed(inch_job_chart)
+  })
+}
+
+test "a step has a row for every groove, even if no mark works" with scenarios {
+  lathe = "--drive 6mm --gear 12 --marks 12 --travel 100mm"
+  with_tool(() => {
+    expect run_command("{lathe} 1.75mm:2@90mm 6mm@1/2in 3mm:4@96mm") == printed(starts_job_chart)
+  })
+}
+
+test "a step needs a thread, and a length that fits the travel" with scenarios {
+  lathe = "--drive 6mm --gear 14 --marks 2"
+  step = each("1.5mm@8tpi", "1.5mm@", "1.5mm@40", "1.5mm@0mm", "2mm@40mm:2", "2mm@4mm@4mm")
+  with_tool(() => {
+    expect run_command("{lathe} {step}")
+      == refusal("\"{step}\" needs a length above zero after the @, such as 40mm or 1.5in")
+    expect run_command("{lathe} 2@40mm")
+      == refusal("\"2@40mm\" isn't a thread, such as 1.5mm, 13tpi, 1/8in or 2mm:3")
+    expect run_command("{lathe} --travel 1in 1.5mm@25.401mm")
+      == refusal("\"1.5mm@25.401mm\" has a pass that's longer than --travel")
   })
 }

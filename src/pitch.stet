@@ -19,6 +19,9 @@ pub type Length = Pitch where it.unit is not :threads_per_inch
 // Its grooves are a pitch apart, so each advances by `starts` pitches a turn, which is the lead.
 pub data Thread { pitch: Pitch, starts: Count }
 
+// A thread of a job, and how far the carriage goes in one pass of it.
+pub data Step { thread: Thread, pass: Length }
+
 pub fn Pitch.millimeters(self) -> Fraction {
   // An inch is exactly 25.4 mm.
   claim match @unit {

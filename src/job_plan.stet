@@ -1,0 +1,75 @@
+// Words the plan of a job, which follows the chart.
+part of chart
+
+const step_titles: [Str] = ["Groove", "Safe marks", "Top slide"]
+
+const move_back_directions =
+  "MOVE BACK: In place of the marks, and only with the spindle stopped.\n"
+
+fn job_plan(lathe: Lathe, steps: [Step]) -> Text {
+  var sections = List<Text>(), fitted: Count? = none, changes = 0
+  for at, choice in chosen_gears(lathe, steps) {
+    sections.push("STEP {at + 1}: {step_section(lathe, steps[at], choice, fitted)}")
+    if choice is some(gear) {
+      if gearing.is_change(fitted, gear.teeth) { changes += 1 }
+      fitted = gear.teeth
+    }
+  }
+
+  totals = "{counted(natural(steps.size), "step")}, {counted(natural(changes), "gear change")}"
+  "JOB PLAN: {totals}\n\n{sections.join("\n")}\n{move_back_directions}"
+}
+
+fn chosen_gears(lathe: Lathe, steps: [Step]) -> List<Gear?> {
+  gearing.choose(
+    steps.map(
+      step => gearing.candidates(lathe.gears, lathe.marks, Cut.new(lathe.drive, step.thread))
+    )
+  )
+}
+
+// `fitted` is the gear that the earlier steps left on.
+fn step_section(lathe: Lathe, step: Step, choice: Gear?, fitted: Count?) -> Text {
+  """
+    {step.thread.text()}
+    Pass length   {step.pass.text()}
+    Gear          {gear_words(choice, fitted)}
+    Longest wait  {wait_words(choice)}
+    Move back     {move_back_cell(lathe, step).join(" ")}
+
+    {step_table(step_rows(lathe, step.thread, choice))}
+    """
+}
+
+fn gear_words(choice: Gear?, fitted: Count?) -> Text {
+  gear = choice else return "-"
+  if fitted is none { return "fit {gear.teeth}" }
+
+  if fitted == gear.teeth { "keep {gear.teeth}" } else { "change to {gear.teeth}" }
+}
+
+fn wait_words(choice: Gear?) -> Text {
+  gear = choice else return "-"
+  counted(gear.wait, "spindle turn")
+}
+
+fn move_back_cell(lathe: Lathe, step: Step) -> Cell {
+  job = Cut.new(lathe.drive, step.thread)
+  move_cell(lathe, step.thread, job.drive, carriage.move_back(job, step.pass.millimeters()))
+}
+
+// Returns the chosen method's rows from the thread's table of grooves.
+fn step_rows(lathe: Lathe, thread: Thread, choice: Gear?) -> List<Row> {
+  job = Cut.new(lathe.drive, thread)
+  gear = choice else return rows_engaged(lathe, thread, job)
+  rows_by_marks(lathe, thread, job, gear.teeth) else panic("a candidate has a safe mark")
+}
+
+// A step has only one method, so that column is left out.
+fn step_table(rows: [Row]) -> Text {
+  layout.ruled_table(step_titles, rows.map(row => copy row[1..]))
+}
+
+fn counted(count: Nat, noun: Str) -> Text {
+  "{count.decimal()} {noun}{if count == natural(1) { "" } else { "s" }}"
+}
