@@ -25,6 +25,7 @@ pub data Lathe {
   marks: Count,
   names: List<MarkName>?,  // Without names, the marks are numbered from 1.
   travel: Length?,         // Without it, no move is too far.
+  rpm: Count?,             // Without it, a wait is only given in turns.
 } where if names is some(listed) { listed.size == marks } else { true }
 
 fn Lathe.mark_name(self, mark: Int) -> Text {

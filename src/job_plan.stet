@@ -34,7 +34,7 @@ fn step_section(lathe: Lathe, step: Step, choice: Gear?, fitted: Count?) -> Text
     {step.thread.text()}
     Pass length   {step.pass.text()}
     Gear          {gear_words(choice, fitted)}
-    Longest wait  {wait_words(choice)}
+    Longest wait  {wait_words(choice, lathe.rpm)}
     Move back     {move_back_cell(lathe, step).join(" ")}
 
     {step_table(step_rows(lathe, step.thread, choice))}
@@ -48,9 +48,12 @@ fn gear_words(choice: Gear?, fitted: Count?) -> Text {
   if fitted == gear.teeth { "keep {gear.teeth}" } else { "change to {gear.teeth}" }
 }
 
-fn wait_words(choice: Gear?) -> Text {
+fn wait_words(choice: Gear?, rpm: Count?) -> Text {
   gear = choice else return "-"
-  counted(gear.wait, "spindle turn")
+  turns = counted(gear.wait, "spindle turn")
+  speed = rpm else return turns
+  seconds = fraction.divide_up(gear.wait.mul(natural(60)), natural(speed))
+  "{turns} (about {seconds.decimal()} s)"
 }
 
 fn move_back_cell(lathe: Lathe, step: Step) -> Cell {

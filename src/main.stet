@@ -11,6 +11,7 @@ data Options {
   marks: Count,      // how many evenly spaced marks the dial has
   names: Text?,      // what the marks are called, in order, such as 1,1.5,2,2.5
   travel: Text?,     // the carriage's room, such as 300mm or 12in; longer moves say TOO FAR
+  rpm: Count?,       // the spindle's speed, to give a job's waits in seconds too
   threads: Threads,  // a pitch such as 1.5mm or 13tpi, or 2mm:3 for three starts
 }
 
@@ -20,6 +21,7 @@ Options is cli.Cli {
   marks as "--marks COUNT",
   names as "--names LIST",
   travel as "--travel LENGTH",
+  rpm as "--rpm COUNT",
   threads as "THREAD"
 }
 
@@ -33,7 +35,7 @@ fn read_lathe(options: Options) -> Lathe {
     else fail mistake("--drive has to be a pitch above zero, such as 6mm, 8tpi or 1/8in")
   names = options.names.map(list => read_names(list, options.marks))
   travel = options.travel.map(text => read_travel(text))
-  Lathe { drive, gears: options.gears, marks: options.marks, names, travel }
+  Lathe { drive, gears: options.gears, marks: options.marks, names, travel, rpm: options.rpm }
 }
 
 fn read_travel(text: Str) -> Length {
@@ -104,6 +106,10 @@ fn requested_chart() -> Text {
     thread = read_thread(text)
     if read_pass(text, lathe.travel) is some(pass) { steps.push(Step { thread, pass }) }
     threads.push(thread)
+  }
+
+  if lathe.rpm is not none and steps.is_empty() {
+    fail mistake("--rpm needs a thread with a pass length, such as 2mm@40mm")
   }
 
   if threads.any(thread => thread.starts > chart.max_marks_times_starts / lathe.marks) {

@@ -13,6 +13,8 @@ const eight_starts_chart: [u8] = embed "../test/charts/eight_starts.txt"
 const travel_chart: [u8] = embed "../test/charts/travel.txt"
 const inch_job_chart: [u8] = embed "../test/charts/inch_job.txt"
 const starts_job_chart: [u8] = embed "../test/charts/starts_job.txt"
+const one_step_chart: [u8] = embed "../test/charts/one_step.txt"
+const six_steps_chart: [u8] = embed "../test/charts/six_steps.txt"
 
 fn with_tool(scene: fn()) { scenarios.run(main, autostart: false, scene) }
 
@@ -226,5 +228,31 @@ test "a step needs a thread, and a length that fits the travel" with scenarios {
       == refusal("\"2@40mm\" isn't a thread, such as 1.5mm, 13tpi, 1/8in or 2mm:3")
     expect run_command("{lathe} --travel 1in 1.5mm@25.401mm")
       == refusal("\"1.5mm@25.401mm\" has a pass that's longer than --travel")
+  })
+}
+
+test "a gear that needs no top slide wins, and its wait is rounded up" with scenarios {
+  with_tool(() => {
+    expect run_command("--drive 6mm --gear 16 --gear 14 --marks 2 --rpm 120 2mm:2@40mm")
+      == printed(one_step_chart)
+  })
+}
+
+test "a gear is chosen for later steps too, and stays on where no mark works" with scenarios {
+  lathe = "--drive 6mm --gear 14 --gear 16 --gear 20 --marks 2 --travel 300mm --rpm 100"
+  steps = "1.5mm@30mm 1.25mm@31mm 19tpi@15mm 0.8mm@12mm 1mm@10mm 1.75mm@42mm"
+  with_tool(() => {
+    expect run_command("{lathe} {steps}") == printed(six_steps_chart)
+  })
+}
+
+test "the speed is one whole number, and needs a step" with scenarios {
+  lathe = "--drive 6mm --gear 14 --marks 2"
+  with_tool(() => {
+    expect run_command("{lathe} --rpm 120 1.5mm")
+      == refusal("--rpm needs a thread with a pass length, such as 2mm@40mm")
+    expect run_command("{lathe} --rpm 0 1mm@9mm") == refusal("--rpm must be at least 1")
+    expect run_command("{lathe} --rpm 1.5 1mm@9mm") == refusal("--rpm has to be an integer")
+    expect run_command("{lathe} --rpm 60 --rpm 60 1mm@9mm") == refusal("--rpm was given twice")
   })
 }
