@@ -5,6 +5,8 @@ The model shares nothing with the program. It tries each mark on several turns o
 finds distances by moving a drive pitch at a time.
 """
 import collections
+import itertools
+import math
 import os
 import random
 import re
@@ -19,12 +21,14 @@ PITCHES = ["0.5mm", "0.7mm", "1mm", "1.25mm", "1.5mm", "1.75mm", "2mm", "3mm", "
            "2.25tpi", "6tpi", "8tpi", "10tpi", "11.5tpi", "12tpi", "13tpi", "3/16in", "0.2in"]
 GEARS = [1, 14, 15, 16, 18, 20, 21, 24, 30, 32, 35, 40, 48, 60, 127]
 MARKS = [1, 2, 3, 4, 5, 6, 7, 8, 12, 20, 60]
+LENGTHS = ["0.5mm", "6mm", "12mm", "1/2in", "25.4mm", "1in", "31mm", "42mm", "2in", "300mm"]
 STARTS = [1, 1, 2, 3, 4, 6]
 # The numbers are here so that a mark's name may be another mark's position.
 NAMES = [*map(str, range(61)), *"ABCDEFいろはにほへと甲乙丙丁",
          "1½", "2.5", "long line", "赤 1", "any"]
 
 seen = collections.Counter()
+seen_in_jobs = collections.Counter()
 
 
 def millimeters(pitch):
@@ -90,9 +94,10 @@ def title_of(pitch):
 class Job:
     """One thread on the model lathe."""
 
-    def __init__(self, drive, gears, names, pitch, starts):
+    def __init__(self, drive, gears, names, travel, pitch, starts, length=None):
         self.drive, self.pitch = millimeters(drive), millimeters(pitch)
         self.names, self.starts, self.lead = names, starts, starts * self.pitch
+        self.room, self.length = millimeters(travel) if travel else math.inf, length
         self.is_metric = drive.endswith("mm") and pitch.endswith("mm")
         self.title = title_of(pitch) + (f", {starts} starts" if starts > 1 else "")
         self.useful_gears = [teeth for teeth in gears if self.safe_marks(teeth, 0)]
@@ -121,6 +126,30 @@ class Job:
     def distance(self, cell):
         return read_distance(cell, self.is_metric)
 
+    def move(self, cell):
+        """Returns a carriage move's distance, having checked its warning against the travel."""
+        is_flagged = cell[-1] == "TOO FAR"
+        length = self.distance(cell[:-1] if is_flagged else cell)
+        assert is_flagged == (length > self.room)
+        if length >= self.room:
+            seen_in_jobs["too far" if is_flagged else "just fits"] += 1
+        return length
+
+    def longest_wait(self, teeth):
+        """Watches two turns of the dial, and counts the spindle's between its safe marks."""
+        safe = self.safe_marks(teeth, 0)
+        turns = [mark * teeth * self.drive / len(self.names) / self.lead
+                 for mark, name in enumerate(self.names * 2) if name in safe]
+        return max(later - earlier for earlier, later in zip(turns, turns[1:]))
+
+    def candidates(self):
+        """Returns each candidate's longest wait, by its teeth."""
+        slid = {teeth: sum(not self.safe_marks(teeth, groove) for groove in range(self.starts))
+                for teeth in self.useful_gears}
+        seen_in_jobs["a gear left more to the top slide"] += len(set(slid.values())) > 1
+        return {teeth: self.longest_wait(teeth) for teeth in slid
+                if slid[teeth] == min(slid.values())}
+
     def check_marks(self, cell, safe):
         if safe == self.names and len(safe) > 1:
             assert cell == ["any mark"]
@@ -137,7 +166,7 @@ class Job:
                 self.check_marks(row[1], self.safe_marks(teeth, 0))
         else:
             assert [row[:2] for row in rows] == [[["-"], [KEEP_ENGAGED]]]
-        assert self.distance(rows[0][2]) == self.repeat
+        assert self.move(rows[0][2]) == self.repeat
         assert not any(row[2] for row in rows[1:])
 
     def check_grooves(self, heading, table):
@@ -162,20 +191,77 @@ class Job:
             assert slide == self.least_slide(lambda by: self.lands(0, groove, by))
         elif method == "By carriage":
             assert slide == self.least_slide(lambda by: self.shortest_move(groove, by) is not None)
-            assert self.distance(place) == self.shortest_move(groove, slide)
-            assert self.lands(self.distance(place), groove, slide)
+            assert self.move(place) == self.shortest_move(groove, slide)
+            assert self.lands(self.move(place), groove, slide)
         else:
             teeth = int(method.split()[-1])
             assert slide == self.least_slide(lambda by: self.safe_marks(teeth, groove, by))
             self.check_marks(place, self.safe_marks(teeth, groove, slide))
         seen[method.split(",")[0], "with the top slide" if slide else "alone"] += 1
 
+    def check_step(self, lines, table, teeth, rpm):
+        wait = "-"
+        if teeth:
+            turns = self.longest_wait(teeth)
+            wait = counted(turns, "spindle turn")
+            wait += f" (about {math.ceil(turns * 60 / rpm)} s)" if rpm else ""
+        assert len(lines) == 5 and lines[1] == f"Pass length   {title_of(self.length)}"
+        assert lines[3] == f"Longest wait  {wait}"
 
-def check(drive, gears, marks, threads, given_names=None):
+        cell = re.fullmatch(r"Move back     (\S.*?)(?: (TOO FAR))?", lines[4]).groups()
+        move = self.move([part for part in cell if part])
+        assert self.lands(move, 0) and move - self.repeat < millimeters(self.length) <= move
+
+        rows = read_table(table, ["Groove", "Safe marks", "Top slide"])
+        assert [row[0] for row in rows] == [[str(groove + 1)] for groove in range(self.starts)]
+        method = f"Marks, gear {teeth}" if teeth else "No mark works"
+        for groove, (_, place, slide) in enumerate(rows):
+            self.check_groove(method, groove, place, self.distance(slide))
+
+
+def counted(count, noun):
+    return f"{count} {noun}" + ("" if count == 1 else "s")
+
+
+def check_plan(sections, steps, gears, rpm):
+    """Tries every choice among the candidates, and expects the best."""
+    waits = [step.candidates() for step in steps]
+
+    def cost(plan):
+        used = [teeth for teeth in plan if teeth]
+        return (sum(before != after for before, after in zip(used, used[1:])),
+                sum(wait[teeth] for wait, teeth in zip(waits, plan) if teeth),
+                [gears.index(teeth) for teeth in used])
+
+    plan = min(itertools.product(*(wait or [None] for wait in waits)), key=cost)
+    title, *body, last = sections
+    changes = counted(cost(plan)[0], "gear change")
+    assert title == f"JOB PLAN: {counted(len(steps), 'step')}, {changes}"
+    assert last == "MOVE BACK: In place of the marks, and only with the spindle stopped.\n"
+    assert len(body) == 2 * len(steps)
+
+    fitted = None
+    for at, (step, teeth) in enumerate(zip(steps, plan)):
+        verb = "fit" if not fitted else "keep" if fitted == teeth else "change to"
+        lines = body[2 * at].splitlines()
+        assert lines[0] == f"STEP {at + 1}: {step.title}"
+        assert lines[2] == "Gear          " + (f"{verb} {teeth}" if teeth else "-")
+        step.check_step(lines, body[2 * at + 1], teeth, rpm)
+        seen_in_jobs[verb if teeth else "no gear"] += 1
+        fitted = teeth or fitted
+
+
+def thread_argument(pitch, starts, length=None):
+    return f"{pitch}:{starts}" + (f"@{length}" if length else "")
+
+
+def check(drive, gears, marks, threads, given_names=None, travel=None, rpm=None):
     arguments = ["--drive", drive, "--marks", str(marks)]
-    arguments += [f"{pitch}:{starts}" for pitch, starts in threads]
+    arguments += [thread_argument(*thread) for thread in threads]
     arguments += [f"--gear={teeth}" for teeth in gears]
     arguments += ["--names", ",".join(given_names)] if given_names else []
+    arguments += ["--travel", travel] if travel else []
+    arguments += ["--rpm", str(rpm)] if rpm else []
     print(ascii(arguments))
     chart = subprocess.check_output([os.environ["PROGRAM"], *arguments], encoding="utf-8")
     _, heading, *sections = chart.split("\n\n")
@@ -190,15 +276,23 @@ def check(drive, gears, marks, threads, given_names=None):
     assert heading.splitlines() == [
         f"Drive screw  {title_of(drive)}",
         f"Dial         {dial}" + (f": {', '.join(names)}" if given_names else ""),
-        f"Dial gears   {', '.join(map(str, gears))} teeth"]
+        f"Dial gears   {', '.join(map(str, gears))} teeth",
+        *([f"Travel       {title_of(travel)}"] if travel else [])]
     assert f"take the first pass on mark {names[0]}. " in directions
+    warning = "TOO FAR: The carriage has no room for this move. Don't use it."
+    assert directions.splitlines()[6:] == ([warning] if travel else [])
 
-    jobs = [Job(drive, gears, names, pitch, starts) for pitch, starts in threads]
+    jobs = [Job(drive, gears, names, travel, *thread) for thread in threads]
     titles = ["Thread", "Gear", "Safe marks", "Carriage distance"]
     groups = split_at_titles(read_table(table, titles))
     assert len(groups) == len(jobs)
     for job, (title, rows) in zip(jobs, groups):
         job.check_same_groove(title, rows)
+
+    if steps := [job for job in jobs if job.length]:
+        start = len(rest) - 2 * len(steps) - 2
+        check_plan(rest[start:], steps, gears, rpm)
+        del rest[start:]
 
     multi_start = [job for job in jobs if job.starts > 1]
     if multi_start:
@@ -233,3 +327,22 @@ for starts in range(1, 101):
 
 # Each of three ways to list marks came up, and each of three methods with and without the slide.
 assert len(seen) == 9 and min(seen.values()) >= 20, seen
+
+# Jobs of up to six steps, among threads that are only charted. Gears may repeat here too.
+for _ in range(400):
+    marks, travel = choose.choice(MARKS[:-2]), choose.choice([*LENGTHS, None, None, None])
+    lengths = [each for each in LENGTHS if not travel or millimeters(each) <= millimeters(travel)]
+    threads = [(*some_thread(), choose.choice(lengths)) for _ in range(choose.randint(0, 6))]
+    rpm = choose.choice([None, 1, 60, 97, 2000]) if threads else None
+    threads.insert(choose.randint(0, len(threads)), some_thread())
+    check(choose.choice(DRIVES), choose.choices(GEARS, k=choose.randint(1, 5)), marks, threads,
+          choose.sample(NAMES, marks) if choose.random() < 0.5 else None, travel, rpm)
+
+# Most of those steps have no safe mark. Metric threads on a metric drive make the gears compete.
+METRIC = [pitch for pitch in PITCHES if pitch.endswith("mm")]
+for _ in range(100):
+    check("6mm", choose.sample(GEARS, 5), choose.choice(MARKS[:4]),
+          [(choose.choice(METRIC), choose.choice(STARTS), "31mm") for _ in range(6)])
+
+# Each of four Gear lines came up, a move at the travel and beyond it, and a gear that's ruled out.
+assert len(seen_in_jobs) == 7 and min(seen_in_jobs.values()) >= 20, seen_in_jobs
