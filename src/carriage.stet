@@ -26,11 +26,20 @@ pub spec fn is_repeat(job: Cut, move: Int) -> Bool {
 
 // The least multiple of the repeat that covers a pass of this many millimeters.
 pub fn move_back(job: Cut, pass: Fraction) -> Nat {
+  claim result.value() % repeat(job).value() == 0 and job.lands_in(result.value(), 0)
+  claim covers(job, result.value(), pass)
+    and not covers(job, result.value() - repeat(job).value(), pass)
+
   drive_pitches = repeat(job)
   distance = job.drive.times(drive_pitches)
   repeats =
     divide_up(pass.numerator.mul(distance.denominator), pass.denominator.mul(distance.numerator))
   repeats.mul(drive_pitches)
+}
+
+pub spec fn covers(job: Cut, move: Int, pass: Fraction) -> Bool {
+  move * job.drive.numerator.value() * pass.denominator.value()
+    >= pass.numerator.value() * job.drive.denominator.value()
 }
 
 // Returns where to close the half nuts for each groove, in drive pitches from a place in groove 0.

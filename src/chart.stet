@@ -319,7 +319,7 @@ fn move_cell(lathe: Lathe, thread: Thread, drive: Fraction, count: Nat) -> Cell 
   var cell = distance_cell(lathe, thread, drive, count)
   if lathe.travel is some(travel)
       and not count.is_zero()
-      and drive.times(count).exceeds(travel.millimeters()) {
+      and not pitch.fits(drive.times(count), travel) {
     cell.push(too_far)
   }
 

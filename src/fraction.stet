@@ -24,6 +24,10 @@ pub fn divide(dividend: Nat, divisor: Positive) -> big.NatDivision {
 }
 
 pub fn divide_up(dividend: Nat, divisor: Positive) -> Nat {
+  claim (result.value() - 1) * divisor.value()
+    < dividend.value()
+    <= result.value() * divisor.value()
+
   division = divide(dividend, divisor)
   if division.remainder.is_zero() { division.quotient } else { division.quotient.add(natural(1)) }
 }

@@ -57,8 +57,27 @@ fn wait_words(choice: Gear?, rpm: Count?) -> Text {
 }
 
 fn move_back_cell(lathe: Lathe, step: Step) -> Cell {
+  spec asked = Cut.new(lathe.drive, step.thread)
+  claim lathe.shows_move_back(result, asked, step.pass)
+
   job = Cut.new(lathe.drive, step.thread)
-  move_cell(lathe, step.thread, job.drive, carriage.move_back(job, step.pass.millimeters()))
+  pass = step.pass.millimeters()
+  move = carriage.move_back(job, pass)
+  spec repeat = carriage.repeat(job).value()
+  proof pitch.overrun_in_millimeters(
+    step.pass,
+    pass,
+    move.value() * job.drive.numerator.value(),
+    job.drive.denominator.value(),
+  )
+  proof pitch.overrun_in_millimeters(
+    step.pass,
+    pass,
+    (move.value() - repeat) * job.drive.numerator.value(),
+    job.drive.denominator.value(),
+  )
+  prove is_move_back(job, step.pass, move.value())
+  move_cell(lathe, step.thread, job.drive, move)
 }
 
 // Returns the chosen method's rows from the thread's table of grooves.

@@ -90,7 +90,7 @@ fn read_pass(text: Str, travel: Length?) -> Length? {
   (_, length) = text.cut('@')
   pass = pitch.parse_length(try length)
     else fail mistake("{text} needs a length above zero after the @, such as 40mm or 1.5in")
-  if travel is some(room) and pass.millimeters().exceeds(room.millimeters()) {
+  if travel is some(room) and not pitch.fits(pass.millimeters(), room) {
     fail mistake("{text} has a pass that's longer than --travel")
   }
 

@@ -1,6 +1,8 @@
 // Pitches in millimeters, inches or threads per inch, and threads with one start or several.
 import ./fraction { Fraction, natural }
 
+part proofs/pitch
+
 pub type Count = Int where it >= 1
 
 // A unit's symbol is what follows the number, in an argument and on the chart.
@@ -36,6 +38,20 @@ pub fn Pitch.millimeters(self) -> Fraction {
     :inches => inches_to_millimeters(@amount)
     :threads_per_inch => inches_to_millimeters(@amount.reciprocal())
   }
+}
+
+// A distance that's exactly as long as the room fits.
+pub fn fits(millimeters: Fraction, room: Length) -> Bool {
+  claim result
+    == (overrun(room, millimeters.numerator.value(), millimeters.denominator.value()) <= 0)
+
+  proof overrun_in_millimeters(
+    room,
+    room.millimeters(),
+    millimeters.numerator.value(),
+    millimeters.denominator.value(),
+  )
+  not millimeters.exceeds(room.millimeters())
 }
 
 fn inches_to_millimeters(inches: Fraction) -> Fraction {

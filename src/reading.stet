@@ -199,3 +199,24 @@ spec fn Lathe.shows_move(self, cell: [Text], job: Cut, groove: Int, slide: Int) 
       and @shows_distance(cell, job.drive, move.value)
   }
 }
+
+spec fn Lathe.shows_move_back(self, cell: [Text], job: Cut, pass: Length) -> Bool {
+  opaque
+
+  any move: Whole {
+    is_move_back(job, pass, move.value) and @shows_distance(cell, job.drive, move.value)
+  }
+}
+
+// The move returns to the same groove and covers the pass. A carriage distance less wouldn't.
+spec fn is_move_back(job: Cut, pass: Length, move: Int) -> Bool {
+  job.lands_in(move, 0) and covers_pass(job, pass, move) and any repeat: Whole {
+    carriage.is_repeat(job, repeat.value)
+      and move % repeat.value == 0
+      and not covers_pass(job, pass, move - repeat.value)
+  }
+}
+
+spec fn covers_pass(job: Cut, pass: Length, move: Int) -> Bool {
+  pitch.overrun(pass, move * job.drive.numerator.value(), job.drive.denominator.value()) >= 0
+}
