@@ -4,6 +4,8 @@ import ./cut { Cut }
 import ./dial { Dial }
 import ./pitch { Count }
 
+part proofs/gearing
+
 // A gear that has a safe mark for a step.
 pub data Gear {
   teeth: Count,
@@ -33,9 +35,15 @@ data Prospect { teeth: Count, changes: Int, waits: Nat }
 // Takes each step's candidates, and returns the one that's chosen. That's none for a step that has
 // no candidate, which leaves the fitted gear on.
 pub fn choose(steps: [List<Gear>]) -> List<Gear?> {
+  claim is_best_plan(steps, result)
+
   ahead = look_ahead(steps)
   var plan = List<Gear?>(), fitted: Count? = none
   for at, step in steps {
+    invariant plan.size == at and fitted == left_on(plan, at)
+    invariant takes_cheapest(steps, ahead, plan)
+
+    proof one_more_step(steps, ahead, plan)
     if step.is_empty() {
       plan.push(none)
       continue
@@ -46,14 +54,77 @@ pub fn choose(steps: [List<Gear>]) -> List<Gear?> {
     fitted = chosen.teeth
   }
 
+  proof cheapest_is_best(steps, ahead, plan)
   plan
+}
+
+pub spec fn is_best_plan(steps: [List<Gear>], plan: [Gear?]) -> Bool {
+  opaque
+
+  is_plan(steps, plan) and every other: List<Gear?> {
+    if is_plan(steps, other) { is_no_worse(steps, plan, other) }
+  }
+}
+
+// It has one of the candidates for each step that has any.
+pub spec fn is_plan(steps: [List<Gear>], plan: [Gear?]) -> Bool {
+  plan.size == steps.size and every at, choice in plan {
+    if choice is some(gear) { steps[at].has(gear) } else { steps[at].size == 0 }
+  }
+}
+
+// Fewer changes win, then less waiting, and then the earlier gear where the plans first differ.
+spec fn is_no_worse(steps: [List<Gear>], plan: [Gear?], other: [Gear?]) -> Bool {
+  if changes_from(plan, 0) != changes_from(other, 0) {
+    return changes_from(plan, 0) < changes_from(other, 0)
+  }
+
+  if waits_from(plan, 0) != waits_from(other, 0) {
+    return waits_from(plan, 0) < waits_from(other, 0)
+  }
+
+  plan.size == steps.size and other.size == steps.size and every at, step in steps {
+    if plan[..at] == other[..at] { position(step, plan[at]) <= position(step, other[at]) }
+  }
+}
+
+spec fn position(step: [Gear], choice: Gear?) -> Int {
+  if choice is some(gear) and step.find(gear) is some(at) { at } else { step.size }
+}
+
+// The gear of the last step before this one that had a gear.
+pub spec fn left_on(plan: [Gear?], at: Int) -> Count? {
+  if not (0 < at <= plan.size) { return none }
+
+  if plan[at - 1] is some(gear) { gear.teeth } else { left_on(plan, at - 1) }
+}
+
+pub spec fn changes_from(plan: [Gear?], at: Int) -> Int {
+  decreases plan.size - at
+
+  if not (0 <= at < plan.size) { return 0 }
+
+  is_swapped = plan[at] is some(gear) and left_on(plan, at) is some(teeth) and teeth != gear.teeth
+  changes_from(plan, at + 1) + if is_swapped { 1 } else { 0 }
+}
+
+spec fn waits_from(plan: [Gear?], at: Int) -> Int {
+  decreases plan.size - at
+
+  if not (0 <= at < plan.size) { return 0 }
+
+  waits_from(plan, at + 1) + if plan[at] is some(gear) { gear.wait.value() } else { 0 }
 }
 
 // Works back from the end of the job, where there are no prospects. A step has one for each of its
 // candidates, or else those of the step after it.
 fn look_ahead(steps: [List<Gear>]) -> List<List<Prospect>> {
+  claim looks_ahead(steps, result, 0)
+
   var ahead = List.filled(steps.size + 1, List<Prospect>())
   for at in reverse 0..steps.size {
+    invariant looks_ahead(steps, ahead, at)
+
     next = ahead[at + 1]
     ahead[at] = if steps[at].is_empty() {
       next
@@ -66,6 +137,8 @@ fn look_ahead(steps: [List<Gear>]) -> List<List<Prospect>> {
 }
 
 fn prospect(gear: Gear, next: [Prospect]) -> Prospect {
+  claim is_prospect(result, gear, next)
+
   if next.is_empty() {
     return Prospect { teeth: gear.teeth, changes: 0, waits: gear.wait }
   }
@@ -73,15 +146,20 @@ fn prospect(gear: Gear, next: [Prospect]) -> Prospect {
   best = next[cheapest(next, gear.teeth)]
   Prospect {
     teeth: gear.teeth,
-    changes: best.changes_from(gear.teeth),
+    changes: best.changes_with(gear.teeth),
     waits: gear.wait.add(best.waits),
   }
 }
 
 // Returns the position of the first prospect that no other beats.
 fn cheapest(prospects: [Prospect], fitted: Count?) -> Int {
+  require prospects.size > 0
+  claim result == first_best(prospects, fitted, prospects.size)
+
   var best = 0
   for at in 1..prospects.size {
+    invariant best == first_best(prospects, fitted, at)
+
     if prospects[at].beats(prospects[best], fitted) { best = at }
   }
 
@@ -89,11 +167,11 @@ fn cheapest(prospects: [Prospect], fitted: Count?) -> Int {
 }
 
 fn Prospect.beats(self, other: Prospect, fitted: Count?) -> Bool {
-  (mine, theirs) = (@changes_from(fitted), other.changes_from(fitted))
+  (mine, theirs) = (@changes_with(fitted), other.changes_with(fitted))
   if mine != theirs { mine < theirs } else { @waits.compare(other.waits) < 0 }
 }
 
-fn Prospect.changes_from(self, fitted: Count?) -> Int {
+fn Prospect.changes_with(self, fitted: Count?) -> Int {
   if is_change(fitted, @teeth) { @changes + 1 } else { @changes }
 }
 
