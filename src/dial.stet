@@ -59,15 +59,56 @@ pub fn Dial.safe_marks(self, job: Cut, groove: Int) -> List<Int> {
 // Returns the most turns of the spindle from one of groove 0's safe marks to the next, with the
 // carriage standing. The drive screw's thread then passes the dial by a lead for each turn.
 pub fn Dial.longest_wait(self, job: Cut, safe: [Int]) -> Nat {
-  ticks = natural(@widest_gap(safe)).mul(natural(@teeth)).mul(job.drive_ticks())
+  proved require safe.size > 0, @are_the_safe_marks(job, 0, safe)
+  claim @is_longest_wait(job, result.value())
+
+  gap = @widest_gap(safe)
+  proof gap_is_whole_turns(self, job, safe, gap)
+  ticks = natural(gap).mul(natural(@teeth)).mul(job.drive_ticks())
   divide(ticks, natural(@marks).mul(natural(job.starts)).mul(job.pitch_ticks())).quotient
 }
 
-// The last of the listed marks is followed by the first, on the dial's next turn.
 fn Dial.widest_gap(self, listed: [Int]) -> Int {
+  require listed.size > 0
+  claim @is_widest_gap(listed, result)
+
   var widest = @marks - listed[listed.size - 1] + listed[0]
-  for at in 1..listed.size { widest = max(widest, listed[at] - listed[at - 1]) }
+  for at in 1..listed.size {
+    invariant every done in 0..at { @gap_before(listed, done) <= widest }
+    invariant any done in 0..at { @gap_before(listed, done) == widest }
+
+    widest = max(widest, listed[at] - listed[at - 1])
+  }
+
   widest
+}
+
+// In this many turns, exactly the widest gap between groove 0's safe marks goes by.
+pub spec fn Dial.is_longest_wait(self, job: Cut, turns: Int) -> Bool {
+  opaque
+
+  drive = job.drive.numerator.value() * job.pitch.denominator.value()
+  lead = job.starts * job.pitch.numerator.value() * job.drive.denominator.value()
+  any gap: Int {
+    @is_widest_gap(@safe_list(job, 0), gap) and turns * lead * @marks == gap * @teeth * drive
+  }
+}
+
+spec fn Dial.is_widest_gap(self, listed: [Int], gap: Int) -> Bool {
+  (every at in 0..listed.size { @gap_before(listed, at) <= gap })
+    and any at in 0..listed.size { @gap_before(listed, at) == gap }
+}
+
+// Before the first of the listed marks comes the last, on the dial's previous turn.
+spec fn Dial.gap_before(self, listed: [Int], at: Int) -> Int {
+  listed[at] - if at == 0 { listed[listed.size - 1] - @marks } else { listed[at - 1] }
+}
+
+// How many grooves no mark is safe for, without the top slide.
+pub spec fn Dial.grooves_missed(self, job: Cut) -> Int {
+  opaque
+
+  range_list(0, job.starts).count(groove => not @reaches(job, groove))
 }
 
 // Returns the marks for each groove, or none if no mark works and the drive has to stay engaged.

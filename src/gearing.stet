@@ -15,13 +15,53 @@ pub data Gear {
 
 // Returns the gears with a safe mark that leave the fewest grooves to the top slide, in order.
 pub fn candidates(gears: [Count], marks: Count, job: Cut) -> List<Gear> {
-  useful = gears.filter_map(teeth => tried(Dial { teeth, marks }, job))
+  claim are_candidates(result, gears, marks, job)
+
+  var useful = List<Gear>()
+  for done, teeth in gears {
+    invariant useful.map(gear => gear.teeth)
+      == gears[..done].filter(each => Dial { teeth: each, marks }.reaches(job, 0))
+    invariant every gear in useful { gear.describes(marks, job) }
+
+    if tried(Dial { teeth, marks }, job) is some(gear) { useful.push(gear) }
+  }
+
   best = useful.min_by(gear => gear.slid_grooves) else return []
+  proof fewest_are_candidates(useful, best, gears, marks, job)
   useful.filter(gear => gear.slid_grooves == best.slid_grooves)
 }
 
+pub spec fn are_candidates(found: [Gear], gears: [Count], marks: Count, job: Cut) -> Bool {
+  opaque
+
+  found.map(gear => gear.teeth) == gears.filter(teeth => is_candidate(teeth, gears, marks, job))
+    and (every gear in found { gear.describes(marks, job) })
+    and (found.size > 0 or every teeth in gears { not Dial { teeth, marks }.reaches(job, 0) })
+}
+
+spec fn is_candidate(teeth: Count, gears: [Count], marks: Count, job: Cut) -> Bool {
+  fitted = Dial { teeth, marks }
+  fitted.reaches(job, 0) and every other_teeth in gears {
+    other = Dial { teeth: other_teeth, marks }
+    if other.reaches(job, 0) { fitted.grooves_missed(job) <= other.grooves_missed(job) }
+  }
+}
+
+pub spec fn Gear.describes(self, marks: Count, job: Cut) -> Bool {
+  fitted = Dial { teeth: @teeth, marks }
+  fitted.reaches(job, 0)
+    and @slid_grooves == fitted.grooves_missed(job)
+    and fitted.is_longest_wait(job, @wait.value())
+}
+
 fn tried(fitted: Dial, job: Cut) -> Gear? {
+  claim (result is none) == not fitted.reaches(job, 0)
+  claim if result is some(gear) {
+    gear.teeth == fitted.teeth and gear.describes(fitted.marks, job)
+  }
+
   routes = try fitted.routes(job)
+  prove every groove, route in routes { (route.slide > 0) == not fitted.reaches(job, groove) }
   Gear {
     teeth: fitted.teeth,
     slid_grooves: routes.count(route => route.slide > 0),

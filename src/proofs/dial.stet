@@ -42,3 +42,16 @@ pub proof fn all_are_listed(dial: Dial, job: Cut, groove: Int) {
   claim (dial.safe_list(job, groove).size == dial.marks)
     == every mark in 0..dial.marks { dial.is_safe(job, mark, groove) }
 }
+
+proof fn gap_is_whole_turns(dial: Dial, job: Cut, safe: [Int], gap: Int) {
+  require dial.are_the_safe_marks(job, 0, safe), dial.is_widest_gap(safe, gap)
+  claim are_leads_apart(dial, job, gap)
+
+  prove every at in 0..safe.size { are_leads_apart(dial, job, dial.gap_before(safe, at)) } by {
+    if at == 0 {
+      safe_marks_are_leads_apart(dial, job, 0, safe[safe.size - 1], safe[0], 1)
+    } else {
+      safe_marks_are_leads_apart(dial, job, 0, safe[at - 1], safe[at], 0)
+    }
+  }
+}

@@ -196,3 +196,49 @@ proof fn cheapest_is_best(steps: [List<Gear>], ahead: [List<Prospect>], plan: [G
     cheapest_is_no_worse(steps, ahead, plan, other)
   }
 }
+
+proof fn fewest_are_candidates(useful: [Gear], best: Gear, gears: [Count], marks: Count, job: Cut) {
+  require useful.map(gear => gear.teeth)
+    == gears.filter(teeth => Dial { teeth, marks }.reaches(job, 0))
+  require every gear in useful {
+    gear.describes(marks, job) and best.slid_grooves <= gear.slid_grooves
+  }
+
+  require useful.has(best)
+  claim are_candidates(
+    useful.filter(gear => gear.slid_grooves == best.slid_grooves),
+    gears,
+    marks,
+    job,
+  )
+
+  reaching = useful.map(gear => gear.teeth)
+  prove reaching.has(best.teeth) and gears.has(best.teeth)
+  prove every teeth in gears {
+    if Dial { teeth, marks }.reaches(job, 0) {
+      best.slid_grooves <= Dial { teeth, marks }.grooves_missed(job)
+    }
+  } by {
+    prove reaching.has(teeth)
+  }
+
+  prove every gear in useful {
+    (gear.slid_grooves == best.slid_grooves) == is_candidate(gear.teeth, gears, marks, job)
+  }
+
+  prove useful.filter(gear => gear.slid_grooves == best.slid_grooves).map(gear => gear.teeth)
+    == reaching.filter(teeth => is_candidate(teeth, gears, marks, job))
+  candidates_reach(gears, gears, marks, job)
+}
+
+proof fn candidates_reach(listed: [Count], gears: [Count], marks: Count, job: Cut) {
+  decreases listed.size
+
+  spec reaching = listed.filter(teeth => Dial { teeth, marks }.reaches(job, 0))
+  claim reaching.filter(teeth => is_candidate(teeth, gears, marks, job))
+    == listed.filter(teeth => is_candidate(teeth, gears, marks, job))
+
+  if listed.size > 0 {
+    candidates_reach(listed[..listed.size - 1], gears, marks, job)
+  }
+}
