@@ -67,6 +67,8 @@ pub fn wall_chart(lathe: Lathe, threads: [Thread], steps: [Step]) -> Text {
     if thread.starts > 1 { result.contains(grooves_table(lathe, thread)) }
   }
 
+  claim if steps.size > 0 { result.ends_with("\n" + job_plan(lathe, steps)) }
+
   var sections: List<Text> = [heading(lathe)]
   if lathe.names is none and lathe.marks > 1 { sections.push(counting_directions(lathe)) }
   sections.push(same_groove_table(lathe, threads))

@@ -7,31 +7,64 @@ const move_back_directions =
   "MOVE BACK: In place of the marks, and only with the spindle stopped.\n"
 
 fn job_plan(lathe: Lathe, steps: [Step]) -> Text {
+  spec plan = chosen_gears(lathe, steps)
+  claim result.starts_with(plan_title(steps.size, gearing.changes_from(plan, 0)))
+  claim every at, step in steps {
+    result.contains(step_section(lathe, at + 1, step, plan[at], gearing.left_on(plan, at)))
+  }
+
   var sections = List<Text>(), fitted: Count? = none, changes = 0
   for at, choice in chosen_gears(lathe, steps) {
-    sections.push("STEP {at + 1}: {step_section(lathe, steps[at], choice, fitted)}")
+    invariant sections.size == at and fitted == gearing.left_on(plan, at)
+    invariant changes + gearing.changes_from(plan, at) == gearing.changes_from(plan, 0)
+    invariant every done, section in sections {
+      section == step_section(lathe, done + 1, steps[done], plan[done], gearing.left_on(plan, done))
+    }
+
+    sections.push(step_section(lathe, at + 1, steps[at], choice, fitted))
     if choice is some(gear) {
       if gearing.is_change(fitted, gear.teeth) { changes += 1 }
       fitted = gear.teeth
     }
   }
 
+  proof joined_has_each(sections)
   totals = "{counted(natural(steps.size), "step")}, {counted(natural(changes), "gear change")}"
   "JOB PLAN: {totals}\n\n{sections.join("\n")}\n{move_back_directions}"
 }
 
 fn chosen_gears(lathe: Lathe, steps: [Step]) -> List<Gear?> {
-  gearing.choose(
-    steps.map(
-      step => gearing.candidates(lathe.gears, lathe.marks, Cut.new(lathe.drive, step.thread))
-    )
-  )
+  claim gearing.is_best_plan(all_candidates(lathe, steps), result)
+  claim result.size == steps.size
+    and every at, step in steps { lathe.suits(result[at], Cut.new(lathe.drive, step.thread)) }
+
+  gearing.choose(all_candidates(lathe, steps))
+}
+
+fn all_candidates(lathe: Lathe, steps: [Step]) -> List<List<Gear>> {
+  claim result.size == steps.size and every at, step in steps {
+    gearing.are_candidates(result[at], lathe.gears, lathe.marks, Cut.new(lathe.drive, step.thread))
+  }
+
+  steps.map(step => gearing.candidates(lathe.gears, lathe.marks, Cut.new(lathe.drive, step.thread)))
 }
 
 // `fitted` is the gear that the earlier steps left on.
-fn step_section(lathe: Lathe, step: Step, choice: Gear?, fitted: Count?) -> Text {
+fn step_section(lathe: Lathe, number: Int, step: Step, choice: Gear?, fitted: Count?) -> Text {
+  proved require lathe.suits(choice, Cut.new(lathe.drive, step.thread))
+  claim result
+    == "STEP "
+      + signed_decimal(number)
+      + ": "
+      + step.thread.text()
+      + ("\nPass length   " + step.pass.text())
+      + ("\nGear          " + gear_words(choice, fitted))
+      + ("\nLongest wait  " + wait_words(choice, lathe.rpm))
+      + ("\nMove back     " + move_back_cell(lathe, step).join(" "))
+      + ("\n\n" + step_table(step_rows(lathe, step.thread, choice)))
+
   """
-    {step.thread.text()}
+    STEP {number}: {step.thread.text()}
     Pass length   {step.pass.text()}
     Gear          {gear_words(choice, fitted)}
     Longest wait  {wait_words(choice, lathe.rpm)}
@@ -42,6 +75,8 @@ fn step_section(lathe: Lathe, step: Step, choice: Gear?, fitted: Count?) -> Text
 }
 
 fn gear_words(choice: Gear?, fitted: Count?) -> Text {
+  claim says_gear(result, choice, fitted)
+
   gear = choice else return "-"
   if fitted is none { return "fit {gear.teeth}" }
 
@@ -49,6 +84,8 @@ fn gear_words(choice: Gear?, fitted: Count?) -> Text {
 }
 
 fn wait_words(choice: Gear?, rpm: Count?) -> Text {
+  claim says_wait(result, choice, rpm)
+
   gear = choice else return "-"
   turns = counted(gear.wait, "spindle turn")
   speed = rpm else return turns
@@ -82,6 +119,13 @@ fn move_back_cell(lathe: Lathe, step: Step) -> Cell {
 
 // Returns the chosen method's rows from the thread's table of grooves.
 fn step_rows(lathe: Lathe, thread: Thread, choice: Gear?) -> List<Row> {
+  spec asked = Cut.new(lathe.drive, thread)
+  claim if choice is some(gear) {
+    lathe.cuts_by_marks(result, gear.teeth, asked)
+  } else {
+    cuts_engaged(result, asked)
+  }
+
   job = Cut.new(lathe.drive, thread)
   gear = choice else return rows_engaged(lathe, thread, job)
   rows_by_marks(lathe, thread, job, gear.teeth) else panic("a candidate has a safe mark")
@@ -93,5 +137,7 @@ fn step_table(rows: [Row]) -> Text {
 }
 
 fn counted(count: Nat, noun: Str) -> Text {
+  claim result == count_of(count.value(), noun)
+
   "{count.decimal()} {noun}{if count == natural(1) { "" } else { "s" }}"
 }

@@ -220,3 +220,39 @@ spec fn is_move_back(job: Cut, pass: Length, move: Int) -> Bool {
 spec fn covers_pass(job: Cut, pass: Length, move: Int) -> Bool {
   pitch.overrun(pass, move * job.drive.numerator.value(), job.drive.denominator.value()) >= 0
 }
+
+// A step's gear has a safe mark and its true wait. A step goes without only if no gear has a safe
+// mark.
+spec fn Lathe.suits(self, choice: Gear?, job: Cut) -> Bool {
+  opaque
+
+  if choice is some(gear) {
+    gear.describes(@marks, job)
+  } else {
+    every teeth in @gears { not @dial(teeth).reaches(job, 0) }
+  }
+}
+
+spec fn plan_title(steps: Int, changes: Int) -> [u8] {
+  "JOB PLAN: " + count_of(steps, "step") + ", " + count_of(changes, "gear change") + "\n\n"
+}
+
+spec fn says_gear(text: [u8], choice: Gear?, fitted: Count?) -> Bool {
+  gear = choice else return text == "-"
+  teeth = signed_decimal(gear.teeth)
+  before = fitted else return text == "fit " + teeth
+  if before == gear.teeth { text == "keep " + teeth } else { text == "change to " + teeth }
+}
+
+spec fn says_wait(text: [u8], choice: Gear?, rpm: Count?) -> Bool {
+  gear = choice else return text == "-"
+  turns = count_of(gear.wait.value(), "spindle turn")
+  speed = rpm else return text == turns
+  text == turns + " (about " + signed_decimal((60 * gear.wait.value()).ceil_div(speed)) + " s)"
+}
+
+spec fn count_of(count: Int, noun: [u8]) -> [u8] {
+  opaque
+
+  if count == 1 { "1 " + noun } else { signed_decimal(count) + " " + noun + "s" }
+}
