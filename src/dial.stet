@@ -73,12 +73,7 @@ fn Dial.widest_gap(self, listed: [Int]) -> Int {
   claim @is_widest_gap(listed, result)
 
   var widest = @marks - listed[listed.size - 1] + listed[0]
-  for at in 1..listed.size {
-    invariant every done in 0..at { @gap_before(listed, done) <= widest }
-    invariant any done in 0..at { @gap_before(listed, done) == widest }
-
-    widest = max(widest, listed[at] - listed[at - 1])
-  }
+  for at in 1..listed.size { widest = max(widest, listed[at] - listed[at - 1]) }
 
   widest
 }

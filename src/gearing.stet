@@ -18,9 +18,7 @@ pub fn candidates(gears: [Count], marks: Count, job: Cut) -> List<Gear> {
   claim are_candidates(result, gears, marks, job)
 
   var useful = List<Gear>()
-  for done, teeth in gears {
-    invariant useful.map(gear => gear.teeth)
-      == gears[..done].filter(each => Dial { teeth: each, marks }.reaches(job, 0))
+  for teeth in gears {
     invariant every gear in useful { gear.describes(marks, job) }
 
     if tried(Dial { teeth, marks }, job) is some(gear) { useful.push(gear) }
@@ -81,9 +79,10 @@ pub fn choose(steps: [List<Gear>]) -> List<Gear?> {
   var plan = List<Gear?>(), fitted: Count? = none
   for at, step in steps {
     invariant plan.size == at and fitted == left_on(plan, at)
+
+    // This is all that the proof needs to know of the plan, to show that it's the best.
     invariant takes_cheapest(steps, ahead, plan)
 
-    proof one_more_step(steps, ahead, plan)
     if step.is_empty() {
       plan.push(none)
       continue
@@ -198,8 +197,6 @@ fn cheapest(prospects: [Prospect], fitted: Count?) -> Int {
 
   var best = 0
   for at in 1..prospects.size {
-    invariant best == first_best(prospects, fitted, at)
-
     if prospects[at].beats(prospects[best], fitted) { best = at }
   }
 

@@ -100,21 +100,8 @@ proof fn same_start_costs_the_same(plan: [Gear?], other: [Gear?], at: Int) {
   claim waits_from(plan, 0) - waits_from(plan, at) == waits_from(other, 0) - waits_from(other, at)
 
   if at > 0 {
-    prove plan[at - 1] == other[at - 1]
     same_start_leaves_same_gear(plan, other, at - 1)
     same_start_costs_the_same(plan, other, at - 1)
-  }
-}
-
-proof fn one_more_step(steps: [List<Gear>], ahead: [List<Prospect>], plan: [Gear?]) {
-  require plan.size < steps.size, takes_cheapest(steps, ahead, plan)
-
-  spec longer = plan + [cheapest_gear(steps[plan.size], ahead[plan.size], left_on(plan, plan.size))]
-  claim takes_cheapest(steps, ahead, longer)
-  claim left_on(longer, plan.size) == left_on(plan, plan.size)
-
-  prove every at in 0..=plan.size { left_on(longer, at) == left_on(plan, at) } by {
-    same_start_leaves_same_gear(plan, longer, at)
   }
 }
 
@@ -129,11 +116,7 @@ proof fn cheapest_costs_the_least(
   decreases steps.size - at
   claim cost_from(plan, at) == least(ahead[at], left_on(plan, at))
 
-  if at < steps.size {
-    cheapest_costs_the_least(steps, ahead, plan, at + 1)
-    prove are_prospects(ahead[at], steps[at], ahead[at + 1])
-    prove plan[at] == cheapest_gear(steps[at], ahead[at], left_on(plan, at))
-  }
+  if at < steps.size { cheapest_costs_the_least(steps, ahead, plan, at + 1) }
 }
 
 proof fn no_plan_costs_less(steps: [List<Gear>], ahead: [List<Prospect>], plan: [Gear?], at: Int) {
@@ -145,14 +128,7 @@ proof fn no_plan_costs_less(steps: [List<Gear>], ahead: [List<Prospect>], plan: 
 
   claim not is_less(cost_from(plan, at), least(ahead[at], left_on(plan, at)))
 
-  if at < steps.size {
-    no_plan_costs_less(steps, ahead, plan, at + 1)
-    prove are_prospects(ahead[at], steps[at], ahead[at + 1])
-    if plan[at] is some(gear) and steps[at].find(gear) is some(chosen) {
-      prove is_prospect(ahead[at][chosen], gear, ahead[at + 1])
-      prove not is_less(cost_from(plan, at), ahead[at][chosen].cost(left_on(plan, at)))
-    }
-  }
+  if at < steps.size { no_plan_costs_less(steps, ahead, plan, at + 1) }
 }
 
 proof fn cheapest_is_no_worse(
@@ -165,7 +141,6 @@ proof fn cheapest_is_no_worse(
   require plan.size == steps.size, is_plan(steps, other)
   claim is_no_worse(steps, plan, other)
 
-  cheapest_costs_the_least(steps, ahead, plan, 0)
   no_plan_costs_less(steps, ahead, other, 0)
   if cost_from(plan, 0) == cost_from(other, 0) {
     prove every at, step in steps {
@@ -175,12 +150,6 @@ proof fn cheapest_is_no_worse(
       same_start_costs_the_same(plan, other, at)
       cheapest_costs_the_least(steps, ahead, plan, at)
       no_plan_costs_less(steps, ahead, other, at)
-      prove are_prospects(ahead[at], step, ahead[at + 1])
-      if step.size > 0 {
-        best = first_best(ahead[at], left_on(plan, at), ahead[at].size)
-        prove position(step, plan[at]) <= best
-        prove best <= position(step, other[at])
-      }
     }
   }
 }
@@ -189,7 +158,6 @@ proof fn cheapest_is_best(steps: [List<Gear>], ahead: [List<Prospect>], plan: [G
   require looks_ahead(steps, ahead, 0), takes_cheapest(steps, ahead, plan), plan.size == steps.size
   claim is_best_plan(steps, plan)
 
-  prove is_plan(steps, plan)
   prove every other: List<Gear?> {
     if is_plan(steps, other) { is_no_worse(steps, plan, other) }
   } by {
@@ -218,12 +186,6 @@ proof fn fewest_are_candidates(useful: [Gear], best: Gear, gears: [Count], marks
     if Dial { teeth, marks }.reaches(job, 0) {
       best.slid_grooves <= Dial { teeth, marks }.grooves_missed(job)
     }
-  } by {
-    prove reaching.has(teeth)
-  }
-
-  prove every gear in useful {
-    (gear.slid_grooves == best.slid_grooves) == is_candidate(gear.teeth, gears, marks, job)
   }
 
   prove useful.filter(gear => gear.slid_grooves == best.slid_grooves).map(gear => gear.teeth)

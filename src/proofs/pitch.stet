@@ -15,7 +15,4 @@ pub proof fn overrun_in_millimeters(
     numerator * millimeters.denominator.value() - millimeters.numerator.value() * denominator
   claim (overrun(length, numerator, denominator) > 0) == (ahead > 0)
   claim (overrun(length, numerator, denominator) < 0) == (ahead < 0)
-
-  prove overrun(length, numerator, denominator) * millimeters.denominator.value()
-    == ahead * (10 * length.amount.denominator.value())
 }
