@@ -1,5 +1,11 @@
 # Notes
 
+## Open questions
+- Should a mark named TOO FAR be refused when `--travel` is given? It could be taken for the
+  warning. It's accepted today, since the ticket adds no rule about names.
+- The MARKS directions say not to shift any gear "until the part is done", but a plan may change the
+  dial's gear between steps. Should they say "the thread"? The ticket's cases keep the old words.
+
 ## Rules that must always hold
 1. A mark on the chart puts my tool in the groove that the chart says, with exactly zero offset,
    however many times the dial has gone round while I waited.
@@ -51,5 +57,5 @@
 - A pass length and the travel are printed in the unit that they were typed in. Their units don't
   decide whether a distance or a move back is also given in inches.
 - A step exactly as long as the travel is accepted. One whose move back is TOO FAR is still planned.
-- Two `--gear` options with the same teeth are one gear to the plan, which never changes between them.
+- Two `--gear` options with the same teeth are one gear, so the plan never changes between them.
 - The plan's counts of steps, changes, turns and seconds are plain digits, with no commas.

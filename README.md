@@ -3,6 +3,7 @@
 Prints a wall chart of where to close a lathe's half nuts, so that each pass follows the same
 groove. It gives the safe marks of the indicator dial, exact carriage distances, and the marks for
 each groove of a thread with several starts. If no mark works, it says to keep the drive engaged.
+It can also plan a job: which gear to fit for each step, how long a wait, and how far to move back.
 
 ## Running it
 
@@ -32,11 +33,53 @@ The chart has these tables, with directions for the machinist under each:
 | `--gear TEETH` | The teeth on the dial's gear, which meshes with the screw. Repeat it for each gear that can be fitted. |
 | `--marks COUNT` | How many evenly spaced marks the dial has, numbered or not. |
 | `--names LIST` | Optional: what the marks are called, in the order that they come up. Otherwise they're counted from 1. |
-| `THREAD...` | A pitch, from one groove to the next. `2mm:3` has three starts, and so a lead of 6 mm. |
+| `--travel LENGTH` | Optional: the carriage's room, such as `300mm` or `12in`. A longer move is marked TOO FAR. |
+| `--rpm COUNT` | Optional: the spindle's speed, a whole number, to give a job's waits in seconds too. It needs a step. |
+| `THREAD...` | A pitch, from one groove to the next. `2mm:3` has three starts, and so a lead of 6 mm. `2mm:3@40mm` is also a step of a job. |
 
 A metric lathe with three gears and lettered marks, saved for printing:
 
     out/threadchart --drive 6mm --gear 14 --gear 15 --gear 20 --marks 4 --names A,B,C,D 1.25mm 1.75mm 2mm:4 > chart.txt
+
+## Planning a job
+
+End a thread in `@LENGTH` to say how far the carriage goes in one pass. A length is typed as a pitch
+is, in `mm` or `in` but never `tpi`. Such threads are the job's steps, in the order given. They're
+charted as usual, and a plan follows the chart:
+
+    out/threadchart --drive 6mm --gear 16 --gear 14 --marks 2 --rpm 120 2mm:2@40mm
+
+    JOB PLAN: 1 step, 0 gear changes
+
+    STEP 1: 2 mm, 2 starts
+    Pass length   40 mm
+    Gear          fit 14
+    Longest wait  21 spindle turns (about 11 s)
+    Move back     48 mm
+
+    Groove  Safe marks  Top slide
+    ------  ----------  ---------
+    1       1           0 mm
+    2       2           0 mm
+
+    MOVE BACK: In place of the marks, and only with the spindle stopped.
+
+- **Gear** says `fit`, `keep` or `change to`. A step's candidates are the gears with a safe mark
+  that leave the fewest of its grooves to the top slide. Among those, the plan has the fewest gear
+  changes over the whole job, then the least sum of longest waits, and then the gear that you gave
+  earlier. Fitting the first gear isn't a change.
+- **Longest wait** is the most turns of the spindle from one of groove 1's safe marks to the next,
+  with the carriage standing. `--rpm` adds the seconds, rounded up.
+- **Move back** is the least multiple of the thread's carriage distance that covers the pass.
+- Where no mark works, Gear and Longest wait are `-`, the fitted gear stays on, and the rows say
+  KEEP THE DRIVE ENGAGED.
+
+## The carriage's travel
+
+With `--travel`, a carriage distance or a move back that's longer is marked TOO FAR. Don't use it.
+One that's exactly as long fits, and top slide settings are never marked. It needs no steps, but a
+step whose pass is longer is refused. If you multiply a distance yourself, check that against the
+Travel in the chart's heading.
 
 ## Naming the marks
 
@@ -84,10 +127,21 @@ heading lists the names, so look them over there.
 - If the marks have no names and there are two or more, the MARK NUMBERS lines come between the
   heading and the first table, with the dial's count of marks. Otherwise only a blank line does.
 - No chart is begun for a thread whose starts times the dial's marks are over 1,000,000.
+- If there are steps, the chart ends with a plan that has each one under its number. A step's rows
+  reach every groove exactly with its gear. It has no gear, and says to keep the drive engaged, just
+  when no gear has a safe mark.
+- A step's move back returns to the same groove and covers the whole pass, and is the least multiple
+  of the carriage distance that does.
+- Each step's gear is one of its candidates, and no choice among them needs fewer gear changes. None
+  with as few has less waiting, and a tie goes to the earlier gear where the plans first differ. The
+  Gear lines and the count of changes are that plan's.
+- A longest wait is exact in turns, and its seconds are rounded up.
+- A carriage distance, in the first table or a By carriage row, or a move back, ends in TOO FAR just
+  when it's longer than the travel. A length that's accepted has the number and unit that were typed.
 
-The proofs reach the text in each row's cells and in the Pitch, Lead and MARK NUMBERS lines, and
-src/reading.stet says how they read it. They cover the runs that finish, and rely on the claims of
-Stet's own libraries.
+The proofs reach the text in each row's cells and in the Pitch, Lead and MARK NUMBERS lines and a
+step's lines, and src/reading.stet says how they read it. They cover the runs that finish, and rely
+on the claims of Stet's own libraries.
 
 **Checked on every run:** there's a name for each mark, and none is "any mark" or KEEP THE DRIVE
 ENGAGED, or has a comma. The proofs about the rows rely on that.
@@ -95,17 +149,21 @@ ENGAGED, or has a comma. The proofs about the rows rely on that.
 **Only tested:**
 
 - Reading the command line: that valid arguments are accepted, that each is used for what it
-  names, and that names which could be misread are refused.
+  names, and that it refuses names which could be misread, a step that's longer than the
+  travel, and `--rpm` with no step.
 - Putting the rows on the page: that each thread gets its own rows in the first table, that laying
-  out a table loses no row, and that the cells line up under the right titles.
+  out a table loses no row or line, TOO FAR included, and that the cells line up under the right
+  titles.
 - That the tables of grooves come in the threads' order, and that there are no others.
+- That a plan's steps are printed in order, and that a step's table is laid out from its rows.
 - The chart's heading, and the directions under the tables.
 - When a distance is also given in inches, or with a figure marked "about".
 - That a chart which is cut short is reported.
 
-test/read_chart.py follows 1,200 printed charts on a separate model lathe. Of those, 400 have two to
+test/read_chart.py follows 1,700 printed charts on a separate model lathe. Of those, 400 have two to
 five threads and one to six gears, and most of the 400 have named marks. Another 200 try every count
-of starts up to 100.
+of starts up to 100, and 500 try jobs and travels. It checks each plan against every choice of
+candidates.
 
 The model has no backlash or wear, and hasn't been tried on a real lathe. Take a scratch pass when
 you first use a chart. NOTES.md says what's assumed about the dial.

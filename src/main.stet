@@ -5,6 +5,9 @@ import ./chart { Lathe, MarkName }
 import ./pitch { Count, Length, Step, Thread }
 
 // Prints a wall chart of where to close a lathe's half nuts to catch the same thread again.
+// Threads that end in @LENGTH, as in 2mm:2@40mm, are the steps of a job. LENGTH is how far the
+// carriage goes in one pass, in mm or in. A plan after the chart chooses the gears for the fewest
+// changes, and gives each step's marks, longest wait and move back.
 data Options {
   drive: Text,       // the drive screw's pitch, such as 6mm, 8tpi or 1/8in
   gears: Gears,      // the teeth on one of the dial's gears
@@ -12,7 +15,7 @@ data Options {
   names: Text?,      // what the marks are called, in order, such as 1,1.5,2,2.5
   travel: Text?,     // the carriage's room, such as 300mm or 12in; longer moves say TOO FAR
   rpm: Count?,       // the spindle's speed, to give a job's waits in seconds too
-  threads: Threads,  // a pitch such as 1.5mm or 13tpi, or 2mm:3 for three starts
+  threads: Threads,  // a pitch such as 1.5mm or 13tpi, 2mm:3 for three starts, 2mm@40mm for a step
 }
 
 Options is cli.Cli {

@@ -256,3 +256,10 @@ test "the speed is one whole number, and needs a step" with scenarios {
     expect run_command("{lathe} --rpm 60 --rpm 60 1mm@9mm") == refusal("--rpm was given twice")
   })
 }
+
+test "the help explains a job and the travel" with scenarios {
+  with_tool(() => {
+    topic = each("@LENGTH", "--travel LENGTH", "--rpm COUNT", "TOO FAR")
+    expect run_command("--help").stdout.contains(topic)
+  })
+}
