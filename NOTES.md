@@ -1,10 +1,12 @@
 # Notes
 
 ## Open questions
-- Should a mark named TOO FAR be refused when `--travel` is given? It could be taken for the
-  warning. It's accepted today, since the ticket adds no rule about names.
-- The MARKS directions say not to shift any gear "until the part is done", but a plan may change the
-  dial's gear between steps. Should they say "the thread"? The ticket's cases keep the old words.
+- May `--plan-only` leave out the MARK NUMBERS lines? Its ticket has only a blank line between the
+  heading and the plan, but the plan lists marks by the chart's own numbers, so rule 6 keeps them.
+  With `--names`, or a dial with one mark, there are none.
+- May `--plan-only` leave out the lead of a thread with several starts? Its ticket drops the tables
+  of grooves, and nothing else gives the lead, which the gearbox is set by. So rule 7 keeps it, as
+  one LEAD OF line for each such step, above the plan.
 
 ## Rules that must always hold
 1. A mark on the chart puts my tool in the groove that the chart says, with exactly zero offset,
@@ -21,6 +23,8 @@
    whole pass.
 9. No choice among the candidates needs fewer gear changes than my plan.
 10. I'm never given a carriage move beyond my travel without TOO FAR.
+11. With `--plan-only`, each step has the same gear, wait, move back and rows as it has after the
+    full chart.
 
 ## Other rules
 - The dial's gears are interchangeable worm gears that mesh with the drive screw, one at a time, on
@@ -29,8 +33,8 @@
 - The marks are evenly spaced, and the same for every gear. A dial with a scale for each gear needs
   a chart for each scale.
 - `--names` is optional. Without it every line on the dial is counted from 1, numbered or not, and
-  two lines headed MARK NUMBERS say so between the heading and the first table, even if no mark
-  works. They're left out for a dial with one mark, and whenever `--names` is given.
+  two lines headed MARK NUMBERS say so right below the heading, even if no mark works or only the
+  plan is printed. They're left out for a dial with one mark, and whenever `--names` is given.
 - A thread's size is its pitch, from one groove to the next. For several starts the chart prints
   the lead too, so that a mix-up shows before the cut.
 - The marks times a thread's starts may be a million at most.
@@ -52,10 +56,13 @@
 - Names for the marks are refused if one is blank or can't be printed, or if two differ only in
   case, width, spacing or form, as 1 and ① do. So is one that has a full-width or Japanese comma,
   or that reads as "any mark" or "keep the drive engaged", whatever its punctuation.
-- Names such as "any" and "all" are accepted, and so are different characters that only resemble
-  each other, such as ロ and 口. The dial's owner chose them, and the heading lists them.
+- Names such as "any", "all" and TOO FAR are accepted, and so are different characters that only
+  resemble each other, such as ロ and 口. The dial's owner chose them, and the heading lists them.
+- The MARKS directions say not to shift any gear "until the thread is cut", since a plan may change
+  gears between a part's threads.
 - A pass length and the travel are printed in the unit that they were typed in. Their units don't
   decide whether a distance or a move back is also given in inches.
 - A step exactly as long as the travel is accepted. One whose move back is TOO FAR is still planned.
 - Two `--gear` options with the same teeth are one gear, so the plan never changes between them.
 - The plan's counts of steps, changes, turns and seconds are plain digits, with no commas.
+- With `--plan-only`, every thread has to be a step. The first with no `@LENGTH` is refused by name.
