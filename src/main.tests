@@ -195,6 +195,13 @@ test "a top slide setting, a pitch and a lead are never too far" with scenarios 
   })
 }
 
+test "a mark may be named TOO FAR" with scenarios {
+  with_tool(() => {
+    text = run_command("--drive 6mm --gear 14 --marks 1 --names 'TOO FAR' --travel 1in 2mm").stdout
+    expect text.contains("2 mm    14    TOO FAR     6 mm\n")
+  })
+}
+
 test "the travel is one length" with scenarios {
   with_tool(() => {
     expect run_command("{inch_lathe} --travel {each("300", "0mm", "-1mm", "8tpi", "''")} 1mm")

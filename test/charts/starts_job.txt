@@ -15,7 +15,7 @@ Thread             Gear  Safe marks              Carriage distance
 3 mm, 4 starts     12    1, 3, 5, 7, 9, 11       12 mm
 
 MARKS: Fit the gear, and take the first pass on mark 1. Take each later pass
-  on a safe mark. Don't shift any gear or lift the dial until the part is done.
+  on a safe mark. Don't shift any gear or lift the dial until the thread is cut.
 KEEP THE DRIVE ENGAGED: No mark works. Leave the half nuts closed, back the
   tool out, and reverse the spindle to return.
 CARRIAGE DISTANCE: Only with the spindle stopped. Open the half nuts, move the
