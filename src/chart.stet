@@ -69,8 +69,7 @@ pub fn wall_chart(lathe: Lathe, threads: [Thread], steps: [Step]) -> Text {
 
   claim if steps.size > 0 { result.ends_with("\n" + job_plan(lathe, steps)) }
 
-  var sections: List<Text> = [heading(lathe)]
-  if lathe.names is none and lathe.marks > 1 { sections.push(counting_directions(lathe)) }
+  var sections = opening_sections(lathe)
   sections.push(same_groove_table(lathe, threads))
   spec opening = sections
   prove opening.join("\n")
@@ -85,6 +84,14 @@ pub fn wall_chart(lathe: Lathe, threads: [Thread], steps: [Step]) -> Text {
   proof joined_starts_with(sections, opening)
   proof joined_has_each(sections)
   sections.join("\n")
+}
+
+// Whatever lists marks has to begin with these.
+fn opening_sections(lathe: Lathe) -> List<Text> {
+  var sections: List<Text> = [heading(lathe)]
+  if lathe.names is none and lathe.marks > 1 { sections.push(counting_directions(lathe)) }
+
+  sections
 }
 
 fn heading(lathe: Lathe) -> Text {

@@ -1,10 +1,30 @@
-// Words the plan of a job, which follows the chart.
+// Words the plan of a job, which follows the chart or is printed by itself.
 part of chart
 
 const step_titles: [Str] = ["Groove", "Safe marks", "Top slide"]
 
 const move_back_directions =
   "MOVE BACK: In place of the marks, and only with the spindle stopped.\n"
+
+// The plan without the chart, to clip to the lathe. The gearbox is set by a thread's lead, which
+// its step doesn't give, so that's kept from the tables of grooves.
+pub fn plan_sheet(lathe: Lathe, steps: [Step]) -> Text {
+  proved require every step in steps { lathe.marks * step.thread.starts <= max_marks_times_starts }
+
+  var sections = opening_sections(lathe)
+  multi_start = steps.filter(step => step.thread.starts > 1)
+  leads = multi_start.map(step => lead_line(lathe, step.thread))
+  if not leads.is_empty() { sections.push(leads.join("\n") + "\n") }
+
+  sections.push(job_plan(lathe, steps))
+  sections.join("\n")
+}
+
+fn lead_line(lathe: Lathe, thread: Thread) -> Text {
+  job = Cut.new(lathe.drive, thread)
+  lead = distance_cell(lathe, thread, job.pitch, natural(job.starts)).join(" ")
+  "LEAD OF {thread.text()}: {lead}"
+}
 
 fn job_plan(lathe: Lathe, steps: [Step]) -> Text {
   spec plan = chosen_gears(lathe, steps)

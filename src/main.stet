@@ -8,6 +8,8 @@ import ./pitch { Count, Length, Step, Thread }
 // Threads that end in @LENGTH, as in 2mm:2@40mm, are the steps of a job. LENGTH is how far the
 // carriage goes in one pass, in mm or in. A plan after the chart chooses the gears for the fewest
 // changes, and gives each step's marks, longest wait and move back.
+// With --plan-only, every thread has to be a step. How to count marks that have no names, and the
+// lead of a thread with several starts, are still given above the plan.
 data Options {
   drive: Text,       // the drive screw's pitch, such as 6mm, 8tpi or 1/8in
   gears: Gears,      // the teeth on one of the dial's gears
@@ -15,6 +17,7 @@ data Options {
   names: Text?,      // what the marks are called, in order, such as 1,1.5,2,2.5
   travel: Text?,     // the carriage's room, such as 300mm or 12in; longer moves say TOO FAR
   rpm: Count?,       // the spindle's speed, to give a job's waits in seconds too
+  plan_only: Bool,   // print the heading and the job's plan, without the chart's tables
   threads: Threads,  // a pitch such as 1.5mm or 13tpi, 2mm:3 for three starts, 2mm@40mm for a step
 }
 
@@ -25,6 +28,7 @@ Options is cli.Cli {
   names as "--names LIST",
   travel as "--travel LENGTH",
   rpm as "--rpm COUNT",
+  plan_only as "--plan-only",
   threads as "THREAD"
 }
 
@@ -107,7 +111,12 @@ fn requested_chart() -> Text {
   var threads = List<Thread>(), steps = List<Step>()
   for text in options.threads {
     thread = read_thread(text)
-    if read_pass(text, lathe.travel) is some(pass) { steps.push(Step { thread, pass }) }
+    if read_pass(text, lathe.travel) is some(pass) {
+      steps.push(Step { thread, pass })
+    } else if options.plan_only {
+      fail mistake("{text} needs a pass length with --plan-only, such as 2mm@40mm")
+    }
+
     threads.push(thread)
   }
 
@@ -118,6 +127,8 @@ fn requested_chart() -> Text {
   if threads.any(thread => thread.starts > chart.max_marks_times_starts / lathe.marks) {
     fail mistake("--marks times a thread's starts can be at most {chart.max_marks_times_starts}")
   }
+
+  if options.plan_only { return chart.plan_sheet(lathe, steps) }
 
   chart.wall_chart(lathe, threads, steps)
 }

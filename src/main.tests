@@ -15,6 +15,11 @@ const inch_job_chart: [u8] = embed "../test/charts/inch_job.txt"
 const starts_job_chart: [u8] = embed "../test/charts/starts_job.txt"
 const one_step_chart: [u8] = embed "../test/charts/one_step.txt"
 const six_steps_chart: [u8] = embed "../test/charts/six_steps.txt"
+const named_step_chart: [u8] = embed "../test/charts/named_step.txt"
+const one_step_plan: [u8] = embed "../test/charts/one_step_plan.txt"
+const four_steps_plan: [u8] = embed "../test/charts/four_steps_plan.txt"
+const inch_plan: [u8] = embed "../test/charts/inch_plan.txt"
+const one_mark_plan: [u8] = embed "../test/charts/one_mark_plan.txt"
 
 fn with_tool(scene: fn()) { scenarios.run(main, autostart: false, scene) }
 
@@ -264,9 +269,75 @@ test "the speed is one whole number, and needs a step" with scenarios {
   })
 }
 
+test "the plan is printed by itself only when that's asked for" with scenarios {
+  lathe = "--drive 6mm --gear 14 --marks 2 --names A,B"
+  with_tool(() => {
+    expect run_command("{lathe} --plan-only 1.75mm@25mm") == printed(one_step_plan)
+    expect run_command("{lathe} 1.75mm@25mm") == printed(named_step_chart)
+  })
+}
+
+test "a plan by itself has the travel's warnings and the waits in seconds" with scenarios {
+  metric = "--drive 6mm --gear 14 --gear 15 --gear 20 --marks 4 --names A,B,C,D"
+  steps = "1.25mm@30mm 1.75mm@25mm 2mm@60mm 13tpi@1in"
+  inch = "{inch_lathe} --names 1,1.5,2,2.5,3,3.5,4,4.5"
+  with_tool(() => {
+    expect run_command("--plan-only {metric} --rpm 120 --travel 300mm {steps}")
+      == printed(four_steps_plan)
+    expect run_command("{inch} --travel 2in 13tpi@1.5in 11.5tpi@3/4in --plan-only")
+      == printed(inch_plan)
+    expect run_command("--drive 4mm --gear 15 --marks 1 --rpm 70 --plan-only 1.5mm@20mm")
+      == printed(one_mark_plan)
+  })
+}
+
+test "a plan by itself still says how to count the marks, and gives each lead" with scenarios {
+  with_tool(() => {
+    text = run_command("{inch_lathe} --plan-only 10tpi:2@1in 13tpi@1in 16tpi:8@1in").stdout
+    expect text.cut_text("JOB PLAN: 3 steps").0 == """
+      CATCH THE SAME THREAD AGAIN
+
+      Drive screw  8 tpi
+      Dial         8 marks, evenly spaced
+      Dial gears   32 teeth
+
+      MARK NUMBERS: Pick one line on the dial as mark 1, and count every line as it
+        comes up, numbered or not, to mark 8. The engraved numbers may differ.
+
+      LEAD OF 10 tpi, 2 starts: 5.08 mm = 0.2 in
+      LEAD OF 16 tpi, 8 starts: 12.7 mm = 0.5 in
+
+
+      """
+  })
+}
+
+test "a plan by itself refuses the first thread that isn't a step" with scenarios {
+  (threads, first) = each(
+    ("1.75mm@25mm 3.5mm 2mm@10mm", "3.5mm"),
+    ("1.25mm", "1.25mm"),
+    ("1mm@9mm 2mm:3 4mm", "2mm:3"),
+    ("--rpm 120 1.25mm", "1.25mm"),
+  )
+  with_tool(() => {
+    expect run_command("--drive 6mm --gear 14 --marks 2 --names A,B --plan-only {threads}")
+      == refusal("\"{first}\" needs a pass length with --plan-only, such as 2mm@40mm")
+  })
+}
+
+test "--plan-only takes no value, and lifts no limit" with scenarios {
+  lathe = "--drive 6mm --gear 14 --marks 101"
+  with_tool(() => {
+    expect run_command("{lathe} --plan-only=no 1mm@9mm")
+      == refusal("--plan-only doesn't take a value")
+    expect run_command("{lathe} --plan-only 2mm:9901@9mm")
+      == refusal("--marks times a thread's starts can be at most 1000000")
+  })
+}
+
 test "the help explains a job and the travel" with scenarios {
   with_tool(() => {
-    topic = each("@LENGTH", "--travel LENGTH", "--rpm COUNT", "TOO FAR")
+    topic = each("@LENGTH", "--travel LENGTH", "--rpm COUNT", "TOO FAR", "--plan-only")
     expect run_command("--help").stdout.contains(topic)
   })
 }
