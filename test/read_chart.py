@@ -29,6 +29,7 @@ NAMES = [*map(str, range(61)), *"ABCDEFいろはにほへと甲乙丙丁",
 
 seen = collections.Counter()
 seen_in_jobs = collections.Counter()
+seen_in_plans = collections.Counter()
 
 
 def millimeters(pitch):
@@ -251,19 +252,38 @@ def check_plan(sections, steps, gears, rpm):
         fitted = teeth or fitted
 
 
+def run(arguments):
+    print(ascii(arguments))
+    return subprocess.check_output([os.environ["PROGRAM"], *arguments], encoding="utf-8")
+
+
+def check_plan_only(sheet, chart, steps):
+    """Expects all that's above the chart's first table, any leads, and then the chart's plan."""
+    opening, plan = chart[:chart.index("\nThread ") + 1], chart[chart.index("JOB PLAN: "):]
+    assert sheet.startswith(opening) and sheet.endswith(plan)
+
+    between = sheet[len(opening):-len(plan)].splitlines()
+    multi_start = [step for step in steps if step.starts > 1]
+    if multi_start:
+        assert between.pop() == ""
+    for step, line in zip(multi_start, between, strict=True):
+        title, lead = re.fullmatch("LEAD OF (.*): (.*)", line).groups()
+        assert title == step.title and step.distance([lead]) == step.lead
+    seen_in_plans["MARK NUMBERS" in opening, bool(multi_start)] += 1
+
+
 def thread_argument(pitch, starts, length=None):
     return f"{pitch}:{starts}" + (f"@{length}" if length else "")
 
 
 def check(drive, gears, marks, threads, given_names=None, travel=None, rpm=None):
     arguments = ["--drive", drive, "--marks", str(marks)]
-    arguments += [thread_argument(*thread) for thread in threads]
     arguments += [f"--gear={teeth}" for teeth in gears]
     arguments += ["--names", ",".join(given_names)] if given_names else []
     arguments += ["--travel", travel] if travel else []
     arguments += ["--rpm", str(rpm)] if rpm else []
-    print(ascii(arguments))
-    chart = subprocess.check_output([os.environ["PROGRAM"], *arguments], encoding="utf-8")
+    typed = [thread_argument(*thread) for thread in threads]
+    chart = run(arguments + typed)
     _, heading, *sections = chart.split("\n\n")
     if not given_names and marks >= 2:
         assert sections.pop(0).splitlines() == [
@@ -293,6 +313,8 @@ def check(drive, gears, marks, threads, given_names=None, travel=None, rpm=None)
         start = len(rest) - 2 * len(steps) - 2
         check_plan(rest[start:], steps, gears, rpm)
         del rest[start:]
+        sheet = run([*arguments, "--plan-only", *(text for text in typed if "@" in text)])
+        check_plan_only(sheet, chart, steps)
 
     multi_start = [job for job in jobs if job.starts > 1]
     if multi_start:
@@ -346,3 +368,6 @@ for _ in range(100):
 
 # Each of four Gear lines came up, a move at the travel and beyond it, and a gear that's ruled out.
 assert len(seen_in_jobs) == 7 and min(seen_in_jobs.values()) >= 20, seen_in_jobs
+
+# Plans were printed by themselves with and without MARK NUMBERS, and with and without leads.
+assert len(seen_in_plans) == 4 and min(seen_in_plans.values()) >= 5, seen_in_plans

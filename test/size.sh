@@ -36,3 +36,13 @@ grep -q '^Longest wait  92233720368547758060 spindle turns (about 55340232221128
 "$PROGRAM" --drive 6mm --gear 1000 --marks 1000 --travel 20mm 0.012mm:1000@13mm > step
 grep -q '^Move back     24 mm TOO FAR$' step
 grep -Eq '^1000 +2, 4, 6, 8, 10, 12, 14, 16 +5.988 mm$' step
+
+# By themselves, the longest job and the largest step have the plans that followed their charts.
+timeout 10 "$PROGRAM" --drive 6mm $gears --marks 60 --rpm 100 --plan-only $steps > job_alone
+"$PROGRAM" --drive 6mm --gear 1000 --marks 1000 --travel 20mm --plan-only 0.012mm:1000@13mm \
+  > step_alone
+grep -q '^LEAD OF 0.012 mm, 1000 starts: 12 mm$' step_alone
+for name in job step; do
+  sed -n '/^JOB PLAN/,$p' $name > plan
+  sed -n '/^JOB PLAN/,$p' ${name}_alone | cmp - plan
+done
