@@ -88,6 +88,8 @@ pub fn wall_chart(lathe: Lathe, threads: [Thread], steps: [Step]) -> Text {
 
 // Whatever lists marks has to begin with these.
 fn opening_sections(lathe: Lathe) -> List<Text> {
+  claim 1 <= result.size <= 2 and result.join("\n") + "\n" == heading(lathe) + lathe.below_heading()
+
   var sections: List<Text> = [heading(lathe)]
   if lathe.names is none and lathe.marks > 1 { sections.push(counting_directions(lathe)) }
 

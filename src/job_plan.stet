@@ -11,16 +11,36 @@ const move_back_directions =
 pub fn plan_sheet(lathe: Lathe, steps: [Step]) -> Text {
   proved require every step in steps { lathe.marks * step.thread.starts <= max_marks_times_starts }
 
+  // The plan is the very text that ends the wall chart.
+  claim result.ends_with("\n" + job_plan(lathe, steps))
+
+  // As on the wall chart, nobody is left to guess how the marks are counted, or what a lead is.
+  claim result.starts_with(heading(lathe) + lathe.below_heading())
+  claim every step in steps {
+    if step.thread.starts > 1 { result.contains(lead_line(lathe, step.thread)) }
+  }
+
+  // If there's no lead to give, there's nothing else on the sheet.
+  claim if every step in steps { step.thread.starts == 1 } {
+    result == heading(lathe) + lathe.below_heading() + job_plan(lathe, steps)
+  }
+
   var sections = opening_sections(lathe)
+  spec opening = sections
   multi_start = steps.filter(step => step.thread.starts > 1)
   leads = multi_start.map(step => lead_line(lathe, step.thread))
   if not leads.is_empty() { sections.push(leads.join("\n") + "\n") }
 
   sections.push(job_plan(lathe, steps))
+
+  proof joined_has_each(leads)
+  proof joined_has_each(sections)
   sections.join("\n")
 }
 
 fn lead_line(lathe: Lathe, thread: Thread) -> Text {
+  claim says_lead(result, thread.text(), Cut.new(lathe.drive, thread).pitch, thread.starts)
+
   job = Cut.new(lathe.drive, thread)
   lead = distance_cell(lathe, thread, job.pitch, natural(job.starts)).join(" ")
   "LEAD OF {thread.text()}: {lead}"

@@ -148,6 +148,13 @@ spec fn gives_lead(section: [u8], title: [u8], spacing: Fraction, starts: Count)
   }
 }
 
+// The line gives the thread's title, and its lead of a pitch for each start.
+spec fn says_lead(line: [u8], title: [u8], spacing: Fraction, starts: Count) -> Bool {
+  any lead: Cell {
+    shows_length(lead, spacing, starts) and line == "LEAD OF " + title + ": " + lead.join(" ")
+  }
+}
+
 // A method has a row for each groove: the method's title, the groove, where to close the half nuts
 // and how far to advance the top slide.
 spec fn is_labeled(row: [Cell], method: [u8], groove: Int) -> Bool {
