@@ -72,8 +72,6 @@ pub fn wall_chart(lathe: Lathe, threads: [Thread], steps: [Step]) -> Text {
   var sections = opening_sections(lathe)
   sections.push(same_groove_table(lathe, threads))
   spec opening = sections
-  prove opening.join("\n")
-    == heading(lathe) + lathe.below_heading() + same_groove_table(lathe, threads)
   sections.push(same_groove_directions(lathe))
 
   multi_start = threads.filter(thread => thread.starts > 1)

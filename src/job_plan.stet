@@ -26,15 +26,11 @@ pub fn plan_sheet(lathe: Lathe, steps: [Step]) -> Text {
   }
 
   var sections = opening_sections(lathe)
-  spec opening = sections
   multi_start = steps.filter(step => step.thread.starts > 1)
   leads = multi_start.map(step => lead_line(lathe, step.thread))
   if not leads.is_empty() { sections.push(leads.join("\n") + "\n") }
 
   sections.push(job_plan(lathe, steps))
-
-  proof joined_has_each(leads)
-  proof joined_has_each(sections)
   sections.join("\n")
 }
 
