@@ -35,6 +35,7 @@ The chart has these tables, with directions for the machinist under each:
 | `--names LIST` | Optional: what the marks are called, in the order that they come up. Otherwise they're counted from 1. |
 | `--travel LENGTH` | Optional: the carriage's room, such as `300mm` or `12in`. A longer move is marked TOO FAR. |
 | `--rpm COUNT` | Optional: the spindle's speed, a whole number, to give a job's waits in seconds too. It needs a step. |
+| `--plan-only` | Optional: print the heading and the job's plan, without the chart's tables. Every thread has to be a step. |
 | `THREAD...` | A pitch, from one groove to the next. `2mm:3` has three starts, and so a lead of 6 mm. `2mm:3@40mm` is also a step of a job. |
 
 A metric lathe with three gears and lettered marks, saved for printing:
@@ -74,6 +75,23 @@ charted as usual, and a plan follows the chart:
 - Where no mark works, Gear and Longest wait are `-`, the fitted gear stays on, and the rows say
   KEEP THE DRIVE ENGAGED.
 
+## Printing only the plan
+
+When the chart is already on the wall, add `--plan-only` for a sheet to clip to the lathe:
+
+    out/threadchart --drive 6mm --gear 14 --marks 2 --names A,B --plan-only 1.75mm@25mm
+
+It prints the heading and then the plan, just as it would follow the chart. The first table, the
+tables of grooves and their directions are left out, so see the wall chart for how to set the top
+slide and what TOO FAR means. `--travel` and `--rpm` work as usual. Every thread has to be a step,
+so that none goes missing, and the first with no `@LENGTH` is refused.
+
+Two things stay between the heading and the plan, since a part could be ruined without them:
+
+- The MARK NUMBERS lines, if the dial has two or more marks and you give no `--names`.
+- A line for each step with several starts, such as `LEAD OF 2 mm, 2 starts: 4 mm`. Set the gearbox
+  to that lead.
+
 ## The carriage's travel
 
 With `--travel`, a carriage distance or a move back that's longer is marked TOO FAR. Don't use it.
@@ -84,8 +102,8 @@ Travel in the chart's heading.
 ## Naming the marks
 
 The program can't know what is engraved on your dial unless you tell it. Without `--names` it counts
-every line from 1, numbered or not, and if there are two or more, the chart says so above its first
-table.
+every line from 1, numbered or not, and if there are two or more, the chart says so below its
+heading.
 
 A common dial has eight lines, and every other one is engraved 1 to 4. Its engraved 2 is then the
 chart's mark 3, which may lead into another groove. Name its lines, and the chart matches the dial:
@@ -121,9 +139,9 @@ heading lists the names, so look them over there.
 - A pitch or a thread that's accepted has the exact number, the unit and the starts that were
   typed, and its title on its first row gives the same. Inches and threads per inch convert at
   exactly 25.4 mm to the inch.
-- However many starts a thread has above one, the chart has its own table of grooves. That opens
-  with the thread's title, its exact pitch and its exact lead, and is laid out from every row of
-  every method.
+- However many starts a thread has above one, the full chart has its own table of grooves. That
+  opens with the thread's title, its exact pitch and its exact lead, and is laid out from every row
+  of every method.
 - If the marks have no names and there are two or more, the MARK NUMBERS lines come between the
   heading and the first table, with the dial's count of marks. Otherwise only a blank line does.
 - No chart is begun for a thread whose starts times the dial's marks are over 1,000,000.
@@ -136,12 +154,15 @@ heading lists the names, so look them over there.
   with as few has less waiting, and a tie goes to the earlier gear where the plans first differ. The
   Gear lines and the count of changes are that plan's.
 - A longest wait is exact in turns, and its seconds are rounded up.
+- A plan that's printed by itself is the same text that ends the full chart for those steps. The
+  sheet opens with the heading and any MARK NUMBERS lines, and gives the exact lead of each step
+  with several starts. If there's no such step, it has nothing else.
 - A carriage distance, in the first table or a By carriage row, or a move back, ends in TOO FAR just
   when it's longer than the travel. A length that's accepted has the number and unit that were typed.
 
-The proofs reach the text in each row's cells and in the Pitch, Lead and MARK NUMBERS lines and a
-step's lines, and src/reading.stet says how they read it. They cover the runs that finish, and rely
-on the claims of Stet's own libraries.
+The proofs reach the text in each row's cells and in the Pitch, Lead, LEAD OF and MARK NUMBERS
+lines and a step's lines, and src/reading.stet says how they read it. They cover the runs that
+finish, and rely on the claims of Stet's own libraries.
 
 **Checked on every run:** there's a name for each mark, and none is "any mark" or KEEP THE DRIVE
 ENGAGED, or has a comma. The proofs about the rows rely on that.
@@ -150,11 +171,12 @@ ENGAGED, or has a comma. The proofs about the rows rely on that.
 
 - Reading the command line: that valid arguments are accepted, that each is used for what it
   names, and that it refuses names which could be misread, a step that's longer than the
-  travel, and `--rpm` with no step.
+  travel, `--rpm` with no step, and `--plan-only` with a thread that isn't a step.
 - Putting the rows on the page: that each thread gets its own rows in the first table, that laying
   out a table loses no row or line, TOO FAR included, and that the cells line up under the right
   titles.
 - That the tables of grooves come in the threads' order, and that there are no others.
+- That the LEAD OF lines come above the plan in the steps' order, with nothing else added.
 - That a plan's steps are printed in order, and that a step's table is laid out from its rows.
 - The chart's heading, and the directions under the tables.
 - When a distance is also given in inches, or with a figure marked "about".
@@ -163,7 +185,7 @@ ENGAGED, or has a comma. The proofs about the rows rely on that.
 test/read_chart.py follows 1,700 printed charts on a separate model lathe. Of those, 400 have two to
 five threads and one to six gears, and most of the 400 have named marks. Another 200 try every count
 of starts up to 100, and 500 try jobs and travels. It checks each plan against every choice of
-candidates.
+candidates, and against the same job's `--plan-only` sheet.
 
 The model has no backlash or wear, and hasn't been tried on a real lathe. Take a scratch pass when
 you first use a chart. NOTES.md says what's assumed about the dial.
