@@ -128,6 +128,10 @@ fn requested_chart() -> Text {
     fail mistake("--marks times a thread's starts can be at most {chart.max_marks_times_starts}")
   }
 
+  // The limit was tested on the threads, and so it holds for the steps.
+  prove every step in steps { threads.has(step.thread) }
+  prove every thread in threads { lathe.marks * thread.starts <= chart.max_marks_times_starts }
+
   if options.plan_only { return chart.plan_sheet(lathe, steps) }
 
   chart.wall_chart(lathe, threads, steps)
