@@ -117,68 +117,70 @@ heading lists the names, so look them over there.
 
 ## How far to trust it
 
+The marks, distances and gears are proved right, as far as the text of each row. Reading the command
+line and putting those rows on the page are only tested.
+
 **Proved,** for every pitch, gear and count of marks and starts:
 
-- A mark is found safe for a groove just when the half nuts close on it and the tool lands in that
-  groove with exactly zero offset, on every turn of the dial. So no unsafe mark is found, and no
-  safe one is missed. Landing in one groove never counts as landing in another.
-- Two passes on marks that are found safe for one groove are a whole number of leads apart. If any
-  mark is safe for any groove, the first mark is safe for the first groove.
-- A thread's rows pair each gear that has a safe mark with just that gear's safe marks, by name.
-  They say "any mark" just when the dial has several marks and all are safe, and KEEP THE DRIVE
-  ENGAGED just when no gear has a safe mark.
+*Marks*
+
+- A safe mark lets the half nuts close and puts the tool in its groove with exactly zero offset,
+  however often the dial has gone round. Landing in another start's groove never counts.
+- A thread's rows name all of each gear's safe marks, and no others. They say "any mark" when the
+  dial has several marks and all are safe, and only then.
+- A thread or a step says KEEP THE DRIVE ENGAGED when no gear has a safe mark, and only then.
+- If a gear has a safe mark for any groove, you can begin groove 1 on the first mark.
+- If a dial has two or more marks and no names, the MARK NUMBERS lines come right below the heading,
+  with the count of marks. That holds for a plan by itself too.
+
+*Distances*
+
 - A thread's carriage distance is the shortest that returns to the same groove, and its multiples
   return there too.
-- Each method has a row for every groove, whose marks or distance and top slide setting reach that
-  groove exactly. That includes the "No mark works" rows. The setting is the least that the method
-  allows, so it's zero wherever the dial or the carriage reaches the groove alone. A distance is
-  the shortest in the direction that the grooves are numbered.
-- The distances and settings in those rows are written with their exact values, in millimeters and
-  wherever they're given in inches. A figure marked "about" is that value to the nearest 0.001 mm
-  or 0.0001 in.
-- A pitch or a thread that's accepted has the exact number, the unit and the starts that were
-  typed, and its title on its first row gives the same. Inches and threads per inch convert at
-  exactly 25.4 mm to the inch.
-- However many starts a thread has above one, the full chart has its own table of grooves. That
-  opens with the thread's title, its exact pitch and its exact lead, and is laid out from every row
-  of every method.
-- If the marks have no names and there are two or more, the MARK NUMBERS lines come between the
-  heading and the first table, with the dial's count of marks. Otherwise only a blank line does.
-- No chart is begun for a thread whose starts times the dial's marks are over 1,000,000.
+- A carriage distance or a move back says TOO FAR when it's longer than the travel, and only then.
+- Pitches, starts and lengths keep the values and units that you typed. An inch is exactly 25.4 mm.
+- Distances, leads and top slide settings are written exactly. A figure marked "about" beside one is
+  to the nearest 0.001 mm or 0.0001 in.
+
+*Threads with several starts*
+
+- The full chart has a table of grooves for each such thread, headed by its pitch and lead.
+- Each method has a row for every groove, and following the row reaches that groove exactly. That
+  includes the "No mark works" rows.
+- A row advances the top slide as little as its method allows. Its carriage distance is the shortest
+  in the direction that the grooves are numbered.
+
+*Jobs*
+
 - If there are steps, the chart ends with a plan that has each one under its number. A step's rows
-  reach every groove exactly with its gear. It has no gear, and says to keep the drive engaged, just
-  when no gear has a safe mark.
-- A step's move back returns to the same groove and covers the whole pass, and is the least multiple
-  of the carriage distance that does.
-- Each step's gear is one of its candidates, and no choice among them needs fewer gear changes. None
-  with as few has less waiting, and a tie goes to the earlier gear where the plans first differ. The
-  Gear lines and the count of changes are that plan's.
+  reach every groove exactly with its gear.
+- A move back is the least multiple of the carriage distance that covers the whole pass, so it
+  returns to the same groove.
+- The gears are chosen as "Planning a job" says, so no choice among the candidates needs fewer
+  changes. The Gear lines and the count of changes match that choice.
 - A longest wait is exact in turns, and its seconds are rounded up.
-- A plan that's printed by itself is the same text that ends the full chart for those steps. The
-  sheet opens with the heading and any MARK NUMBERS lines, and gives the exact lead of each step
-  with several starts. If there's no such step, it has nothing else.
-- A carriage distance, in the first table or a By carriage row, or a move back, ends in TOO FAR just
-  when it's longer than the travel. A length that's accepted has the number and unit that were typed.
+- A plan by itself is the same text that ends the full chart, and its sheet gives the lead of each
+  step with several starts.
 
-The proofs reach the text in each row's cells and in the Pitch, Lead, LEAD OF and MARK NUMBERS
-lines and a step's lines, and src/reading.stet says how they read it. They cover the runs that
-finish, and rely on the claims of Stet's own libraries.
+The proofs cover the runs that finish, and rely on Stet's own libraries. src/reading.stet says how
+they read the chart's text.
 
-**Checked on every run:** there's a name for each mark, and none is "any mark" or KEEP THE DRIVE
-ENGAGED, or has a comma. The proofs about the rows rely on that.
+**Checked on every run:** if you give names, there's one for each mark, and none is "any mark" or
+KEEP THE DRIVE ENGAGED, or has a comma. The proofs about the rows rely on that.
 
 **Only tested:**
 
-- Reading the command line: that valid arguments are accepted, that each is used for what it
-  names, and that it refuses names which could be misread, a step that's longer than the
-  travel, `--rpm` with no step, and `--plan-only` with a thread that isn't a step.
-- Putting the rows on the page: that each thread gets its own rows in the first table, that laying
-  out a table loses no row or line, TOO FAR included, and that the cells line up under the right
-  titles.
-- That the tables of grooves come in the threads' order, and that there are no others.
-- That the LEAD OF lines come above the plan in the steps' order, with nothing else added.
-- That a plan's steps are printed in order, and that a step's table is laid out from its rows.
-- The chart's heading, and the directions under the tables.
+- Reading the command line: that valid arguments are accepted, that each is used for what it names,
+  and that every thread and step is passed on, in order.
+- Refusing names that could be misread, a step that's longer than the travel, `--rpm` with no step,
+  and `--plan-only` with a thread that isn't a step.
+- That the limit on the marks times a thread's starts is 1,000,000. It's proved that no chart is
+  begun above the program's limit, but not what that limit is.
+- Putting the rows on the page, in every table: that each thread and step gets its own rows, that no
+  row or line is lost, TOO FAR included, and that the cells line up under the right titles.
+- That the tables of grooves, the LEAD OF lines and the steps come in order, with nothing added.
+- The heading, the directions under the tables, and the wording of "any mark" and KEEP THE DRIVE
+  ENGAGED.
 - When a distance is also given in inches, or with a figure marked "about".
 - That a chart which is cut short is reported.
 
