@@ -20,6 +20,7 @@ const one_step_plan: [u8] = embed "../test/charts/one_step_plan.txt"
 const four_steps_plan: [u8] = embed "../test/charts/four_steps_plan.txt"
 const inch_plan: [u8] = embed "../test/charts/inch_plan.txt"
 const one_mark_plan: [u8] = embed "../test/charts/one_mark_plan.txt"
+const two_starts_plan: [u8] = embed "../test/charts/two_starts_plan.txt"
 
 fn with_tool(scene: fn()) { scenarios.run(main, autostart: false, scene) }
 
@@ -309,6 +310,17 @@ test "a plan by itself still says how to count the marks, and gives each lead" w
 
 
       """
+  })
+}
+
+test "a step with several starts warns that its move back keeps to one groove" with scenarios {
+  lathe = "--drive 6mm --gear 14 --marks 2 --names A,B"
+  with_tool(() => {
+    expect run_command("{lathe} --plan-only 2mm:2@40mm") == printed(two_starts_plan)
+
+    // A thread that's only charted has no move back.
+    expect run_command("{lathe} 2mm:2 2mm@40mm").stdout
+      .ends_with("\n\nMOVE BACK: In place of the marks, and only with the spindle stopped.\n")
   })
 }
 

@@ -53,3 +53,4 @@ Groove  Safe marks  Top slide
 2       2           0 mm
 
 MOVE BACK: In place of the marks, and only with the spindle stopped.
+  It only returns to the same groove. Begin each groove by its own row.

@@ -92,3 +92,4 @@ Groove  Safe marks          Top slide
 4       2, 4, 6, 8, 10, 12  3 mm
 
 MOVE BACK: In place of the marks, and only with the spindle stopped.
+  It only returns to the same groove. Begin each groove by its own row.
