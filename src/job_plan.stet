@@ -49,6 +49,13 @@ fn job_plan(lathe: Lathe, steps: [Step]) -> Text {
     result.contains(step_section(lathe, at + 1, step, plan[at], gearing.left_on(plan, at)))
   }
 
+  // Nobody is left to think that a move back reaches a groove that it misses.
+  claim every step in steps {
+    if lathe.move_back_misses_a_groove(step) { result.ends_with(same_groove_only()) }
+  }
+
+  claim result.ends_with("\n" + how_to_move_back(steps))
+
   var sections = List<Text>(), fitted: Count? = none, changes = 0
   for at, choice in chosen_gears(lathe, steps) {
     invariant sections.size == at and fitted == gearing.left_on(plan, at)

@@ -228,6 +228,23 @@ spec fn covers_pass(job: Cut, pass: Length, move: Int) -> Bool {
   pitch.overrun(pass, move * job.drive.numerator.value(), job.drive.denominator.value()) >= 0
 }
 
+spec fn Lathe.move_back_misses_a_groove(self, step: Step) -> Bool {
+  job = Cut.new(@drive, step.thread)
+  any move: Whole {
+    is_move_back(job, step.pass, move.value)
+      and any groove in 0..job.starts { not job.lands_in(move.value, groove) }
+  }
+}
+
+spec fn how_to_move_back(steps: [Step]) -> [u8] {
+  "MOVE BACK: In place of the marks, and only with the spindle stopped.\n"
+    + if any step in steps { step.thread.starts > 1 } { same_groove_only() } else { "" }
+}
+
+spec fn same_groove_only() -> [u8] {
+  "  It only returns to the same groove. Begin each groove by its own row.\n"
+}
+
 // A step's gear has a safe mark and its true wait. A step goes without only if no gear has a safe
 // mark.
 spec fn Lathe.suits(self, choice: Gear?, job: Cut) -> Bool {

@@ -238,7 +238,10 @@ def check_plan(sections, steps, gears, rpm):
     title, *body, last = sections
     changes = counted(cost(plan)[0], "gear change")
     assert title == f"JOB PLAN: {counted(len(steps), 'step')}, {changes}"
-    assert last == "MOVE BACK: In place of the marks, and only with the spindle stopped.\n"
+    ending = "MOVE BACK: In place of the marks, and only with the spindle stopped.\n"
+    if any(step.starts > 1 for step in steps):
+        ending += "  It only returns to the same groove. Begin each groove by its own row.\n"
+    assert last == ending
     assert len(body) == 2 * len(steps)
 
     fitted = None
