@@ -25,6 +25,7 @@
 10. I'm never given a carriage move beyond my travel without TOO FAR.
 11. With `--plan-only`, each step has the same gear, wait, move back and rows as it has after the
     full chart.
+12. If a step has several starts, its plan tells me that a move back only returns to the same groove.
 
 ## Other rules
 - The dial's gears are interchangeable worm gears that mesh with the drive screw, one at a time, on

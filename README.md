@@ -64,6 +64,7 @@ charted as usual, and a plan follows the chart:
     2       2           0 mm
 
     MOVE BACK: In place of the marks, and only with the spindle stopped.
+      It only returns to the same groove. Begin each groove by its own row.
 
 - **Gear** says `fit`, `keep` or `change to`. A step's candidates are the gears with a safe mark
   that leave the fewest of its grooves to the top slide. Among those, the plan has the fewest gear
@@ -71,7 +72,8 @@ charted as usual, and a plan follows the chart:
   earlier. Fitting the first gear isn't a change.
 - **Longest wait** is the most turns of the spindle from one of groove 1's safe marks to the next,
   with the carriage standing. `--rpm` adds the seconds, rounded up.
-- **Move back** is the least multiple of the thread's carriage distance that covers the pass.
+- **Move back** is the least multiple of the thread's carriage distance that covers the pass. It
+  never reaches another groove, and the plan's last line says so if any step has several starts.
 - Where no mark works, Gear and Longest wait are `-`, the fitted gear stays on, and the rows say
   KEEP THE DRIVE ENGAGED.
 
@@ -155,7 +157,8 @@ line and putting those rows on the page are only tested.
 - If there are steps, the chart ends with a plan that has each one under its number. A step's rows
   reach every groove exactly with its gear.
 - A move back is the least multiple of the carriage distance that covers the whole pass, so it
-  returns to the same groove.
+  returns to the same groove. The plan ends by warning of that when a step has several starts, and
+  only then.
 - The gears are chosen as "Planning a job" says, so no choice among the candidates needs fewer
   changes. The Gear lines and the count of changes match that choice.
 - A longest wait is exact in turns, and its seconds are rounded up.

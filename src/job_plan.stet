@@ -3,9 +3,6 @@ part of chart
 
 const step_titles: [Str] = ["Groove", "Safe marks", "Top slide"]
 
-const move_back_directions =
-  "MOVE BACK: In place of the marks, and only with the spindle stopped.\n"
-
 // The plan without the chart, to clip to the lathe. The gearbox is set by a thread's lead, which
 // its step doesn't give, so that's kept from the tables of grooves.
 pub fn plan_sheet(lathe: Lathe, steps: [Step]) -> Text {
@@ -73,7 +70,18 @@ fn job_plan(lathe: Lathe, steps: [Step]) -> Text {
 
   proof joined_has_each(sections)
   totals = "{counted(natural(steps.size), "step")}, {counted(natural(changes), "gear change")}"
-  "JOB PLAN: {totals}\n\n{sections.join("\n")}\n{move_back_directions}"
+  "JOB PLAN: {totals}\n\n{sections.join("\n")}\n{move_back_directions(steps)}"
+}
+
+fn move_back_directions(steps: [Step]) -> Text {
+  claim result == how_to_move_back(steps)
+
+  var directions = "MOVE BACK: In place of the marks, and only with the spindle stopped.\n"
+  if steps.any(step => step.thread.starts > 1) {
+    directions.add("  It only returns to the same groove. Begin each groove by its own row.\n")
+  }
+
+  directions
 }
 
 fn chosen_gears(lathe: Lathe, steps: [Step]) -> List<Gear?> {
