@@ -21,6 +21,9 @@ const four_steps_plan: [u8] = embed "../test/charts/four_steps_plan.txt"
 const inch_plan: [u8] = embed "../test/charts/inch_plan.txt"
 const one_mark_plan: [u8] = embed "../test/charts/one_mark_plan.txt"
 const two_starts_plan: [u8] = embed "../test/charts/two_starts_plan.txt"
+const both_directions_plan: [u8] = embed "../test/charts/both_directions_plan.txt"
+const engaged_slide_plan: [u8] = embed "../test/charts/engaged_slide_plan.txt"
+const named_too_far_plan: [u8] = embed "../test/charts/named_too_far_plan.txt"
 
 fn with_tool(scene: fn()) { scenarios.run(main, autostart: false, scene) }
 
@@ -321,6 +324,23 @@ test "a step with several starts warns that its move back keeps to one groove" w
     // A thread that's only charted has no move back.
     expect run_command("{lathe} 2mm:2 2mm@40mm").stdout
       .ends_with("\n\nMOVE BACK: In place of the marks, and only with the spindle stopped.\n")
+  })
+}
+
+test "a plan by itself explains its top slide settings and TOO FAR" with scenarios {
+  metric = "--drive 6mm --gear 14 --marks 2 --travel 300mm"
+  inch = "--drive 8tpi --gear 32 --marks 1 --travel 30in"
+  with_tool(() => {
+    expect run_command("{metric} --plan-only 1mm:2@20mm 13tpi@20mm")
+      == printed(both_directions_plan)
+    expect run_command("{inch} --plan-only 13tpi@1in 1.5mm:2@20mm") == printed(engaged_slide_plan)
+  })
+}
+
+test "neither a mark named TOO FAR nor a move that just fits needs directions" with scenarios {
+  lathe = "--drive 6mm --gear 14 --marks 2 --names 'TOO FAR,B' --travel 48mm"
+  with_tool(() => {
+    expect run_command("{lathe} --plan-only 4mm@40mm") == printed(named_too_far_plan)
   })
 }
 

@@ -5,6 +5,8 @@ Dial         4 marks, evenly spaced: A, B, C, D
 Dial gears   14, 15, 20 teeth
 Travel       300 mm
 
+TOO FAR: The carriage has no room for this move. Don't use it.
+
 JOB PLAN: 4 steps, 1 gear change
 
 STEP 1: 1.25 mm
