@@ -67,6 +67,12 @@ pub fn wall_chart(lathe: Lathe, threads: [Thread], steps: [Step]) -> Text {
     if thread.starts > 1 { result.contains(grooves_table(lathe, thread)) }
   }
 
+  // Only a travel makes a move too far, and only a second start needs the top slide.
+  claim if lathe.travel is not none { result.contains(what_too_far_means()) }
+  claim every thread in threads {
+    if thread.starts > 1 { result.contains(how_to_set_top_slide()) }
+  }
+
   claim if steps.size > 0 { result.ends_with("\n" + job_plan(lathe, steps)) }
 
   var sections = opening_sections(lathe)

@@ -7,6 +7,7 @@ const step_titles: [Str] = ["Groove", "Safe marks", "Top slide"]
 // its step doesn't give, so that's kept from the tables of grooves.
 pub fn plan_sheet(lathe: Lathe, steps: [Step]) -> Text {
   proved require every step in steps { lathe.marks * step.thread.starts <= max_marks_times_starts }
+  spec plan = chosen_gears(lathe, steps)
 
   // The plan is the very text that ends the wall chart.
   claim result.ends_with("\n" + job_plan(lathe, steps))
@@ -17,9 +18,20 @@ pub fn plan_sheet(lathe: Lathe, steps: [Step]) -> Text {
     if step.thread.starts > 1 { result.contains(lead_line(lathe, step.thread)) }
   }
 
+  // Just above the plan, it says what to do about a move that's too far and a top slide setting.
+  spec directions = above_plan(
+    any step in steps {
+      lathe.moves_back_too_far(Cut.new(lathe.drive, step.thread), step.pass)
+    },
+    any at, step in steps {
+      lathe.needs_top_slide(Cut.new(lathe.drive, step.thread), plan[at])
+    },
+  )
+  claim result.ends_with("\n" + directions + job_plan(lathe, steps))
+
   // If there's no lead to give, there's nothing else on the sheet.
   claim if every step in steps { step.thread.starts == 1 } {
-    result == heading(lathe) + lathe.below_heading() + job_plan(lathe, steps)
+    result == heading(lathe) + lathe.below_heading() + directions + job_plan(lathe, steps)
   }
 
   var sections = opening_sections(lathe)

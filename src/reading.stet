@@ -236,6 +236,46 @@ spec fn Lathe.move_back_misses_a_groove(self, step: Step) -> Bool {
   }
 }
 
+spec fn Lathe.moves_back_too_far(self, job: Cut, pass: Length) -> Bool {
+  opaque
+
+  travel = @travel else return false
+  (numerator, denominator) = (job.drive.numerator.value(), job.drive.denominator.value())
+  any move: Whole {
+    is_move_back(job, pass, move.value)
+      and pitch.overrun(travel, move.value * numerator, denominator) > 0
+  }
+}
+
+// A row advances the top slide just when its groove can't be reached without it.
+spec fn Lathe.needs_top_slide(self, job: Cut, choice: Gear?) -> Bool {
+  opaque
+
+  any groove in 0..job.starts {
+    if choice is some(gear) {
+      not @dial(gear.teeth).reaches(job, groove)
+    } else {
+      not job.lands_in(0, groove)
+    }
+  }
+}
+
+// All that stands between any leads and a plan by itself.
+spec fn above_plan(has_too_far: Bool, has_top_slide: Bool) -> [u8] {
+  (if has_too_far { what_too_far_means() } else { "" })
+    + (if has_top_slide { how_to_set_top_slide() } else { "" })
+    + (if has_too_far or has_top_slide { "\n" } else { "" })
+}
+
+spec fn what_too_far_means() -> [u8] {
+  "TOO FAR: The carriage has no room for this move. Don't use it.\n"
+}
+
+spec fn how_to_set_top_slide() -> [u8] {
+  "TOP SLIDE: Set it parallel to the bed, and zero it on groove 1. Advance it\n"
+    + "  the way that the carriage goes when moving it brings up the marks in order.\n"
+}
+
 spec fn how_to_move_back(steps: [Step]) -> [u8] {
   "MOVE BACK: In place of the marks, and only with the spindle stopped.\n"
     + if any step in steps { step.thread.starts > 1 } { same_groove_only() } else { "" }

@@ -16,6 +16,10 @@ from fractions import Fraction
 
 INCH = Fraction("25.4")
 KEEP_ENGAGED = "KEEP THE DRIVE ENGAGED"
+TOO_FAR_DIRECTIONS = "TOO FAR: The carriage has no room for this move. Don't use it.\n"
+TOP_SLIDE_DIRECTIONS = (
+    "TOP SLIDE: Set it parallel to the bed, and zero it on groove 1. Advance it\n"
+    "  the way that the carriage goes when moving it brings up the marks in order.\n")
 DRIVES = ["3mm", "4mm", "6mm", "12mm", "4tpi", "6tpi", "8tpi", "0.1in", "1/8in"]
 PITCHES = ["0.5mm", "0.7mm", "1mm", "1.25mm", "1.5mm", "1.75mm", "2mm", "3mm", "4mm", "1.27mm",
            "2.25tpi", "6tpi", "8tpi", "10tpi", "11.5tpi", "12tpi", "13tpi", "3/16in", "0.2in"]
@@ -30,6 +34,7 @@ NAMES = [*map(str, range(61)), *"ABCDEFいろはにほへと甲乙丙丁",
 seen = collections.Counter()
 seen_in_jobs = collections.Counter()
 seen_in_plans = collections.Counter()
+seen_directions = collections.Counter()
 
 
 def millimeters(pitch):
@@ -260,12 +265,25 @@ def run(arguments):
     return subprocess.check_output([os.environ["PROGRAM"], *arguments], encoding="utf-8")
 
 
-def check_plan_only(sheet, chart, steps):
-    """Expects all that's above the chart's first table, any leads, and then the chart's plan."""
-    opening, plan = chart[:chart.index("\nThread ") + 1], chart[chart.index("JOB PLAN: "):]
-    assert sheet.startswith(opening) and sheet.endswith(plan)
+def directions_needed(plan):
+    """Returns the directions for what a machinist finds in the printed plan."""
+    steps = plan.split("\n\n")[1:-1]
+    is_too_far = any(lines.endswith(" TOO FAR") for lines in steps[::2])
+    is_slid = any(slide != ["0 mm"] for table in steps[1::2]
+                  for _, _, slide in read_table(table, ["Groove", "Safe marks", "Top slide"]))
+    seen_directions[is_too_far, is_slid] += 1
+    return TOO_FAR_DIRECTIONS * is_too_far + TOP_SLIDE_DIRECTIONS * is_slid
 
-    between = sheet[len(opening):-len(plan)].splitlines()
+
+def check_plan_only(sheet, chart, steps):
+    """Expects the chart's opening, any leads, the directions that the plan needs, and the plan."""
+    opening, plan = chart[:chart.index("\nThread ") + 1], chart[chart.index("JOB PLAN: "):]
+    directions = directions_needed(plan)
+    assert all(line in chart for line in directions.splitlines(keepends=True))
+    ending = f"{directions}\n{plan}" if directions else plan
+    assert sheet.startswith(opening) and sheet.endswith(ending)
+
+    between = sheet[len(opening):-len(ending)].splitlines()
     multi_start = [step for step in steps if step.starts > 1]
     if multi_start:
         assert between.pop() == ""
@@ -302,8 +320,7 @@ def check(drive, gears, marks, threads, given_names=None, travel=None, rpm=None)
         f"Dial gears   {', '.join(map(str, gears))} teeth",
         *([f"Travel       {title_of(travel)}"] if travel else [])]
     assert f"take the first pass on mark {names[0]}. " in directions
-    warning = "TOO FAR: The carriage has no room for this move. Don't use it."
-    assert directions.splitlines()[6:] == ([warning] if travel else [])
+    assert directions.splitlines()[6:] == (TOO_FAR_DIRECTIONS.splitlines() if travel else [])
 
     jobs = [Job(drive, gears, names, travel, *thread) for thread in threads]
     titles = ["Thread", "Gear", "Safe marks", "Carriage distance"]
@@ -374,3 +391,6 @@ assert len(seen_in_jobs) == 7 and min(seen_in_jobs.values()) >= 20, seen_in_jobs
 
 # Plans were printed by themselves with and without MARK NUMBERS, and with and without leads.
 assert len(seen_in_plans) == 4 and min(seen_in_plans.values()) >= 5, seen_in_plans
+
+# They needed neither direction, each alone, and both.
+assert len(seen_directions) == 4 and min(seen_directions.values()) >= 5, seen_directions
