@@ -26,6 +26,8 @@
 11. With `--plan-only`, each step has the same gear, wait, move back and rows as it has after the
     full chart.
 12. If a step has several starts, its plan tells me that a move back only returns to the same groove.
+13. If my sheet has a top slide setting above zero or a move that's too far, that same sheet tells
+    me what to do about it.
 
 ## Other rules
 - The dial's gears are interchangeable worm gears that mesh with the drive screw, one at a time, on

@@ -84,15 +84,16 @@ When the chart is already on the wall, add `--plan-only` for a sheet to clip to 
     out/threadchart --drive 6mm --gear 14 --marks 2 --names A,B --plan-only 1.75mm@25mm
 
 It prints the heading and then the plan, just as it would follow the chart. The first table, the
-tables of grooves and their directions are left out, so see the wall chart for how to set the top
-slide and what TOO FAR means. `--travel` and `--rpm` work as usual. Every thread has to be a step,
-so that none goes missing, and the first with no `@LENGTH` is refused.
+tables of grooves and most of their directions are left out. `--travel` and `--rpm` work as usual.
+Every thread has to be a step, so that none goes missing, and the first with no `@LENGTH` is refused.
 
-Two things stay between the heading and the plan, since a part could be ruined without them:
+These stay between the heading and the plan, since a part could be ruined without them:
 
 - The MARK NUMBERS lines, if the dial has two or more marks and you give no `--names`.
 - A line for each step with several starts, such as `LEAD OF 2 mm, 2 starts: 4 mm`. Set the gearbox
   to that lead.
+- The chart's directions for TOO FAR, if any step's move back is longer than the travel.
+- Its directions for the TOP SLIDE, if any step has a setting above zero.
 
 ## The carriage's travel
 
@@ -165,6 +166,13 @@ line and putting those rows on the page are only tested.
 - A plan by itself is the same text that ends the full chart, and its sheet gives the lead of each
   step with several starts.
 
+*Directions*
+
+- Just above a plan by itself come the TOO FAR directions if a move back is longer than the travel,
+  and then the TOP SLIDE directions if a step needs the top slide.
+- The full chart has the TOO FAR directions if you give a travel, and the TOP SLIDE directions if a
+  thread has several starts.
+
 The proofs cover the runs that finish, and rely on Stet's own libraries. src/reading.stet says how
 they read the chart's text.
 
@@ -181,9 +189,10 @@ KEEP THE DRIVE ENGAGED, or has a comma. The proofs about the rows rely on that.
   begun above the program's limit, but not what that limit is.
 - Putting the rows on the page, in every table: that each thread and step gets its own rows, that no
   row or line is lost, TOO FAR included, and that the cells line up under the right titles.
-- That the tables of grooves, the LEAD OF lines and the steps come in order, with nothing added.
-- The heading, the directions under the tables, and the wording of "any mark" and KEEP THE DRIVE
-  ENGAGED.
+- That the tables of grooves, the LEAD OF lines and the steps come in order, with nothing added,
+  such as directions that a plan by itself doesn't need.
+- The heading, the other directions under the tables, and the wording of "any mark" and KEEP THE
+  DRIVE ENGAGED.
 - When a distance is also given in inches, or with a figure marked "about".
 - That a chart which is cut short is reported.
 

@@ -39,15 +39,27 @@ const marks_per_line = 8
 const distance_width = 30
 const groove_titles: [Str] = ["Method", "Groove", "Safe marks or distance", "Top slide"]
 
-const more_grooves_directions = """
+const too_far_directions = "{too_far}: The carriage has no room for this move. Don't use it.\n"
+
+const grooves_directions = """
   GROOVES: Set the gearbox to the lead, and keep to one method for the part. Take
     every pass of a groove by its own row. The first table's marks are groove 1's.
+
+  """
+
+const top_slide_directions = """
   TOP SLIDE: Set it parallel to the bed, and zero it on groove 1. Advance it
     the way that the carriage goes when moving it brings up the marks in order.
+
+  """
+
+const by_carriage_directions = """
   BY CARRIAGE: Only with the spindle stopped. Distances run that same way from
     groove 1. To go between two other grooves, move by their difference.
 
   """
+
+const more_grooves_directions = grooves_directions + top_slide_directions + by_carriage_directions
 
 // Every mark is tried for every groove, and may be printed in its row. So a thread's time and
 // memory grow as marks times starts. This is far more than any lathe has, and takes seconds.
@@ -73,7 +85,9 @@ pub fn wall_chart(lathe: Lathe, threads: [Thread], steps: [Step]) -> Text {
     if thread.starts > 1 { result.contains(how_to_set_top_slide()) }
   }
 
-  claim if steps.size > 0 { result.ends_with("\n" + job_plan(lathe, steps)) }
+  claim if steps.size > 0 {
+    result.ends_with("\n" + job_plan(lathe, steps, chosen_gears(lathe, steps)))
+  }
 
   var sections = opening_sections(lathe)
   sections.push(same_groove_table(lathe, threads))
@@ -83,7 +97,9 @@ pub fn wall_chart(lathe: Lathe, threads: [Thread], steps: [Step]) -> Text {
   multi_start = threads.filter(thread => thread.starts > 1)
   sections.append(multi_start.map(thread => grooves_table(lathe, thread)))
   if not multi_start.is_empty() { sections.push(more_grooves_directions) }
-  if not steps.is_empty() { sections.push(job_plan(lathe, steps)) }
+  if not steps.is_empty() {
+    sections.push(job_plan(lathe, steps, chosen_gears(lathe, steps)))
+  }
 
   proof joined_starts_with(sections, opening)
   proof joined_has_each(sections)
@@ -134,9 +150,7 @@ fn same_groove_directions(lathe: Lathe) -> Text {
       carriage this far or a multiple of it, and close them before you restart.
 
     """
-  if lathe.travel is not none {
-    directions.add("{too_far}: The carriage has no room for this move. Don't use it.\n")
-  }
+  if lathe.travel is not none { directions.add(too_far_directions) }
 
   directions
 }
@@ -332,13 +346,15 @@ fn move_cell(lathe: Lathe, thread: Thread, drive: Fraction, count: Nat) -> Cell 
   claim lathe.shows_distance(result, drive, count.value())
 
   var cell = distance_cell(lathe, thread, drive, count)
-  if lathe.travel is some(travel)
-      and not count.is_zero()
-      and not pitch.fits(drive.times(count), travel) {
-    cell.push(too_far)
-  }
+  if is_too_far(lathe, drive, count) { cell.push(too_far) }
 
   cell
+}
+
+fn is_too_far(lathe: Lathe, drive: Fraction, count: Nat) -> Bool {
+  lathe.travel is some(travel)
+    and not count.is_zero()
+    and not pitch.fits(drive.times(count), travel)
 }
 
 // Writes `count` times a length in millimeters, and in inches unless the whole job is metric.

@@ -4,13 +4,14 @@ part of chart
 const step_titles: [Str] = ["Groove", "Safe marks", "Top slide"]
 
 // The plan without the chart, to clip to the lathe. The gearbox is set by a thread's lead, which
-// its step doesn't give, so that's kept from the tables of grooves.
+// its step doesn't give, so that's kept from the tables of grooves. So are the directions that the
+// plan needs, since the chart on the wall may not have them.
 pub fn plan_sheet(lathe: Lathe, steps: [Step]) -> Text {
   proved require every step in steps { lathe.marks * step.thread.starts <= max_marks_times_starts }
   spec plan = chosen_gears(lathe, steps)
 
   // The plan is the very text that ends the wall chart.
-  claim result.ends_with("\n" + job_plan(lathe, steps))
+  claim result.ends_with("\n" + job_plan(lathe, steps, plan))
 
   // As on the wall chart, nobody is left to guess how the marks are counted, or what a lead is.
   claim result.starts_with(heading(lathe) + lathe.below_heading())
@@ -27,20 +28,84 @@ pub fn plan_sheet(lathe: Lathe, steps: [Step]) -> Text {
       lathe.needs_top_slide(Cut.new(lathe.drive, step.thread), plan[at])
     },
   )
-  claim result.ends_with("\n" + directions + job_plan(lathe, steps))
+  claim result.ends_with("\n" + directions + job_plan(lathe, steps, plan))
 
   // If there's no lead to give, there's nothing else on the sheet.
   claim if every step in steps { step.thread.starts == 1 } {
-    result == heading(lathe) + lathe.below_heading() + directions + job_plan(lathe, steps)
+    result == heading(lathe) + lathe.below_heading() + directions + job_plan(lathe, steps, plan)
   }
 
   var sections = opening_sections(lathe)
   multi_start = steps.filter(step => step.thread.starts > 1)
+  prove if every step in steps { step.thread.starts == 1 } { multi_start.is_empty() }
   leads = multi_start.map(step => lead_line(lathe, step.thread))
   if not leads.is_empty() { sections.push(leads.join("\n") + "\n") }
 
-  sections.push(job_plan(lathe, steps))
+  spec opening = sections
+  prove every step in steps {
+    if step.thread.starts > 1 { opening.join("\n").contains(lead_line(lathe, step.thread)) }
+  } by {
+    joined_has_each(leads)
+    joined_has_each(opening)
+  }
+
+  prove if multi_start.is_empty() {
+    opening.join("\n") + "\n" == heading(lathe) + lathe.below_heading()
+  }
+
+  choices = chosen_gears(lathe, steps)
+  needed = plan_directions(lathe, steps, choices)
+  if not needed.is_empty() { sections.push(needed) }
+
+  sections.push(job_plan(lathe, steps, choices))
+  prove sections.join("\n") == opening.join("\n") + "\n" + directions + job_plan(lathe, steps, plan)
   sections.join("\n")
+}
+
+fn plan_directions(lathe: Lathe, steps: [Step], plan: [Gear?]) -> Text {
+  proved require lathe.suits_job(plan, steps)
+  claim (if result.is_empty() { "" } else { result + "\n" }) == above_plan(
+    any step in steps {
+      lathe.moves_back_too_far(Cut.new(lathe.drive, step.thread), step.pass)
+    },
+    any at, step in steps {
+      lathe.needs_top_slide(Cut.new(lathe.drive, step.thread), plan[at])
+    },
+  )
+
+  var has_too_far = false, has_top_slide = false
+  for at, step in steps {
+    job = Cut.new(lathe.drive, step.thread)
+    if is_move_back_too_far(lathe, job, step.pass) { has_too_far = true }
+    proof slid_grooves_need_top_slide(lathe, job, plan[at])
+    if uses_top_slide(job, plan[at]) { has_top_slide = true }
+  }
+
+  var directions = ""
+  if has_too_far { directions.add(too_far_directions) }
+  if has_top_slide { directions.add(top_slide_directions) }
+
+  directions
+}
+
+fn is_move_back_too_far(lathe: Lathe, job: Cut, pass: Length) -> Bool {
+  claim result == lathe.moves_back_too_far(job, pass)
+
+  move = move_back(job, pass)
+  prove every other: Whole {
+    if is_move_back(job, pass, other.value) { other.value == move.value() }
+  } by {
+    if is_move_back(job, pass, other.value) {
+      move_back_is_unique(job, pass, other.value, move.value())
+    }
+  }
+
+  is_too_far(lathe, job.drive, move)
+}
+
+// Where no mark works, the top slide reaches every groove but the first.
+fn uses_top_slide(job: Cut, choice: Gear?) -> Bool {
+  if choice is some(gear) { gear.slid_grooves > 0 } else { job.starts > 1 }
 }
 
 fn lead_line(lathe: Lathe, thread: Thread) -> Text {
@@ -51,8 +116,8 @@ fn lead_line(lathe: Lathe, thread: Thread) -> Text {
   "LEAD OF {thread.text()}: {lead}"
 }
 
-fn job_plan(lathe: Lathe, steps: [Step]) -> Text {
-  spec plan = chosen_gears(lathe, steps)
+fn job_plan(lathe: Lathe, steps: [Step], plan: [Gear?]) -> Text {
+  proved require lathe.suits_job(plan, steps)
   claim result.starts_with(plan_title(steps.size, gearing.changes_from(plan, 0)))
   claim every at, step in steps {
     result.contains(step_section(lathe, at + 1, step, plan[at], gearing.left_on(plan, at)))
@@ -60,13 +125,15 @@ fn job_plan(lathe: Lathe, steps: [Step]) -> Text {
 
   // Nobody is left to think that a move back reaches a groove that it misses.
   claim every step in steps {
-    if lathe.move_back_misses_a_groove(step) { result.ends_with(same_groove_only()) }
+    if Cut.new(lathe.drive, step.thread) returns job {
+      if move_back_misses_a_groove(job, step.pass) { result.ends_with(same_groove_only()) }
+    }
   }
 
   claim result.ends_with("\n" + how_to_move_back(steps))
 
   var sections = List<Text>(), fitted: Count? = none, changes = 0
-  for at, choice in chosen_gears(lathe, steps) {
+  for at, choice in plan {
     invariant sections.size == at and fitted == gearing.left_on(plan, at)
     invariant changes + gearing.changes_from(plan, at) == gearing.changes_from(plan, 0)
     invariant every done, section in sections {
@@ -98,8 +165,7 @@ fn move_back_directions(steps: [Step]) -> Text {
 
 fn chosen_gears(lathe: Lathe, steps: [Step]) -> List<Gear?> {
   claim gearing.is_best_plan(all_candidates(lathe, steps), result)
-  claim result.size == steps.size
-    and every at, step in steps { lathe.suits(result[at], Cut.new(lathe.drive, step.thread)) }
+  claim lathe.suits_job(result, steps)
 
   gearing.choose(all_candidates(lathe, steps))
 }
@@ -161,23 +227,28 @@ fn move_back_cell(lathe: Lathe, step: Step) -> Cell {
   claim lathe.shows_move_back(result, asked, step.pass)
 
   job = Cut.new(lathe.drive, step.thread)
-  pass = step.pass.millimeters()
+  move_cell(lathe, step.thread, job.drive, move_back(job, step.pass))
+}
+
+fn move_back(job: Cut, length: Length) -> Nat {
+  claim is_move_back(job, length, result.value())
+
+  pass = length.millimeters()
   move = carriage.move_back(job, pass)
   spec repeat = carriage.repeat(job).value()
   proof pitch.overrun_in_millimeters(
-    step.pass,
+    length,
     pass,
     move.value() * job.drive.numerator.value(),
     job.drive.denominator.value(),
   )
   proof pitch.overrun_in_millimeters(
-    step.pass,
+    length,
     pass,
     (move.value() - repeat) * job.drive.numerator.value(),
     job.drive.denominator.value(),
   )
-  prove is_move_back(job, step.pass, move.value())
-  move_cell(lathe, step.thread, job.drive, move)
+  move
 }
 
 // Returns the chosen method's rows from the thread's table of grooves.

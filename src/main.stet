@@ -9,7 +9,8 @@ import ./pitch { Count, Length, Step, Thread }
 // carriage goes in one pass, in mm or in. A plan after the chart chooses the gears for the fewest
 // changes, and gives each step's marks, longest wait and move back.
 // With --plan-only, every thread has to be a step. How to count marks that have no names, and the
-// lead of a thread with several starts, are still given above the plan.
+// lead of a thread with several starts, are still given above the plan. So are the directions for
+// TOO FAR and the top slide, if the plan needs them.
 data Options {
   drive: Text,       // the drive screw's pitch, such as 6mm, 8tpi or 1/8in
   gears: Gears,      // the teeth on one of the dial's gears

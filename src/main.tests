@@ -311,6 +311,9 @@ test "a plan by itself still says how to count the marks, and gives each lead" w
       LEAD OF 10 tpi, 2 starts: 5.08 mm = 0.2 in
       LEAD OF 16 tpi, 8 starts: 12.7 mm = 0.5 in
 
+      TOP SLIDE: Set it parallel to the bed, and zero it on groove 1. Advance it
+        the way that the carriage goes when moving it brings up the marks in order.
+
 
       """
   })

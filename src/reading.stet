@@ -228,10 +228,9 @@ spec fn covers_pass(job: Cut, pass: Length, move: Int) -> Bool {
   pitch.overrun(pass, move * job.drive.numerator.value(), job.drive.denominator.value()) >= 0
 }
 
-spec fn Lathe.move_back_misses_a_groove(self, step: Step) -> Bool {
-  job = Cut.new(@drive, step.thread)
+spec fn move_back_misses_a_groove(job: Cut, pass: Length) -> Bool {
   any move: Whole {
-    is_move_back(job, step.pass, move.value)
+    is_move_back(job, pass, move.value)
       and any groove in 0..job.starts { not job.lands_in(move.value, groove) }
   }
 }
@@ -295,6 +294,11 @@ spec fn Lathe.suits(self, choice: Gear?, job: Cut) -> Bool {
   } else {
     every teeth in @gears { not @dial(teeth).reaches(job, 0) }
   }
+}
+
+spec fn Lathe.suits_job(self, plan: [Gear?], steps: [Step]) -> Bool {
+  plan.size == steps.size
+    and every at, step in steps { @suits(plan[at], Cut.new(@drive, step.thread)) }
 }
 
 spec fn plan_title(steps: Int, changes: Int) -> [u8] {

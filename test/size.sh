@@ -42,6 +42,7 @@ timeout 10 "$PROGRAM" --drive 6mm $gears --marks 60 --rpm 100 --plan-only $steps
 "$PROGRAM" --drive 6mm --gear 1000 --marks 1000 --travel 20mm --plan-only 0.012mm:1000@13mm \
   > step_alone
 grep -q '^LEAD OF 0.012 mm, 1000 starts: 12 mm$' step_alone
+test "$(grep -Ec '^(TOO FAR|TOP SLIDE): ' step_alone)" = 2
 for name in job step; do
   sed -n '/^JOB PLAN/,$p' $name > plan
   sed -n '/^JOB PLAN/,$p' ${name}_alone | cmp - plan

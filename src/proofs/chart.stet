@@ -74,3 +74,15 @@ proof fn safe_marks_are_shown(lathe: Lathe, cell: [Text], teeth: Count, job: Cut
 
   dial.all_are_listed(lathe.dial(teeth), job, groove)
 }
+
+proof fn move_back_is_unique(job: Cut, pass: Length, first: Int, second: Int) {
+  require is_move_back(job, pass, first), is_move_back(job, pass, second)
+  claim first == second
+}
+
+proof fn slid_grooves_need_top_slide(lathe: Lathe, job: Cut, choice: Gear?) {
+  require lathe.suits(choice, job)
+  claim uses_top_slide(job, choice) == lathe.needs_top_slide(job, choice)
+
+  if job.starts > 1 { cut.grooves_are_never_confused(job, 0, 0, 1) }
+}
