@@ -376,3 +376,11 @@ test "the help explains a job and the travel" with scenarios {
     expect run_command("--help").stdout.contains(topic)
   })
 }
+
+test "the help for --marks says to count the lines that have no number too" with scenarios {
+  with_tool(() => {
+    help = run_command("--help").stdout
+    expect help.lines()
+      .any(line => line.starts_with("  --marks ") and line.contains("numbered or not"))
+  })
+}
