@@ -384,3 +384,18 @@ test "the help for --marks says to count the lines that have no number too" with
       .any(line => line.starts_with("  --marks ") and line.contains("numbered or not"))
   })
 }
+
+// A machinist who counts one way for --marks and another at the lathe closes on the wrong line.
+test "the help, the chart and the plan by itself all count every line on the dial" with scenarios {
+  (arguments, start, end) = each(
+    ("--help", "\n  --marks ", "\n  -"),
+    ("{inch_lathe} 13tpi", "\nMARK NUMBERS: ", "\n\n"),
+    ("{inch_lathe} --plan-only 13tpi@1in", "\nMARK NUMBERS: ", "\n\n"),
+  )
+  with_tool(() => {
+    text = run_command(arguments).stdout
+    (_, some(rest)) = text.cut_text(start) else panic("each says how to count the marks")
+    (how, _) = rest.cut_text(end)
+    expect how.contains("count every line") and how.contains("numbered or not")
+  })
+}
