@@ -31,7 +31,7 @@ The chart has these tables, with directions for the machinist under each:
 |-|-|
 | `--drive PITCH` | The drive screw's pitch, such as `6mm`, `8tpi`, `0.125in` or `1/8in`. |
 | `--gear TEETH` | The teeth on the dial's gear, which meshes with the screw. Repeat it for each gear that can be fitted. |
-| `--marks COUNT` | How many evenly spaced marks the dial has, numbered or not. |
+| `--marks COUNT` | How many evenly spaced marks the dial has. Count every line, numbered or not. |
 | `--names LIST` | Optional: what the marks are called, in the order that they come up. Otherwise they're counted from 1. |
 | `--travel LENGTH` | Optional: the carriage's room, such as `300mm` or `12in`. A longer move is marked TOO FAR. |
 | `--rpm COUNT` | Optional: the spindle's speed, a whole number, to give a job's waits in seconds too. It needs a step. |

@@ -14,7 +14,7 @@ import ./pitch { Count, Length, Step, Thread }
 data Options {
   drive: Text,       // the drive screw's pitch, such as 6mm, 8tpi or 1/8in
   gears: Gears,      // the teeth on one of the dial's gears
-  marks: Count,      // how many evenly spaced marks the dial has
+  marks: Count,      // how many evenly spaced marks: count every line on the dial, numbered or not
   names: Text?,      // what the marks are called, in order, such as 1,1.5,2,2.5
   travel: Text?,     // the carriage's room, such as 300mm or 12in; longer moves say TOO FAR
   rpm: Count?,       // the spindle's speed, to give a job's waits in seconds too
