@@ -24,6 +24,7 @@ const two_starts_plan: [u8] = embed "../test/charts/two_starts_plan.txt"
 const both_directions_plan: [u8] = embed "../test/charts/both_directions_plan.txt"
 const engaged_slide_plan: [u8] = embed "../test/charts/engaged_slide_plan.txt"
 const named_too_far_plan: [u8] = embed "../test/charts/named_too_far_plan.txt"
+const repeated_gear_chart: [u8] = embed "../test/charts/repeated_gear.txt"
 
 fn with_tool(scene: fn()) { scenarios.run(main, autostart: false, scene) }
 
@@ -68,6 +69,14 @@ test "named marks and a dial's only mark need no counting" with scenarios {
     expect run_command("--drive 6mm --gear 14 --marks 2 --names 1,2 4mm")
       == printed(named_as_counted_chart)
     expect run_command("--drive 6mm --gear 14 --marks 1 1.75mm") == printed(one_mark_chart)
+  })
+}
+
+test "a gear that's given twice is charted once" with scenarios {
+  with_tool(() => {
+    expect run_command("{inch_lathe} --gear 32 13tpi") == run_command("{inch_lathe} 13tpi")
+    expect run_command("{inch_lathe} --gear 16 --gear 32 10tpi:2 13tpi@1in")
+      == printed(repeated_gear_chart)
   })
 }
 
