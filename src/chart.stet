@@ -19,9 +19,12 @@ const too_far = "TOO FAR"
 // A name can't be what the chart prints in place of names, or read as a list of several.
 pub type MarkName = Text where it != any_mark and it != keep_engaged and not it.has(',')
 
+// Gears with the same teeth are one gear.
+pub type DistinctGears = List<Count> where Set.of(it).size == it.size
+
 pub data Lathe {
   drive: Pitch,
-  gears: List<Count>,
+  gears: DistinctGears,
   marks: Count,
   names: List<MarkName>?,  // Without names, the marks are numbered from 1.
   travel: Length?,         // Without it, no move is too far.

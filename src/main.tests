@@ -80,6 +80,25 @@ test "a gear that's given twice is charted once" with scenarios {
   })
 }
 
+// Each of these picks one of the gears that come before it.
+type Repeats = List<Position> where it.size <= 3
+
+test "giving a gear again never changes what's printed" (repeats: [Repeats; 3]) with scenarios {
+  gears = [20, 14, 16]
+  var once = "", repeated = ""
+  for at, teeth in gears {
+    once.add(" --gear {teeth}")
+    repeated.add(" --gear {teeth}")
+    for pick in repeats[at] { repeated.add(" --gear {gears[pick % (at + 1)]}") }
+  }
+
+  job = "--drive 6mm --marks 2 {each("", "--plan-only")} 1mm@9mm 2mm:2@9mm 1.25mm@9mm"
+  with_tool(() => {
+    expected = run_command(job + once)
+    expect expected.exit_code == 0 and run_command(job + repeated) == expected
+  })
+}
+
 test "a mistake prints no chart" with scenarios {
   with_tool(() => {
     expect run_command("") == refusal("--drive is needed")

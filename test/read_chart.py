@@ -297,9 +297,10 @@ def thread_argument(pitch, starts, length=None):
     return f"{pitch}:{starts}" + (f"@{length}" if length else "")
 
 
-def check(drive, gears, marks, threads, given_names=None, travel=None, rpm=None):
+def check(drive, typed_gears, marks, threads, given_names=None, travel=None, rpm=None):
+    gears = [teeth for at, teeth in enumerate(typed_gears) if teeth not in typed_gears[:at]]
     arguments = ["--drive", drive, "--marks", str(marks)]
-    arguments += [f"--gear={teeth}" for teeth in gears]
+    arguments += [f"--gear={teeth}" for teeth in typed_gears]
     arguments += ["--names", ",".join(given_names)] if given_names else []
     arguments += ["--travel", travel] if travel else []
     arguments += ["--rpm", str(rpm)] if rpm else []
