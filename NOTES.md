@@ -28,6 +28,7 @@
 12. If a step has several starts, its plan tells me that a move back only returns to the same groove.
 13. If my sheet has a top slide setting above zero or a move that's too far, that same sheet tells
     me what to do about it.
+14. Giving a gear again never changes what's printed.
 
 ## Other rules
 - The dial's gears are interchangeable worm gears that mesh with the drive screw, one at a time, on
@@ -66,6 +67,6 @@
 - A pass length and the travel are printed in the unit that they were typed in. Their units don't
   decide whether a distance or a move back is also given in inches.
 - A step exactly as long as the travel is accepted. One whose move back is TOO FAR is still planned.
-- Two `--gear` options with the same teeth are one gear, so the plan never changes between them.
+- Two `--gear` options with the same teeth are one gear, which keeps the place of the first.
 - The plan's counts of steps, changes, turns and seconds are plain digits, with no commas.
 - With `--plan-only`, every thread has to be a step. The first with no `@LENGTH` is refused by name.

@@ -30,7 +30,7 @@ The chart has these tables, with directions for the machinist under each:
 | Argument | What it is |
 |-|-|
 | `--drive PITCH` | The drive screw's pitch, such as `6mm`, `8tpi`, `0.125in` or `1/8in`. |
-| `--gear TEETH` | The teeth on the dial's gear, which meshes with the screw. Repeat it for each gear that can be fitted. |
+| `--gear TEETH` | The teeth on the dial's gear, which meshes with the screw. Repeat it for each gear that can be fitted. The same teeth given again are ignored. |
 | `--marks COUNT` | How many evenly spaced marks the dial has. Count every line, numbered or not. |
 | `--names LIST` | Optional: what the marks are called, in the order that they come up. Otherwise they're counted from 1. |
 | `--travel LENGTH` | Optional: the carriage's room, such as `300mm` or `12in`. A longer move is marked TOO FAR. |
@@ -183,6 +183,7 @@ KEEP THE DRIVE ENGAGED, or has a comma. The proofs about the rows rely on that.
 
 - Reading the command line: that valid arguments are accepted, that each is used for what it names,
   and that every thread and step is passed on, in order.
+- That giving a gear again changes nothing.
 - Refusing names that could be misread, a step that's longer than the travel, `--rpm` with no step,
   and `--plan-only` with a thread that isn't a step.
 - That the limit on the marks times a thread's starts is 1,000,000. It's proved that no chart is

@@ -43,7 +43,8 @@ fn read_lathe(options: Options) -> Lathe {
     else fail mistake("--drive has to be a pitch above zero, such as 6mm, 8tpi or 1/8in")
   names = options.names.map(list => read_names(list, options.marks))
   travel = options.travel.map(text => read_travel(text))
-  Lathe { drive, gears: options.gears, marks: options.marks, names, travel, rpm: options.rpm }
+  gears = Set.of(options.gears).keys()  // Each stays where it was first given.
+  Lathe { drive, gears, marks: options.marks, names, travel, rpm: options.rpm }
 }
 
 fn read_travel(text: Str) -> Length {
