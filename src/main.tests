@@ -25,6 +25,7 @@ const both_directions_plan: [u8] = embed "../test/charts/both_directions_plan.tx
 const engaged_slide_plan: [u8] = embed "../test/charts/engaged_slide_plan.txt"
 const named_too_far_plan: [u8] = embed "../test/charts/named_too_far_plan.txt"
 const repeated_gear_chart: [u8] = embed "../test/charts/repeated_gear.txt"
+const accented_names_chart: [u8] = embed "../test/charts/accented_names.txt"
 
 fn with_tool(scene: fn()) { scenarios.run(main, autostart: false, scene) }
 
@@ -159,6 +160,30 @@ test "spaces, punctuation and unseen characters don't disguise a name" with scen
   with_tool(() => {
     expect run_command("--drive 8tpi --gear 32 --marks 2 --names '{names}' 2.25tpi")
       == refusal("--names has {fault}")
+  })
+}
+
+test "an overline or a lone accent doesn't disguise the chart's own words" with scenarios {
+  names = each(
+    "any‾mark,B",
+    "keep‾the‾drive‾engaged,B",
+    "any￣mark,B",
+    "any mark´,B",
+    "any mark¨,B",
+    "any\u{2017}mark,B",
+    "any\u{fe4c}mark,B",
+    "A,keep\u{fe49}the\u{fe49}drive\u{fe49}engaged´",
+  )
+  with_tool(() => {
+    expect run_command("--drive 6mm --gear 14 --marks 2 --names '{names}' 4mm")
+      == refusal("--names has a name that looks like the chart's own words, or like two names")
+  })
+}
+
+test "an accent still tells two names apart" with scenarios {
+  with_tool(() => {
+    expect run_command("--drive 6mm --gear 14 --marks 4 --names A,A´,カ,ガ 2mm")
+      == printed(accented_names_chart)
   })
 }
 
