@@ -59,7 +59,11 @@
 - Grooves are numbered in the direction in which moving the carriage brings up the marks in order.
 - Names for the marks are refused if one is blank or can't be printed, or if two differ only in
   case, width, spacing or form, as 1 and ① do. So is one that has a full-width or Japanese comma,
-  or that reads as "any mark" or "keep the drive engaged", whatever its punctuation.
+  or that reads as "any mark" or "keep the drive engaged", whatever its punctuation, symbols or
+  lone accents.
+- In that check, a symbol such as ⓐ or ™ counts as its letters or as nothing, whichever gives the
+  phrase. An accent is lone unless it sits on a letter or a digit, so "any markˇ" is refused and
+  "ány mark" is accepted.
 - Names such as "any", "all" and TOO FAR are accepted, and so are different characters that only
   resemble each other, such as ロ and 口. The dial's owner chose them, and the heading lists them.
 - The MARKS directions say not to shift any gear "until the thread is cut", since a plan may change

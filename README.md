@@ -114,9 +114,10 @@ chart's mark 3, which may lead into another groove. Name its lines, and the char
     out/threadchart --drive 8tpi --gear 32 --marks 8 --names 1,1.5,2,2.5,3,3.5,4,4.5 10tpi:2
 
 Names are refused if two differ only in case, width, spacing or form, or if one reads as "any mark",
-as KEEP THE DRIVE ENGAGED or as two names. That check has a limit: it accepts names such as "any"
-and "all", and different characters that only resemble each other, such as ロ and 口. The chart's
-heading lists the names, so look them over there.
+as KEEP THE DRIVE ENGAGED or as two names. No punctuation mark, symbol or accent that stands by
+itself gets either phrase through, though A and A´ are two names. That check has a limit: it accepts
+names such as "any" and "all", and different characters that only resemble each other, such as ロ
+and 口. The chart's heading lists the names, so look them over there.
 
 ## How far to trust it
 

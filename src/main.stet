@@ -65,9 +65,8 @@ fn read_names(list: Str, marks: Count) -> List<MarkName> {
   if Set.of(keys).size != marks { fail mistake("--names has two names that look alike") }
 
   phrases = [appearance(chart.any_mark), appearance(chart.keep_engaged)]
-  wordings = keys.map(key => without(key, unicode.is_punctuation_or_symbol))
   has_comma = keys.any(key => key.contains(",") or key.contains("、"))
-  if has_comma or wordings.any(wording => phrases.has(wording)) {
+  if has_comma or names.any(name => phrases.any(phrase => reads_as(name, phrase))) {
     fail mistake("--names has a name that looks like the chart's own words, or like two names")
   }
 
@@ -76,6 +75,40 @@ fn read_names(list: Str, marks: Count) -> List<MarkName> {
 
 // Names that differ only in case, width or spacing have the same appearance.
 fn appearance(name: Str) -> Text { unicode.name_key(without(unicode.nfkc(name), is_gap)) }
+
+// Says whether the name has the phrase's appearance once some of its decorations are passed over.
+// A symbol can also spell letters, as ⓐ and ™ do, so each is tried both ways. That's why the name
+// isn't normalized as a whole, which would turn a symbol into letters or an accent on one.
+fn reads_as(name: Str, phrase: Str) -> Bool {
+  var unread = Set.of([copy phrase]), is_on_letter = false
+  for c in name.chars {
+    if not is_combining(c) { is_on_letter = not is_decoration(c) }
+    letters = without(appearance("{c}"), unicode.is_punctuation_or_symbol)
+    after = unread.filter_map(rest => rest.strip_prefix(letters).map(left => copy left))
+    if is_on_letter { unread = Set() }
+    unread.extend(after)
+    if unread.is_empty() { return false }
+  }
+
+  unread.has("")
+}
+
+// A gap, a punctuation mark, a symbol or an accent that stands by itself.
+fn is_decoration(c: Char) -> Bool {
+  unicode.is_punctuation_or_symbol(c)
+    or is_accent_like_letter(c)
+    or unicode.nfkc("{c}").char_list().all(part => is_gap(part) or is_combining(part))
+}
+
+// Unicode calls some lone accents and apostrophes letters, such as ˆ, ˇ and ʼ.
+fn is_accent_like_letter(c: Char) -> Bool {
+  c is '\u{2b9}'..='\u{2bf}' | '\u{2c6}'..='\u{2cf}' | '\u{2ec}' | '\u{2ee}' | '\u{2e2f}'
+    | '\u{a788}'
+}
+
+fn is_combining(c: Char) -> Bool {
+  unicode.category(c) is :nonspacing_mark | :spacing_mark | :enclosing_mark
+}
 
 fn without(text: Str, is_dropped: fn(Char) -> Bool) -> Text {
   unicode.split_where(text, is_dropped).join("")
