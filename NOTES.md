@@ -1,12 +1,8 @@
 # Notes
 
 ## Open questions
-- May `--plan-only` leave out the MARK NUMBERS lines? Its ticket has only a blank line between the
-  heading and the plan, but the plan lists marks by the chart's own numbers, so rule 6 keeps them.
-  With `--names`, or a dial with one mark, there are none.
-- May `--plan-only` leave out the lead of a thread with several starts? Its ticket drops the tables
-  of grooves, and nothing else gives the lead, which the gearbox is set by. So rule 7 keeps it, as
-  one LEAD OF line for each such step, above the plan.
+- Should a name such as anyーmark be refused? The Japanese long vowel mark ー looks like a dash, but
+  it's a letter, and not a punctuation mark, a symbol or an accent. So the name is accepted.
 
 ## Rules that must always hold
 1. A mark on the chart puts my tool in the groove that the chart says, with exactly zero offset,
@@ -23,8 +19,7 @@
    whole pass.
 9. No choice among the candidates needs fewer gear changes than my plan.
 10. I'm never given a carriage move beyond my travel without TOO FAR.
-11. With `--plan-only`, each step has the same gear, wait, move back and rows as it has after the
-    full chart.
+11. With `--plan-only`, the plan is the very text that ends the full chart.
 12. If a step has several starts, its plan tells me that a move back only returns to the same groove.
 13. If my sheet has a top slide setting above zero or a move that's too far, that same sheet tells
     me what to do about it.
