@@ -20,7 +20,7 @@ pub fn plan_sheet(lathe: Lathe, steps: [Step]) -> Text {
   }
 
   // Just above the plan, it says what to do about a move that's too far and a top slide setting.
-  spec directions = above_plan(
+  spec directions = directions_for(
     any step in steps {
       lathe.moves_back_too_far(Cut.new(lathe.drive, step.thread), step.pass)
     },
@@ -28,11 +28,12 @@ pub fn plan_sheet(lathe: Lathe, steps: [Step]) -> Text {
       lathe.needs_top_slide(Cut.new(lathe.drive, step.thread), plan[at])
     },
   )
-  claim result.ends_with("\n" + directions + job_plan(lathe, steps, plan))
+  spec above_plan = if directions.size == 0 { "" } else { directions + "\n" }
+  claim result.ends_with("\n" + above_plan + job_plan(lathe, steps, plan))
 
   // If there's no lead to give, there's nothing else on the sheet.
   claim if every step in steps { step.thread.starts == 1 } {
-    result == heading(lathe) + lathe.below_heading() + directions + job_plan(lathe, steps, plan)
+    result == heading(lathe) + lathe.below_heading() + above_plan + job_plan(lathe, steps, plan)
   }
 
   var sections = opening_sections(lathe)
@@ -58,13 +59,13 @@ pub fn plan_sheet(lathe: Lathe, steps: [Step]) -> Text {
   if not needed.is_empty() { sections.push(needed) }
 
   sections.push(job_plan(lathe, steps, choices))
-  prove sections.join("\n") == opening.join("\n") + "\n" + directions + job_plan(lathe, steps, plan)
+  prove sections.join("\n") == opening.join("\n") + "\n" + above_plan + job_plan(lathe, steps, plan)
   sections.join("\n")
 }
 
 fn plan_directions(lathe: Lathe, steps: [Step], plan: [Gear?]) -> Text {
   proved require lathe.suits_job(plan, steps)
-  claim (if result.is_empty() { "" } else { result + "\n" }) == above_plan(
+  claim result == directions_for(
     any step in steps {
       lathe.moves_back_too_far(Cut.new(lathe.drive, step.thread), step.pass)
     },
@@ -75,17 +76,25 @@ fn plan_directions(lathe: Lathe, steps: [Step], plan: [Gear?]) -> Text {
 
   var has_too_far = false, has_top_slide = false
   for at, step in steps {
+    invariant has_too_far == any done in 0..at {
+      lathe.moves_back_too_far(Cut.new(lathe.drive, steps[done].thread), steps[done].pass)
+    }
+
+    invariant has_top_slide == any done in 0..at {
+      lathe.needs_top_slide(Cut.new(lathe.drive, steps[done].thread), plan[done])
+    }
+
     job = Cut.new(lathe.drive, step.thread)
     if is_move_back_too_far(lathe, job, step.pass) { has_too_far = true }
     proof slid_grooves_need_top_slide(lathe, job, plan[at])
     if uses_top_slide(job, plan[at]) { has_top_slide = true }
   }
 
-  var directions = ""
-  if has_too_far { directions.add(too_far_directions) }
-  if has_top_slide { directions.add(top_slide_directions) }
-
-  directions
+  warning = if has_too_far { too_far_directions } else { "" }
+  setup = if has_top_slide { top_slide_directions } else { "" }
+  prove warning == if has_too_far { what_too_far_means() } else { "" }
+  prove setup == if has_top_slide { how_to_set_top_slide() } else { "" }
+  warning + setup
 }
 
 fn is_move_back_too_far(lathe: Lathe, job: Cut, pass: Length) -> Bool {

@@ -259,18 +259,21 @@ spec fn Lathe.needs_top_slide(self, job: Cut, choice: Gear?) -> Bool {
   }
 }
 
-// All that stands between any leads and a plan by itself.
-spec fn above_plan(has_too_far: Bool, has_top_slide: Bool) -> [u8] {
+// The directions that a plan by itself needs, in order.
+spec fn directions_for(has_too_far: Bool, has_top_slide: Bool) -> [u8] {
   (if has_too_far { what_too_far_means() } else { "" })
     + (if has_top_slide { how_to_set_top_slide() } else { "" })
-    + (if has_too_far or has_top_slide { "\n" } else { "" })
 }
 
 spec fn what_too_far_means() -> [u8] {
+  opaque
+
   "TOO FAR: The carriage has no room for this move. Don't use it.\n"
 }
 
 spec fn how_to_set_top_slide() -> [u8] {
+  opaque
+
   "TOP SLIDE: Set it parallel to the bed, and zero it on groove 1. Advance it\n"
     + "  the way that the carriage goes when moving it brings up the marks in order.\n"
 }
