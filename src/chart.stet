@@ -195,7 +195,6 @@ fn gear_rows(lathe: Lathe, job: Cut) -> List<Row> {
     spec useful = lathe.gears[..done].filter(each => lathe.dial(each).reaches(job, 0))
 
     invariant rows.size == useful.size
-    invariant every row in rows { row.size == 3 and row[0].size == 0 }
     invariant every at, row in rows { lathe.shows_gear(row, useful[at], job) }
 
     safe = Dial { teeth, marks: lathe.marks }.safe_marks(job, 0)

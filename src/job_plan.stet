@@ -47,7 +47,6 @@ pub fn plan_sheet(lathe: Lathe, steps: [Step]) -> Text {
     if step.thread.starts > 1 { opening.join("\n").contains(lead_line(lathe, step.thread)) }
   } by {
     joined_has_each(leads)
-    joined_has_each(opening)
   }
 
   prove if multi_start.is_empty() {
