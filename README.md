@@ -85,7 +85,7 @@ When the chart is already on the wall, add `--plan-only` for a sheet to clip to 
 
 It prints the heading and then the plan, just as it would follow the chart. The first table, the
 tables of grooves and most of their directions are left out. `--travel` and `--rpm` work as usual.
-Every thread has to be a step, so that none goes missing, and the first with no `@LENGTH` is refused.
+Every thread has to be a step, so that none goes missing. The first with no `@LENGTH` is refused.
 
 These stay between the heading and the plan, since a part could be ruined without them:
 

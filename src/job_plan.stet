@@ -4,8 +4,8 @@ part of chart
 const step_titles: [Str] = ["Groove", "Safe marks", "Top slide"]
 
 // The plan without the chart, to clip to the lathe. The gearbox is set by a thread's lead, which
-// its step doesn't give, so that's kept from the tables of grooves. So are the directions that the
-// plan needs, since the chart on the wall may not have them.
+// its step doesn't give, so that's kept from the tables of grooves. The directions that the plan
+// needs are kept too, since the chart on the wall may not have them.
 pub fn plan_sheet(lathe: Lathe, steps: [Step]) -> Text {
   proved require every step in steps { lathe.marks * step.thread.starts <= max_marks_times_starts }
   spec plan = chosen_gears(lathe, steps)

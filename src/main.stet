@@ -80,6 +80,7 @@ fn appearance(name: Str) -> Text { unicode.name_key(without(unicode.nfkc(name), 
 // A symbol can also spell letters, as ⓐ and ™ do, so each is tried both ways. That's why the name
 // isn't normalized as a whole, which would turn a symbol into letters or an accent on one.
 fn reads_as(name: Str, phrase: Str) -> Bool {
+  // Each way of reading the name so far leaves some of the phrase unread.
   var unread = Set.of([copy phrase]), is_on_letter = false
   for c in name.chars {
     if not is_combining(c) { is_on_letter = not is_decoration(c) }
