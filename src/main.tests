@@ -1,35 +1,17 @@
 import server/scenarios { CommandResult, run_command }
 
 const inch_lathe = "--drive 8tpi --gear 32 --marks 8"
-const inch_chart: [u8] = embed "../test/charts/inch.txt"
-const starts_chart: [u8] = embed "../test/charts/starts.txt"
-const counted_chart: [u8] = embed "../test/charts/counted.txt"
-const no_safe_mark_chart: [u8] = embed "../test/charts/no_safe_mark.txt"
-const engraved_chart: [u8] = embed "../test/charts/engraved.txt"
-const named_as_counted_chart: [u8] = embed "../test/charts/named_as_counted.txt"
-const one_mark_chart: [u8] = embed "../test/charts/one_mark.txt"
-const five_starts_chart: [u8] = embed "../test/charts/five_starts.txt"
-const eight_starts_chart: [u8] = embed "../test/charts/eight_starts.txt"
-const travel_chart: [u8] = embed "../test/charts/travel.txt"
-const inch_job_chart: [u8] = embed "../test/charts/inch_job.txt"
-const starts_job_chart: [u8] = embed "../test/charts/starts_job.txt"
-const one_step_chart: [u8] = embed "../test/charts/one_step.txt"
-const six_steps_chart: [u8] = embed "../test/charts/six_steps.txt"
-const named_step_chart: [u8] = embed "../test/charts/named_step.txt"
-const one_step_plan: [u8] = embed "../test/charts/one_step_plan.txt"
-const four_steps_plan: [u8] = embed "../test/charts/four_steps_plan.txt"
-const inch_plan: [u8] = embed "../test/charts/inch_plan.txt"
-const one_mark_plan: [u8] = embed "../test/charts/one_mark_plan.txt"
-const two_starts_plan: [u8] = embed "../test/charts/two_starts_plan.txt"
-const both_directions_plan: [u8] = embed "../test/charts/both_directions_plan.txt"
-const engaged_slide_plan: [u8] = embed "../test/charts/engaged_slide_plan.txt"
-const named_too_far_plan: [u8] = embed "../test/charts/named_too_far_plan.txt"
-const repeated_gear_chart: [u8] = embed "../test/charts/repeated_gear.txt"
-const accented_names_chart: [u8] = embed "../test/charts/accented_names.txt"
+
+// Each file is a whole output, named for what it shows. A "sheet" is printed with --plan-only.
+const expected_outputs = embed "../test/charts/"
 
 fn with_tool(scene: fn()) { scenarios.run(main, autostart: false, scene) }
 
-fn printed(page: [u8]) -> CommandResult { CommandResult { stdout: page.utf8_lossy() } }
+fn printed(name: Str) -> CommandResult {
+  file = expected_outputs.first_where(file => file.0 == "{name}.txt")
+    else panic("a test's expected output exists")
+  CommandResult { stdout: file.1.utf8_lossy() }
+}
 
 fn refusal(message: Str) -> CommandResult {
   CommandResult { exit_code: 2, stderr: "threadchart: {message} (see --help)\n" }
@@ -38,38 +20,41 @@ fn refusal(message: Str) -> CommandResult {
 test "a whole chart for an inch lathe" with scenarios {
   with_tool(() => {
     expect run_command("{inch_lathe} --gear 40 12tpi 13tpi 11.5tpi 1mm 1.5mm")
-      == printed(inch_chart)
+      == printed("chart_of_inch_and_metric_threads")
   })
 }
 
 test "a whole chart of threads with several starts" with scenarios {
   with_tool(() => {
     expect run_command("--drive 6mm --gear 14 --gear 20 --marks 4 1.75mm 2mm:4 3mm:4 13tpi:2")
-      == printed(starts_chart)
+      == printed("chart_of_every_method")
   })
 }
 
 test "five starts and eight get their lead and a row for every groove" with scenarios {
   with_tool(() => {
-    expect run_command("--drive 6mm --gear 20 --marks 4 2mm:5") == printed(five_starts_chart)
-    expect run_command("--drive 4tpi --gear 16 --marks 8 16tpi:8") == printed(eight_starts_chart)
+    expect run_command("--drive 6mm --gear 20 --marks 4 2mm:5") == printed("chart_of_five_starts")
+    expect run_command("--drive 4tpi --gear 16 --marks 8 16tpi:8")
+      == printed("chart_of_eight_starts")
   })
 }
 
 test "a chart that numbers the marks says how to count them, even if none works" with scenarios {
   with_tool(() => {
-    expect run_command("{inch_lathe} 10tpi:2") == printed(counted_chart)
-    expect run_command("--drive 8tpi --gear 32 --marks 2 1.5mm") == printed(no_safe_mark_chart)
+    expect run_command("{inch_lathe} 10tpi:2") == printed("chart_says_how_to_count")
+    expect run_command("--drive 8tpi --gear 32 --marks 2 1.5mm")
+      == printed("chart_says_how_to_count_with_no_safe_mark")
   })
 }
 
 test "named marks and a dial's only mark need no counting" with scenarios {
   with_tool(() => {
     expect run_command("{inch_lathe} --names 1,1.5,2,2.5,3,3.5,4,4.5 10tpi:2")
-      == printed(engraved_chart)
+      == printed("chart_with_engraved_names")
     expect run_command("--drive 6mm --gear 14 --marks 2 --names 1,2 4mm")
-      == printed(named_as_counted_chart)
-    expect run_command("--drive 6mm --gear 14 --marks 1 1.75mm") == printed(one_mark_chart)
+      == printed("chart_with_names_that_match_the_count")
+    expect run_command("--drive 6mm --gear 14 --marks 1 1.75mm")
+      == printed("chart_names_an_only_mark")
   })
 }
 
@@ -77,7 +62,7 @@ test "a gear that's given twice is charted once" with scenarios {
   with_tool(() => {
     expect run_command("{inch_lathe} --gear 32 13tpi") == run_command("{inch_lathe} 13tpi")
     expect run_command("{inch_lathe} --gear 16 --gear 32 10tpi:2 13tpi@1in")
-      == printed(repeated_gear_chart)
+      == printed("chart_has_a_repeated_gear_once")
   })
 }
 
@@ -183,7 +168,7 @@ test "an overline or a lone accent doesn't disguise the chart's own words" with 
 test "an accent still tells two names apart" with scenarios {
   with_tool(() => {
     expect run_command("--drive 6mm --gear 14 --marks 4 --names A,A´,カ,ガ 2mm")
-      == printed(accented_names_chart)
+      == printed("chart_with_accented_names")
   })
 }
 
@@ -312,7 +297,8 @@ test "a count that's far too large is refused, and doesn't hang" with scenarios 
 
 test "a move beyond the travel is too far, and one that equals it fits" with scenarios {
   with_tool(() => {
-    expect run_command("{inch_lathe} --travel 7.5in 1.5mm 1.5mm:3") == printed(travel_chart)
+    expect run_command("{inch_lathe} --travel 7.5in 1.5mm 1.5mm:3")
+      == printed("chart_with_moves_at_and_beyond_the_travel")
     expect run_command("{inch_lathe} --travel 190.4999999999999999999999mm 1.5mm").stdout
       .contains("190.5 mm = 7.5 in\n{" ".repeat(38)}TOO FAR\n")
   })
@@ -345,14 +331,16 @@ test "the travel is one length" with scenarios {
 test "the threads that have a pass length are the job's steps" with scenarios {
   lathe = "{inch_lathe} --gear 16 --names 1,1.5,2,2.5,3,3.5,4,4.5 --travel 50.8mm"
   with_tool(() => {
-    expect run_command("{lathe} 13tpi@1.5in 12tpi 11tpi@2in") == printed(inch_job_chart)
+    expect run_command("{lathe} 13tpi@1.5in 12tpi 11tpi@2in")
+      == printed("plan_skips_a_thread_with_no_pass")
   })
 }
 
 test "a step has a row for every groove, even if no mark works" with scenarios {
   lathe = "--drive 6mm --gear 12 --marks 12 --travel 100mm"
   with_tool(() => {
-    expect run_command("{lathe} 1.75mm:2@90mm 6mm@1/2in 3mm:4@96mm") == printed(starts_job_chart)
+    expect run_command("{lathe} 1.75mm:2@90mm 6mm@1/2in 3mm:4@96mm")
+      == printed("plan_has_a_row_for_every_groove")
   })
 }
 
@@ -372,7 +360,7 @@ test "a step needs a thread, and a length that fits the travel" with scenarios {
 test "a gear that needs no top slide wins, and its wait is rounded up" with scenarios {
   with_tool(() => {
     expect run_command("--drive 6mm --gear 16 --gear 14 --marks 2 --rpm 120 2mm:2@40mm")
-      == printed(one_step_chart)
+      == printed("plan_avoids_the_top_slide")
   })
 }
 
@@ -380,7 +368,7 @@ test "a gear is chosen for later steps too, and stays on where no mark works" wi
   lathe = "--drive 6mm --gear 14 --gear 16 --gear 20 --marks 2 --travel 300mm --rpm 100"
   steps = "1.5mm@30mm 1.25mm@31mm 19tpi@15mm 0.8mm@12mm 1mm@10mm 1.75mm@42mm"
   with_tool(() => {
-    expect run_command("{lathe} {steps}") == printed(six_steps_chart)
+    expect run_command("{lathe} {steps}") == printed("plan_chooses_for_later_steps")
   })
 }
 
@@ -398,8 +386,8 @@ test "the speed is one whole number, and needs a step" with scenarios {
 test "the plan is printed by itself only when that's asked for" with scenarios {
   lathe = "--drive 6mm --gear 14 --marks 2 --names A,B"
   with_tool(() => {
-    expect run_command("{lathe} --plan-only 1.75mm@25mm") == printed(one_step_plan)
-    expect run_command("{lathe} 1.75mm@25mm") == printed(named_step_chart)
+    expect run_command("{lathe} --plan-only 1.75mm@25mm") == printed("sheet_has_only_the_plan")
+    expect run_command("{lathe} 1.75mm@25mm") == printed("plan_follows_its_chart")
   })
 }
 
@@ -409,11 +397,11 @@ test "a plan by itself has the travel's warnings and the waits in seconds" with 
   inch = "{inch_lathe} --names 1,1.5,2,2.5,3,3.5,4,4.5"
   with_tool(() => {
     expect run_command("--plan-only {metric} --rpm 120 --travel 300mm {steps}")
-      == printed(four_steps_plan)
+      == printed("sheet_with_seconds_and_too_far")
     expect run_command("{inch} --travel 2in 13tpi@1.5in 11.5tpi@3/4in --plan-only")
-      == printed(inch_plan)
+      == printed("sheet_with_an_inch_travel")
     expect run_command("--drive 4mm --gear 15 --marks 1 --rpm 70 --plan-only 1.5mm@20mm")
-      == printed(one_mark_plan)
+      == printed("sheet_with_seconds_for_an_only_mark")
   })
 }
 
@@ -444,7 +432,7 @@ test "a plan by itself still says how to count the marks, and gives each lead" w
 test "a step with several starts warns that its move back keeps to one groove" with scenarios {
   lathe = "--drive 6mm --gear 14 --marks 2 --names A,B"
   with_tool(() => {
-    expect run_command("{lathe} --plan-only 2mm:2@40mm") == printed(two_starts_plan)
+    expect run_command("{lathe} --plan-only 2mm:2@40mm") == printed("sheet_warns_of_one_groove")
 
     // A thread that's only charted has no move back.
     expect run_command("{lathe} 2mm:2 2mm@40mm").stdout
@@ -457,15 +445,16 @@ test "a plan by itself explains its top slide settings and TOO FAR" with scenari
   inch = "--drive 8tpi --gear 32 --marks 1 --travel 30in"
   with_tool(() => {
     expect run_command("{metric} --plan-only 1mm:2@20mm 13tpi@20mm")
-      == printed(both_directions_plan)
-    expect run_command("{inch} --plan-only 13tpi@1in 1.5mm:2@20mm") == printed(engaged_slide_plan)
+      == printed("sheet_explains_too_far_and_top_slide")
+    expect run_command("{inch} --plan-only 13tpi@1in 1.5mm:2@20mm")
+      == printed("sheet_explains_top_slide_with_no_safe_mark")
   })
 }
 
 test "neither a mark named TOO FAR nor a move that just fits needs directions" with scenarios {
   lathe = "--drive 6mm --gear 14 --marks 2 --names 'TOO FAR,B' --travel 48mm"
   with_tool(() => {
-    expect run_command("{lathe} --plan-only 4mm@40mm") == printed(named_too_far_plan)
+    expect run_command("{lathe} --plan-only 4mm@40mm") == printed("sheet_needs_no_directions")
   })
 }
 
