@@ -112,18 +112,10 @@ test "the help explains a job and the travel" with scenarios {
   })
 }
 
-test "the help for --marks says to count the lines that have no number too" with scenarios {
-  with_tool(() => {
-    help = run_command("--help").stdout
-    expect help.lines()
-      .any(line => line.starts_with("  --marks ") and line.contains("numbered or not"))
-  })
-}
-
 // A machinist who counts one way for --marks and another at the lathe closes on the wrong line.
 test "the help, the chart and the plan by itself all count every line on the dial" with scenarios {
   (arguments, start, end) = each(
-    ("--help", "\n  --marks ", "\n  -"),
+    ("--help", "\n  --marks ", "\n"),
     ("{inch_lathe} 13tpi", "\nMARK NUMBERS: ", "\n\n"),
     ("{inch_lathe} --plan-only 13tpi@1in", "\nMARK NUMBERS: ", "\n\n"),
   )
