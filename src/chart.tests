@@ -24,6 +24,20 @@ test "five starts and eight get their lead and a row for every groove" with scen
   })
 }
 
+test "a pitch that's close to another has a distance of its own" with scenarios {
+  with_tool(() => {
+    expect run_command("{inch_lathe} 1.5mm 111/1880in")
+      == printed("chart_of_a_nominal_and_a_true_pitch")
+  })
+}
+
+test "many marks and long distances take several lines" with scenarios {
+  with_tool(() => {
+    expect run_command("--drive 6tpi --gear 24 --marks 24 12tpi 9tpi 6tpi:2")
+      == printed("chart_with_cells_of_several_lines")
+  })
+}
+
 test "a chart that numbers the marks says how to count them, even if none works" with scenarios {
   with_tool(() => {
     expect run_command("{inch_lathe} 10tpi:2") == printed("chart_says_how_to_count")
@@ -57,6 +71,14 @@ test "an accent still tells two names apart" with scenarios {
   with_tool(() => {
     expect run_command("--drive 6mm --gear 14 --marks 4 --names A,A´,カ,ガ 2mm")
       == printed("chart_with_accented_names")
+  })
+}
+
+// The long vowel mark looks like a dash, but it's a letter.
+test "a name that only resembles the chart's own words is accepted" with scenarios {
+  with_tool(() => {
+    expect run_command("--drive 6mm --gear 14 --marks 2 --names anyーmark,B 4mm")
+      == printed("chart_with_a_lookalike_name")
   })
 }
 
@@ -94,6 +116,13 @@ test "a move beyond the travel is too far, and one that equals it fits" with sce
       == printed("chart_with_moves_at_and_beyond_the_travel")
     expect run_command("{inch_lathe} --travel 190.4999999999999999999999mm 1.5mm").stdout
       .contains("190.5 mm = 7.5 in\n{" ".repeat(38)}TOO FAR\n")
+  })
+}
+
+test "the return can be too far though every groove's own distance fits" with scenarios {
+  with_tool(() => {
+    expect run_command("--drive 6mm --gear 20 --marks 4 --travel 20mm 2mm:4")
+      == printed("chart_with_only_the_return_too_far")
   })
 }
 

@@ -18,6 +18,13 @@ test "a step has a row for every groove, even if no mark works" with scenarios {
   })
 }
 
+test "wide names line up in every table" with scenarios {
+  with_tool(() => {
+    expect run_command("--drive 6mm --gear 20 --marks 4 --names イ,ロ,ハ,ニ 1.25mm 2mm:4@30mm")
+      == printed("plan_with_wide_names")
+  })
+}
+
 test "a gear that needs no top slide wins, and its wait is rounded up" with scenarios {
   with_tool(() => {
     expect run_command("--drive 6mm --gear 16 --gear 14 --marks 2 --rpm 120 2mm:2@40mm")

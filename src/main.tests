@@ -105,6 +105,21 @@ test "a count that's far too large is refused, and doesn't hang" with scenarios 
   })
 }
 
+test "of several mistakes, the one in the earliest thread is reported" with scenarios {
+  (threads, message) = each(
+    ("1mm@2in x", "\"1mm@2in\" has a pass that's longer than --travel"),
+    ("--plan-only 1mm x", "\"1mm\" needs a pass length with --plan-only, such as 2mm@40mm"),
+    ("2@40 1mm@2in", "\"2@40\" isn't a thread, such as 1.5mm, 13tpi, 1/8in or 2mm:3"),
+
+    // What depends on all of the threads comes after that, with the limit last.
+    ("--rpm 60 1mm:125001 13", "\"13\" isn't a thread, such as 1.5mm, 13tpi, 1/8in or 2mm:3"),
+    ("--rpm 60 1mm:125001", "--rpm needs a thread with a pass length, such as 2mm@40mm"),
+  )
+  with_tool(() => {
+    expect run_command("{inch_lathe} --travel 1in {threads}") == refusal(message)
+  })
+}
+
 test "the help explains a job and the travel" with scenarios {
   with_tool(() => {
     topic = each("@LENGTH", "--travel LENGTH", "--rpm COUNT", "TOO FAR", "--plan-only")
@@ -134,7 +149,7 @@ test "each mark needs a name of its own" with scenarios {
       == refusal("--names needs one name for each mark")
     expect run_command("{lathe} {each("a,", "a,\u{200b}", "a,b\u{1b}")}")
       == refusal("--names has a name that's blank or can't be printed")
-    expect run_command("{lathe} {each("a,a", "a,A", "1,１")}")
+    expect run_command("{lathe} {each("a,a", "a,A", "1,１", "1,①")}")
       == refusal("--names has two names that look alike")
   })
 }

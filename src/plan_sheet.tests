@@ -48,6 +48,14 @@ test "a plan by itself still says how to count the marks, and gives each lead" w
   })
 }
 
+test "two steps of the same thread each get their lead" with scenarios {
+  lathe = "--drive 6mm --gear 18 --gear 14 --marks 2 --rpm 90"
+  with_tool(() => {
+    expect run_command("{lathe} --plan-only 2mm:2@40mm 1.5mm@20mm 4mm:3@25mm 2mm:2@12mm")
+      == printed("sheet_has_a_lead_for_each_step")
+  })
+}
+
 test "a plan by itself explains its top slide settings and TOO FAR" with scenarios {
   metric = "--drive 6mm --gear 14 --marks 2 --travel 300mm"
   inch = "--drive 8tpi --gear 32 --marks 1 --travel 30in"
