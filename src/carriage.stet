@@ -1,7 +1,7 @@
 // Moving the carriage by hand with the spindle stopped, which needs no dial. Distances are counted
 // in drive pitches, since the half nuts can't close anywhere else.
 import big { Nat }
-import ./cut { Cut }
+import ./cut { Cut, repeats_keep_groove }
 import ./fraction { Fraction, Positive, divide_up, natural }
 import ./multiples { Whole, fewest_steps, is_period, period_decides }
 import ./route { Route }
@@ -10,64 +10,64 @@ part proofs/carriage
 
 // The shortest move that returns to the same groove: the least common multiple of the drive pitch
 // and the lead.
-pub fn repeat(job: Cut) -> Positive {
-  claim is_repeat(job, result.value())
-  claim every times: Int { job.lands_in(times * result.value(), 0) }
+pub fn repeat(cut: Cut) -> Positive {
+  claim is_repeat(cut, result.value())
+  claim every times: Int { cut.lands_in(times * result.value(), 0) }
 
-  drive_pitches = fewest_steps(job.drive_ticks(), job.pitch_ticks().mul(natural(job.starts)))
-  proof period_is_repeat(job, drive_pitches.value())
+  drive_pitches = fewest_steps(cut.drive_ticks(), cut.pitch_ticks().mul(natural(cut.starts)))
+  proof period_is_repeat(cut, drive_pitches.value())
   drive_pitches
 }
 
 // This move returns to the same groove, and no shorter one does.
-pub spec fn is_repeat(job: Cut, move: Int) -> Bool {
-  move > 0 and job.lands_in(move, 0) and every shorter in 1..move { not job.lands_in(shorter, 0) }
+pub spec fn is_repeat(cut: Cut, move: Int) -> Bool {
+  move > 0 and cut.lands_in(move, 0) and every shorter in 1..move { not cut.lands_in(shorter, 0) }
 }
 
 // The least multiple of the repeat that covers a pass of this many millimeters.
-pub fn move_back(job: Cut, pass: Fraction) -> Nat {
-  claim result.value() % repeat(job).value() == 0 and job.lands_in(result.value(), 0)
-  claim covers(job, result.value(), pass)
-    and not covers(job, result.value() - repeat(job).value(), pass)
+pub fn move_back(cut: Cut, pass: Fraction) -> Nat {
+  claim result.value() % repeat(cut).value() == 0 and cut.lands_in(result.value(), 0)
+  claim covers(cut, result.value(), pass)
+    and not covers(cut, result.value() - repeat(cut).value(), pass)
 
-  drive_pitches = repeat(job)
-  distance = job.drive.times(drive_pitches)
+  drive_pitches = repeat(cut)
+  distance = cut.drive.times(drive_pitches)
   repeats =
     divide_up(pass.numerator.mul(distance.denominator), pass.denominator.mul(distance.numerator))
   repeats.mul(drive_pitches)
 }
 
-pub spec fn covers(job: Cut, move: Int, pass: Fraction) -> Bool {
-  move * job.drive.numerator.value() * pass.denominator.value()
-    >= pass.numerator.value() * job.drive.denominator.value()
+pub spec fn covers(cut: Cut, move: Int, pass: Fraction) -> Bool {
+  move * cut.drive.numerator.value() * pass.denominator.value()
+    >= pass.numerator.value() * cut.drive.denominator.value()
 }
 
 // Returns where to close the half nuts for each groove, in drive pitches from a place in groove 0.
-pub fn routes(job: Cut) -> List<Route<Nat>> {
-  claim result.size == job.starts
-  claim every groove, each in result { is_exact(job, groove, each.way.value(), each.slide) }
+pub fn routes(cut: Cut) -> List<Route<Nat>> {
+  claim result.size == cut.starts
+  claim every groove, each in result { is_exact(cut, groove, each.way.value(), each.slide) }
 
   // Only the multiples of this land in any groove.
-  step = fewest_steps(job.drive_ticks(), job.pitch_ticks())
-  var direct = List<Nat?>.filled(job.starts, none)
-  for count in 0..job.starts {
-    invariant every groove, way in direct { is_first_below(job, groove, way, step.value() * count) }
+  step = fewest_steps(cut.drive_ticks(), cut.pitch_ticks())
+  var direct = List<Nat?>.filled(cut.starts, none)
+  for count in 0..cut.starts {
+    invariant every groove, way in direct { is_first_below(cut, groove, way, step.value() * count) }
 
     drive_pitches = step.mul(natural(count))
-    proof nothing_lands_between_steps(job, step.value(), count)
-    landing = job.groove_after(drive_pitches)
+    proof nothing_lands_between_steps(cut, step.value(), count)
+    landing = cut.groove_after(drive_pitches)
 
     // So the panic below can't happen.
-    prove landing is not none by { every_step_lands(job, step.value(), count) }
+    prove landing is not none by { every_step_lands(cut, step.value(), count) }
 
     groove = landing else panic("a common multiple lands in a groove")
     if direct[groove] is none { direct[groove] = drive_pitches }
   }
 
   prove every groove, way in direct {
-    if way is none { not reaches(job, groove) }
+    if way is none { not reaches(cut, groove) }
   } by {
-    search_is_complete(job, step.value(), groove)
+    search_is_complete(cut, step.value(), groove)
   }
 
   route.to_every_groove(direct)
@@ -75,18 +75,18 @@ pub fn routes(job: Cut) -> List<Route<Nat>> {
 
 // With the top slide advanced, the move lands in the groove. No shorter move in that direction
 // does, and no move at all does with less of the top slide.
-pub spec fn is_exact(job: Cut, groove: Int, move: Int, slide: Int) -> Bool {
+pub spec fn is_exact(cut: Cut, groove: Int, move: Int, slide: Int) -> Bool {
   0 <= slide <= groove
-    and job.lands_in(move, groove - slide)
-    and misses_below(job, groove - slide, move)
-    and every nearer in groove - slide + 1..=groove { not reaches(job, nearer) }
+    and cut.lands_in(move, groove - slide)
+    and misses_below(cut, groove - slide, move)
+    and every nearer in groove - slide + 1..=groove { not reaches(cut, nearer) }
 }
 
-pub spec fn misses_below(job: Cut, groove: Int, limit: Int) -> Bool {
-  every move in 0..limit { not job.lands_in(move, groove) }
+pub spec fn misses_below(cut: Cut, groove: Int, limit: Int) -> Bool {
+  every move in 0..limit { not cut.lands_in(move, groove) }
 }
 
 // Some move, of any length and in either direction, lands in the groove.
-pub spec fn reaches(job: Cut, groove: Int) -> Bool {
-  any move: Whole { job.lands_in(move.value, groove) }
+pub spec fn reaches(cut: Cut, groove: Int) -> Bool {
+  any move: Whole { cut.lands_in(move.value, groove) }
 }

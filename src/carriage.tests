@@ -2,8 +2,8 @@ import ./fraction
 import ./helpers { cut_of }
 
 fn repeat_distance(drive: Str, thread: Str) -> Text {
-  job = cut_of(drive, thread)
-  job.drive.times(repeat(job)).text()
+  cut = cut_of(drive, thread)
+  cut.drive.times(repeat(cut)).text()
 }
 
 expect repeat_distance("6mm", "1.5mm") == "6"
@@ -15,9 +15,9 @@ expect repeat_distance("6mm", "20tpi") == "762"
 expect repeat_distance("6tpi", "12tpi") == "4 7/30"
 
 fn distance_back(drive: Str, thread: Str, millimeters: Str) -> Text {
-  job = cut_of(drive, thread)
+  cut = cut_of(drive, thread)
   pass = fraction.parse(millimeters) else panic("a test's length is valid")
-  job.drive.times(move_back(job, pass)).text()
+  cut.drive.times(move_back(cut, pass)).text()
 }
 
 expect distance_back("6mm", "2mm:2", "0.001") == "12"

@@ -2,7 +2,7 @@
 import big { Nat }
 import unicode
 import ./carriage
-import ./cut { Cut }
+import ./cut { Cut, grooves_are_never_confused }
 import ./dial { Dial }
 import ./fraction { Fraction, natural }
 import ./gearing { Gear }
@@ -177,31 +177,31 @@ fn same_groove_rows(lathe: Lathe, thread: Thread) -> List<Row> {
     row.size >= 3 and (row[2] == [keep_engaged]) == (lathe.useful_gears(asked).size == 0)
   }
 
-  job = Cut.new(lathe.drive, thread)
-  var rows = gear_rows(lathe, job)
-  repeat = carriage.repeat(job)
-  distance = move_cell(lathe, thread, job.drive, repeat)
+  cut = Cut.new(lathe.drive, thread)
+  var rows = gear_rows(lathe, cut)
+  repeat = carriage.repeat(cut)
+  distance = move_cell(lathe, thread, cut.drive, repeat)
   rows[0][0] = [thread.text()]
   rows[0].push(distance)
   rows
 }
 
-fn gear_rows(lathe: Lathe, job: Cut) -> List<Row> {
+fn gear_rows(lathe: Lathe, cut: Cut) -> List<Row> {
   claim result.size > 0 and every row in result { row.size == 3 and row[0].size == 0 }
-  claim lathe.shows_gears(result, job)
+  claim lathe.shows_gears(result, cut)
 
   var rows = List<Row>()
   for done, teeth in lathe.gears {
-    spec useful = lathe.gears[..done].filter(each => lathe.dial(each).reaches(job, 0))
+    spec useful = lathe.gears[..done].filter(each => lathe.dial(each).reaches(cut, 0))
 
     invariant rows.size == useful.size
-    invariant every at, row in rows { lathe.shows_gear(row, useful[at], job) }
+    invariant every at, row in rows { lathe.shows_gear(row, useful[at], cut) }
 
-    safe = Dial { teeth, marks: lathe.marks }.safe_marks(job, 0)
+    safe = Dial { teeth, marks: lathe.marks }.safe_marks(cut, 0)
     if safe.is_empty() { continue }
 
     marks = marks_cell(lathe, safe)
-    proof safe_marks_are_shown(lathe, marks, teeth, job, 0)
+    proof safe_marks_are_shown(lathe, marks, teeth, cut, 0)
     rows.push([[], ["{teeth}"], marks])
   }
 
@@ -215,9 +215,9 @@ fn grooves_table(lathe: Lathe, thread: Thread) -> Text {
   claim gives_lead(result, thread.text(), asked.pitch, thread.starts)
   claim result.ends_with("\n\n" + layout.ruled_table(groove_titles, groove_rows(lathe, thread)))
 
-  job = Cut.new(lathe.drive, thread)
-  spacing = distance_cell(lathe, thread, job.pitch, natural(1)).join(" ")
-  lead = distance_cell(lathe, thread, job.pitch, natural(job.starts)).join(" ")
+  cut = Cut.new(lathe.drive, thread)
+  spacing = distance_cell(lathe, thread, cut.pitch, natural(1)).join(" ")
+  lead = distance_cell(lathe, thread, cut.pitch, natural(cut.starts)).join(" ")
   grooves = layout.ruled_table(groove_titles, groove_rows(lathe, thread))
   "GROOVES OF {thread.text()}\nPitch  {spacing}\nLead   {lead}\n\n{grooves}"
 }
@@ -244,71 +244,71 @@ fn groove_rows(lathe: Lathe, thread: Thread) -> List<Row> {
 }
 
 // Returns the rows of each way to cut all the grooves.
-fn methods(lathe: Lathe, thread: Thread, job: Cut) -> List<List<Row>> {
-  spec useful = lathe.useful_gears(job)
+fn methods(lathe: Lathe, thread: Thread, cut: Cut) -> List<List<Row>> {
+  spec useful = lathe.useful_gears(cut)
   claim result.size == max(useful.size, 1) + 1
-  claim every at, teeth in useful { lathe.cuts_by_marks(result[at], teeth, job) }
-  claim if useful.size == 0 { cuts_engaged(result[0], job) }
-  claim lathe.cuts_by_carriage(result[result.size - 1], job)
+  claim every at, teeth in useful { lathe.cuts_by_marks(result[at], teeth, cut) }
+  claim if useful.size == 0 { cuts_engaged(result[0], cut) }
+  claim lathe.cuts_by_carriage(result[result.size - 1], cut)
 
   var found = List<List<Row>>()
   for done, teeth in lathe.gears {
-    spec so_far = lathe.gears[..done].filter(each => lathe.dial(each).reaches(job, 0))
+    spec so_far = lathe.gears[..done].filter(each => lathe.dial(each).reaches(cut, 0))
 
     invariant found.size == so_far.size
-    invariant every at, rows in found { lathe.cuts_by_marks(rows, so_far[at], job) }
+    invariant every at, rows in found { lathe.cuts_by_marks(rows, so_far[at], cut) }
 
-    if rows_by_marks(lathe, thread, job, teeth) is some(rows) { found.push(rows) }
+    if rows_by_marks(lathe, thread, cut, teeth) is some(rows) { found.push(rows) }
   }
 
-  if found.is_empty() { found.push(rows_engaged(lathe, thread, job)) }
+  if found.is_empty() { found.push(rows_engaged(lathe, thread, cut)) }
 
-  found.push(rows_by_carriage(lathe, thread, job))
+  found.push(rows_by_carriage(lathe, thread, cut))
   found
 }
 
-fn rows_by_marks(lathe: Lathe, thread: Thread, job: Cut, teeth: Count) -> List<Row>? {
-  claim (result is none) == not lathe.dial(teeth).reaches(job, 0)
-  claim if result is some(rows) { lathe.cuts_by_marks(rows, teeth, job) }
+fn rows_by_marks(lathe: Lathe, thread: Thread, cut: Cut, teeth: Count) -> List<Row>? {
+  claim (result is none) == not lathe.dial(teeth).reaches(cut, 0)
+  claim if result is some(rows) { lathe.cuts_by_marks(rows, teeth, cut) }
 
-  routes = try Dial { teeth, marks: lathe.marks }.routes(job)
+  routes = try Dial { teeth, marks: lathe.marks }.routes(cut)
   var rows = List<Row>()
   for groove, route in routes {
     invariant rows.size == groove
 
     marks = marks_cell(lathe, route.way)
-    proof safe_marks_are_shown(lathe, marks, teeth, job, groove - route.slide)
-    slide = distance_cell(lathe, thread, job.pitch, natural(route.slide))
+    proof safe_marks_are_shown(lathe, marks, teeth, cut, groove - route.slide)
+    slide = distance_cell(lathe, thread, cut.pitch, natural(route.slide))
     rows.push(groove_row("Marks, gear {teeth}", groove, marks, slide))
   }
 
   rows
 }
 
-fn rows_engaged(lathe: Lathe, thread: Thread, job: Cut) -> List<Row> {
-  claim cuts_engaged(result, job)
+fn rows_engaged(lathe: Lathe, thread: Thread, cut: Cut) -> List<Row> {
+  claim cuts_engaged(result, cut)
 
   var rows = List<Row>()
-  for groove in 0..job.starts {
+  for groove in 0..cut.starts {
     invariant rows.size == groove
 
-    slide = distance_cell(lathe, thread, job.pitch, natural(groove))
+    slide = distance_cell(lathe, thread, cut.pitch, natural(groove))
     rows.push(groove_row("No mark works", groove, [keep_engaged], slide))
   }
 
   rows
 }
 
-fn rows_by_carriage(lathe: Lathe, thread: Thread, job: Cut) -> List<Row> {
-  claim lathe.cuts_by_carriage(result, job)
+fn rows_by_carriage(lathe: Lathe, thread: Thread, cut: Cut) -> List<Row> {
+  claim lathe.cuts_by_carriage(result, cut)
 
   var rows = List<Row>()
-  for groove, route in carriage.routes(job) {
+  for groove, route in carriage.routes(cut) {
     invariant rows.size == groove
 
-    place = move_cell(lathe, thread, job.drive, route.way)
-    slide = distance_cell(lathe, thread, job.pitch, natural(route.slide))
-    prove lathe.shows_move(place, job, groove, route.slide)
+    place = move_cell(lathe, thread, cut.drive, route.way)
+    slide = distance_cell(lathe, thread, cut.pitch, natural(route.slide))
+    prove lathe.shows_move(place, cut, groove, route.slide)
 
     rows.push(groove_row("By carriage", groove, place, slide))
   }
@@ -359,7 +359,7 @@ fn is_too_far(lathe: Lathe, drive: Fraction, count: Nat) -> Bool {
     and not pitch.fits(drive.times(count), travel)
 }
 
-// Writes `count` times a length in millimeters, and in inches unless the whole job is metric.
+// Writes `count` times a length in millimeters, and in inches unless both pitches are metric.
 fn distance_cell(lathe: Lathe, thread: Thread, length: Fraction, count: Nat) -> Cell {
   claim shows_length(result, length, count.value())
 

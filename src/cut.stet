@@ -27,9 +27,9 @@ pub spec fn Cut.lands_in(self, drive_pitches: Int, groove: Int) -> Bool {
 }
 
 // The harm of a second start: a shift that lands in one groove never counts as landing in another.
-pub proof fn grooves_are_never_confused(job: Cut, drive_pitches: Int, first: Int, second: Int) {
-  require 0 <= first < second < job.starts
-  claim not (job.lands_in(drive_pitches, first) and job.lands_in(drive_pitches, second))
+pub proof fn grooves_are_never_confused(cut: Cut, drive_pitches: Int, first: Int, second: Int) {
+  require 0 <= first < second < cut.starts
+  claim not (cut.lands_in(drive_pitches, first) and cut.lands_in(drive_pitches, second))
 }
 
 // A tick is a length that goes into both pitches a whole number of times.

@@ -15,42 +15,42 @@ pub data Dial { teeth: Count, marks: Count }
 pub spec data Turns { count: Int }
 
 // Says that when the mark comes up on this turn, the half nuts close and the tool is in the groove.
-pub spec fn Dial.catches(self, job: Cut, mark: Int, turns: Int, groove: Int) -> Bool {
+pub spec fn Dial.catches(self, cut: Cut, mark: Int, turns: Int, groove: Int) -> Bool {
   marks_passed = turns * @marks + mark
-  marks_passed * @teeth % @marks == 0 and job.lands_in(marks_passed * @teeth / @marks, groove)
+  marks_passed * @teeth % @marks == 0 and cut.lands_in(marks_passed * @teeth / @marks, groove)
 }
 
 // Nobody counts the dial's turns, so a mark is only safe if it works on every one of them.
-pub spec fn Dial.is_safe(self, job: Cut, mark: Int, groove: Int) -> Bool {
-  every turns: Turns { @catches(job, mark, turns.count, groove) }
+pub spec fn Dial.is_safe(self, cut: Cut, mark: Int, groove: Int) -> Bool {
+  every turns: Turns { @catches(cut, mark, turns.count, groove) }
 }
 
 // Returns the groove that the mark is safe for, if there is one.
-pub fn Dial.groove_at(self, job: Cut, mark: Int) -> Int? {
+pub fn Dial.groove_at(self, cut: Cut, mark: Int) -> Int? {
   require 0 <= mark < @marks
-  claim if result is some(groove) { 0 <= groove < job.starts }
-  claim every groove in 0..job.starts {
-    (result == some(groove)) == @is_safe(job, mark, groove)
+  claim if result is some(groove) { 0 <= groove < cut.starts }
+  claim every groove in 0..cut.starts {
+    (result == some(groove)) == @is_safe(cut, mark, groove)
   } by {
-    two_turns_decide(self, job, mark, groove)
+    two_turns_decide(self, cut, mark, groove)
   }
 
   // If a whole turn leaves the groove, even the first mark means another place each time round.
-  if job.groove_after(natural(@teeth)) != 0 { return none }
+  if cut.groove_after(natural(@teeth)) != 0 { return none }
 
   drive_pitches = divide(natural(mark).mul(natural(@teeth)), natural(@marks))
   if not drive_pitches.remainder.is_zero() { return none }  // The half nuts can't close here.
 
-  job.groove_after(drive_pitches.quotient)
+  cut.groove_after(drive_pitches.quotient)
 }
 
-pub fn Dial.safe_marks(self, job: Cut, groove: Int) -> List<Int> {
-  require 0 <= groove < job.starts
-  claim @are_the_safe_marks(job, groove, result)
+pub fn Dial.safe_marks(self, cut: Cut, groove: Int) -> List<Int> {
+  require 0 <= groove < cut.starts
+  claim @are_the_safe_marks(cut, groove, result)
 
   var safe = List<Int>()
   for mark in 0..@marks {
-    if @groove_at(job, mark) == groove { safe.push(mark) }
+    if @groove_at(cut, mark) == groove { safe.push(mark) }
   }
 
   safe
@@ -58,14 +58,14 @@ pub fn Dial.safe_marks(self, job: Cut, groove: Int) -> List<Int> {
 
 // Returns the most turns of the spindle from one of groove 0's safe marks to the next, with the
 // carriage standing. The drive screw's thread then passes the dial by a lead for each turn.
-pub fn Dial.longest_wait(self, job: Cut, safe: [Int]) -> Nat {
-  proved require safe.size > 0, @are_the_safe_marks(job, 0, safe)
-  claim @is_longest_wait(job, result.value())
+pub fn Dial.longest_wait(self, cut: Cut, safe: [Int]) -> Nat {
+  proved require safe.size > 0, @are_the_safe_marks(cut, 0, safe)
+  claim @is_longest_wait(cut, result.value())
 
   gap = @widest_gap(safe)
-  proof gap_is_whole_turns(self, job, safe, gap)
-  ticks = natural(gap).mul(natural(@teeth)).mul(job.drive_ticks())
-  divide(ticks, natural(@marks).mul(natural(job.starts)).mul(job.pitch_ticks())).quotient
+  proof gap_is_whole_turns(self, cut, safe, gap)
+  ticks = natural(gap).mul(natural(@teeth)).mul(cut.drive_ticks())
+  divide(ticks, natural(@marks).mul(natural(cut.starts)).mul(cut.pitch_ticks())).quotient
 }
 
 fn Dial.widest_gap(self, listed: [Int]) -> Int {
@@ -79,13 +79,13 @@ fn Dial.widest_gap(self, listed: [Int]) -> Int {
 }
 
 // In this many turns, exactly the widest gap between groove 0's safe marks goes by.
-pub spec fn Dial.is_longest_wait(self, job: Cut, turns: Int) -> Bool {
+pub spec fn Dial.is_longest_wait(self, cut: Cut, turns: Int) -> Bool {
   opaque
 
-  drive = job.drive.numerator.value() * job.pitch.denominator.value()
-  lead = job.starts * job.pitch.numerator.value() * job.drive.denominator.value()
+  drive = cut.drive.numerator.value() * cut.pitch.denominator.value()
+  lead = cut.starts * cut.pitch.numerator.value() * cut.drive.denominator.value()
   any gap: Int {
-    @is_widest_gap(@safe_list(job, 0), gap) and turns * lead * @marks == gap * @teeth * drive
+    @is_widest_gap(@safe_list(cut, 0), gap) and turns * lead * @marks == gap * @teeth * drive
   }
 }
 
@@ -100,25 +100,25 @@ spec fn Dial.gap_before(self, listed: [Int], at: Int) -> Int {
 }
 
 // How many grooves no mark is safe for, without the top slide.
-pub spec fn Dial.grooves_missed(self, job: Cut) -> Int {
+pub spec fn Dial.grooves_missed(self, cut: Cut) -> Int {
   opaque
 
-  range_list(0, job.starts).count(groove => not @reaches(job, groove))
+  range_list(0, cut.starts).count(groove => not @reaches(cut, groove))
 }
 
 // Returns the marks for each groove, or none if no mark works and the drive has to stay engaged.
-pub fn Dial.routes(self, job: Cut) -> List<Route<List<Int>>>? {
-  claim (result is none) == not @reaches(job, 0)
+pub fn Dial.routes(self, cut: Cut) -> List<Route<List<Int>>>? {
+  claim (result is none) == not @reaches(cut, 0)
   claim if result is some(routes) {
-    routes.size == job.starts and every groove, each in routes { @is_exact(job, groove, each) }
+    routes.size == cut.starts and every groove, each in routes { @is_exact(cut, groove, each) }
   }
 
   var direct = List<List<Int>?>()
-  for groove in 0..job.starts {
+  for groove in 0..cut.starts {
     invariant direct.size == groove
-    invariant every done, way in direct { @lists(job, done, way) }
+    invariant every done, way in direct { @lists(cut, done, way) }
 
-    marks = @safe_marks(job, groove)
+    marks = @safe_marks(cut, groove)
     direct.push(if marks.is_empty() { none } else { marks })
   }
 
@@ -127,73 +127,73 @@ pub fn Dial.routes(self, job: Cut) -> List<Route<List<Int>>>? {
   route.to_every_groove(direct)
 }
 
-spec fn Dial.lists(self, job: Cut, groove: Int, way: List<Int>?) -> Bool {
+spec fn Dial.lists(self, cut: Cut, groove: Int, way: List<Int>?) -> Bool {
   if way is some(marks) {
-    marks.size > 0 and @are_the_safe_marks(job, groove, marks)
+    marks.size > 0 and @are_the_safe_marks(cut, groove, marks)
   } else {
-    not @reaches(job, groove)
+    not @reaches(cut, groove)
   }
 }
 
 // The route has a mark, and its marks are just those that reach the groove once the top slide is
 // advanced. No mark works with less of the top slide.
-pub spec fn Dial.is_exact(self, job: Cut, groove: Int, chosen: Route<List<Int>>) -> Bool {
+pub spec fn Dial.is_exact(self, cut: Cut, groove: Int, chosen: Route<List<Int>>) -> Bool {
   0 <= chosen.slide <= groove
     and chosen.way.size > 0
-    and @are_the_safe_marks(job, groove - chosen.slide, chosen.way)
-    and every nearer in groove - chosen.slide + 1..=groove { not @reaches(job, nearer) }
+    and @are_the_safe_marks(cut, groove - chosen.slide, chosen.way)
+    and every nearer in groove - chosen.slide + 1..=groove { not @reaches(cut, nearer) }
 }
 
-pub spec fn Dial.reaches(self, job: Cut, groove: Int) -> Bool {
-  any mark in 0..@marks { @is_safe(job, mark, groove) }
+pub spec fn Dial.reaches(self, cut: Cut, groove: Int) -> Bool {
+  any mark in 0..@marks { @is_safe(cut, mark, groove) }
 }
 
 // Each is listed once, in the order that they come up.
-pub spec fn Dial.are_the_safe_marks(self, job: Cut, groove: Int, listed: [Int]) -> Bool {
-  listed == @safe_list(job, groove)
-    and (every mark in listed { 0 <= mark < @marks and @is_safe(job, mark, groove) })
+pub spec fn Dial.are_the_safe_marks(self, cut: Cut, groove: Int, listed: [Int]) -> Bool {
+  listed == @safe_list(cut, groove)
+    and (every mark in listed { 0 <= mark < @marks and @is_safe(cut, mark, groove) })
     and every mark in 0..@marks {
-      if @is_safe(job, mark, groove) { listed.has(mark) }
+      if @is_safe(cut, mark, groove) { listed.has(mark) }
     }
 }
 
-pub spec fn Dial.safe_list(self, job: Cut, groove: Int) -> [Int] {
-  range_list(0, @marks).filter(mark => @is_safe(job, mark, groove))
+pub spec fn Dial.safe_list(self, cut: Cut, groove: Int) -> [Int] {
+  range_list(0, @marks).filter(mark => @is_safe(cut, mark, groove))
 }
 
 // The chart only asks whether a gear has a safe mark for groove 0. So it has to be true that a gear
 // without one has none for any groove, and that a gear with one can start on the first mark.
-pub proof fn first_mark_works_if_any_does(dial: Dial, job: Cut, mark: Int, groove: Int) {
+pub proof fn first_mark_works_if_any_does(dial: Dial, cut: Cut, mark: Int, groove: Int) {
   require 0 <= mark < dial.marks
-  claim if dial.is_safe(job, mark, groove) { dial.is_safe(job, 0, 0) }
+  claim if dial.is_safe(cut, mark, groove) { dial.is_safe(cut, 0, 0) }
 
-  two_turns_decide(dial, job, mark, groove)
+  two_turns_decide(dial, cut, mark, groove)
 }
 
 // The harm, in lengths alone: two passes on marks that are listed for one groove are never anything
 // but whole leads apart, however far the dial turned between them.
 pub proof fn passes_never_split_a_groove(
   dial: Dial,
-  job: Cut,
+  cut: Cut,
   groove: Int,
   first: Int,
   second: Int,
   turns: Int,
 ) {
-  require 0 <= groove < job.starts
-  claim if dial.safe_marks(job, groove).has(first) and dial.safe_marks(job, groove).has(second) {
-    are_leads_apart(dial, job, turns * dial.marks + second - first)
+  require 0 <= groove < cut.starts
+  claim if dial.safe_marks(cut, groove).has(first) and dial.safe_marks(cut, groove).has(second) {
+    are_leads_apart(dial, cut, turns * dial.marks + second - first)
   }
 
-  if dial.is_safe(job, first, groove) and dial.is_safe(job, second, groove) {
-    safe_marks_are_leads_apart(dial, job, groove, first, second, turns)
+  if dial.is_safe(cut, first, groove) and dial.is_safe(cut, second, groove) {
+    safe_marks_are_leads_apart(dial, cut, groove, first, second, turns)
   }
 }
 
 // The distance is marks_between / marks * teeth * drive, and the lead is starts * pitch.
-pub spec fn are_leads_apart(dial: Dial, job: Cut, marks_between: Int) -> Bool {
+pub spec fn are_leads_apart(dial: Dial, cut: Cut, marks_between: Int) -> Bool {
   distance =
-    marks_between * dial.teeth * job.drive.numerator.value() * job.pitch.denominator.value()
-  lead = dial.marks * job.starts * job.pitch.numerator.value() * job.drive.denominator.value()
+    marks_between * dial.teeth * cut.drive.numerator.value() * cut.pitch.denominator.value()
+  lead = dial.marks * cut.starts * cut.pitch.numerator.value() * cut.drive.denominator.value()
   distance % lead == 0
 }

@@ -56,8 +56,8 @@ expect plan("6tpi:4") == "[0, 2]+0 [0, 2]+1 [1, 3]+0 [1, 3]+1"
 expect plan("8tpi:3") is none
 
 fn turns_waited(drive: Str, teeth: Count, marks: Count, thread: Str) -> Text {
-  (fitted, job) = (Dial { teeth, marks }, cut_of(drive, thread))
-  fitted.longest_wait(job, fitted.safe_marks(job, 0)).decimal()
+  (fitted, cut) = (Dial { teeth, marks }, cut_of(drive, thread))
+  fitted.longest_wait(cut, fitted.safe_marks(cut, 0)).decimal()
 }
 
 expect turns_waited("6mm", 12, 12, "6mm") == "1"

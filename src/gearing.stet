@@ -14,56 +14,56 @@ pub data Gear {
 }
 
 // Returns the gears with a safe mark that leave the fewest grooves to the top slide, in order.
-pub fn candidates(gears: [Count], marks: Count, job: Cut) -> List<Gear> {
-  claim are_candidates(result, gears, marks, job)
+pub fn candidates(gears: [Count], marks: Count, cut: Cut) -> List<Gear> {
+  claim are_candidates(result, gears, marks, cut)
 
   var useful = List<Gear>()
   for teeth in gears {
-    invariant every gear in useful { gear.describes(marks, job) }
+    invariant every gear in useful { gear.describes(marks, cut) }
 
-    if tried(Dial { teeth, marks }, job) is some(gear) { useful.push(gear) }
+    if tried(Dial { teeth, marks }, cut) is some(gear) { useful.push(gear) }
   }
 
   best = useful.min_by(gear => gear.slid_grooves) else return []
-  proof fewest_are_candidates(useful, best, gears, marks, job)
+  proof fewest_are_candidates(useful, best, gears, marks, cut)
   useful.filter(gear => gear.slid_grooves == best.slid_grooves)
 }
 
-pub spec fn are_candidates(found: [Gear], gears: [Count], marks: Count, job: Cut) -> Bool {
+pub spec fn are_candidates(found: [Gear], gears: [Count], marks: Count, cut: Cut) -> Bool {
   opaque
 
-  found.map(gear => gear.teeth) == gears.filter(teeth => is_candidate(teeth, gears, marks, job))
-    and (every gear in found { gear.describes(marks, job) })
-    and (found.size > 0 or every teeth in gears { not Dial { teeth, marks }.reaches(job, 0) })
+  found.map(gear => gear.teeth) == gears.filter(teeth => is_candidate(teeth, gears, marks, cut))
+    and (every gear in found { gear.describes(marks, cut) })
+    and (found.size > 0 or every teeth in gears { not Dial { teeth, marks }.reaches(cut, 0) })
 }
 
-spec fn is_candidate(teeth: Count, gears: [Count], marks: Count, job: Cut) -> Bool {
+spec fn is_candidate(teeth: Count, gears: [Count], marks: Count, cut: Cut) -> Bool {
   fitted = Dial { teeth, marks }
-  fitted.reaches(job, 0) and every other_teeth in gears {
+  fitted.reaches(cut, 0) and every other_teeth in gears {
     other = Dial { teeth: other_teeth, marks }
-    if other.reaches(job, 0) { fitted.grooves_missed(job) <= other.grooves_missed(job) }
+    if other.reaches(cut, 0) { fitted.grooves_missed(cut) <= other.grooves_missed(cut) }
   }
 }
 
-pub spec fn Gear.describes(self, marks: Count, job: Cut) -> Bool {
+pub spec fn Gear.describes(self, marks: Count, cut: Cut) -> Bool {
   fitted = Dial { teeth: @teeth, marks }
-  fitted.reaches(job, 0)
-    and @slid_grooves == fitted.grooves_missed(job)
-    and fitted.is_longest_wait(job, @wait.value())
+  fitted.reaches(cut, 0)
+    and @slid_grooves == fitted.grooves_missed(cut)
+    and fitted.is_longest_wait(cut, @wait.value())
 }
 
-fn tried(fitted: Dial, job: Cut) -> Gear? {
-  claim (result is none) == not fitted.reaches(job, 0)
+fn tried(fitted: Dial, cut: Cut) -> Gear? {
+  claim (result is none) == not fitted.reaches(cut, 0)
   claim if result is some(gear) {
-    gear.teeth == fitted.teeth and gear.describes(fitted.marks, job)
+    gear.teeth == fitted.teeth and gear.describes(fitted.marks, cut)
   }
 
-  routes = try fitted.routes(job)
-  prove every groove, route in routes { (route.slide > 0) == not fitted.reaches(job, groove) }
+  routes = try fitted.routes(cut)
+  prove every groove, route in routes { (route.slide > 0) == not fitted.reaches(cut, groove) }
   Gear {
     teeth: fitted.teeth,
     slid_grooves: routes.count(route => route.slide > 0),
-    wait: fitted.longest_wait(job, routes[0].way),
+    wait: fitted.longest_wait(cut, routes[0].way),
   }
 }
 

@@ -83,10 +83,10 @@ fn plan_directions(lathe: Lathe, steps: [Step], plan: [Gear?]) -> Text {
       lathe.needs_top_slide(Cut.new(lathe.drive, steps[done].thread), plan[done])
     }
 
-    job = Cut.new(lathe.drive, step.thread)
-    if is_move_back_too_far(lathe, job, step.pass) { has_too_far = true }
-    proof slid_grooves_need_top_slide(lathe, job, plan[at])
-    if uses_top_slide(job, plan[at]) { has_top_slide = true }
+    cut = Cut.new(lathe.drive, step.thread)
+    if is_move_back_too_far(lathe, cut, step.pass) { has_too_far = true }
+    proof slid_grooves_need_top_slide(lathe, cut, plan[at])
+    if uses_top_slide(cut, plan[at]) { has_top_slide = true }
   }
 
   warning = if has_too_far { too_far_directions } else { "" }
@@ -96,31 +96,31 @@ fn plan_directions(lathe: Lathe, steps: [Step], plan: [Gear?]) -> Text {
   warning + setup
 }
 
-fn is_move_back_too_far(lathe: Lathe, job: Cut, pass: Length) -> Bool {
-  claim result == lathe.moves_back_too_far(job, pass)
+fn is_move_back_too_far(lathe: Lathe, cut: Cut, pass: Length) -> Bool {
+  claim result == lathe.moves_back_too_far(cut, pass)
 
-  move = move_back(job, pass)
+  move = move_back(cut, pass)
   prove every other: Whole {
-    if is_move_back(job, pass, other.value) { other.value == move.value() }
+    if is_move_back(cut, pass, other.value) { other.value == move.value() }
   } by {
-    if is_move_back(job, pass, other.value) {
-      move_back_is_unique(job, pass, other.value, move.value())
+    if is_move_back(cut, pass, other.value) {
+      move_back_is_unique(cut, pass, other.value, move.value())
     }
   }
 
-  is_too_far(lathe, job.drive, move)
+  is_too_far(lathe, cut.drive, move)
 }
 
 // Where no mark works, the top slide reaches every groove but the first.
-fn uses_top_slide(job: Cut, choice: Gear?) -> Bool {
-  if choice is some(gear) { gear.slid_grooves > 0 } else { job.starts > 1 }
+fn uses_top_slide(cut: Cut, choice: Gear?) -> Bool {
+  if choice is some(gear) { gear.slid_grooves > 0 } else { cut.starts > 1 }
 }
 
 fn lead_line(lathe: Lathe, thread: Thread) -> Text {
   claim says_lead(result, thread.text(), Cut.new(lathe.drive, thread).pitch, thread.starts)
 
-  job = Cut.new(lathe.drive, thread)
-  lead = distance_cell(lathe, thread, job.pitch, natural(job.starts)).join(" ")
+  cut = Cut.new(lathe.drive, thread)
+  lead = distance_cell(lathe, thread, cut.pitch, natural(cut.starts)).join(" ")
   "LEAD OF {thread.text()}: {lead}"
 }
 
@@ -133,8 +133,8 @@ fn job_plan(lathe: Lathe, steps: [Step], plan: [Gear?]) -> Text {
 
   // Nobody is left to think that a move back reaches a groove that it misses.
   claim every step in steps {
-    if Cut.new(lathe.drive, step.thread) returns job {
-      if move_back_misses_a_groove(job, step.pass) { result.ends_with(same_groove_only()) }
+    if Cut.new(lathe.drive, step.thread) returns cut {
+      if move_back_misses_a_groove(cut, step.pass) { result.ends_with(same_groove_only()) }
     }
   }
 
@@ -234,27 +234,27 @@ fn move_back_cell(lathe: Lathe, step: Step) -> Cell {
   spec asked = Cut.new(lathe.drive, step.thread)
   claim lathe.shows_move_back(result, asked, step.pass)
 
-  job = Cut.new(lathe.drive, step.thread)
-  move_cell(lathe, step.thread, job.drive, move_back(job, step.pass))
+  cut = Cut.new(lathe.drive, step.thread)
+  move_cell(lathe, step.thread, cut.drive, move_back(cut, step.pass))
 }
 
-fn move_back(job: Cut, length: Length) -> Nat {
-  claim is_move_back(job, length, result.value())
+fn move_back(cut: Cut, length: Length) -> Nat {
+  claim is_move_back(cut, length, result.value())
 
   pass = length.millimeters()
-  move = carriage.move_back(job, pass)
-  spec repeat = carriage.repeat(job).value()
+  move = carriage.move_back(cut, pass)
+  spec repeat = carriage.repeat(cut).value()
   proof pitch.overrun_in_millimeters(
     length,
     pass,
-    move.value() * job.drive.numerator.value(),
-    job.drive.denominator.value(),
+    move.value() * cut.drive.numerator.value(),
+    cut.drive.denominator.value(),
   )
   proof pitch.overrun_in_millimeters(
     length,
     pass,
-    (move.value() - repeat) * job.drive.numerator.value(),
-    job.drive.denominator.value(),
+    (move.value() - repeat) * cut.drive.numerator.value(),
+    cut.drive.denominator.value(),
   )
   move
 }
@@ -268,9 +268,9 @@ fn step_rows(lathe: Lathe, thread: Thread, choice: Gear?) -> List<Row> {
     cuts_engaged(result, asked)
   }
 
-  job = Cut.new(lathe.drive, thread)
-  gear = choice else return rows_engaged(lathe, thread, job)
-  rows_by_marks(lathe, thread, job, gear.teeth) else panic("a candidate has a safe mark")
+  cut = Cut.new(lathe.drive, thread)
+  gear = choice else return rows_engaged(lathe, thread, cut)
+  rows_by_marks(lathe, thread, cut, gear.teeth) else panic("a candidate has a safe mark")
 }
 
 // A step has only one method, so that column is left out.

@@ -94,38 +94,38 @@ spec fn Lathe.shows_marks(self, cell: [Text], marks: [Int]) -> Bool {
 }
 
 // The cell names just the marks that are safe for the groove with this gear, and there is one.
-spec fn Lathe.shows_safe_marks(self, cell: [Text], teeth: Count, job: Cut, groove: Int) -> Bool {
+spec fn Lathe.shows_safe_marks(self, cell: [Text], teeth: Count, cut: Cut, groove: Int) -> Bool {
   fitted = @dial(teeth)
-  fitted.reaches(job, groove)
-    and @shows_marks(cell, fitted.safe_list(job, groove))
+  fitted.reaches(cut, groove)
+    and @shows_marks(cell, fitted.safe_list(cut, groove))
     and cell != [keep_engaged]
     and (cell == [any_mark])
-      == (@marks > 1 and every mark in 0..@marks { fitted.is_safe(job, mark, groove) })
+      == (@marks > 1 and every mark in 0..@marks { fitted.is_safe(cut, mark, groove) })
 }
 
-spec fn Lathe.useful_gears(self, job: Cut) -> [Count] {
-  @gears.filter(teeth => @dial(teeth).reaches(job, 0))
+spec fn Lathe.useful_gears(self, cut: Cut) -> [Count] {
+  @gears.filter(teeth => @dial(teeth).reaches(cut, 0))
 }
 
 // There's a row for each gear that has a safe mark, in order, or else one to keep the drive
 // engaged.
-spec fn Lathe.shows_gears(self, rows: [Row], job: Cut) -> Bool {
-  useful = @useful_gears(job)
+spec fn Lathe.shows_gears(self, rows: [Row], cut: Cut) -> Bool {
+  useful = @useful_gears(cut)
   if useful.size == 0 {
     rows.size == 1 and rows[0].size >= 3 and rows[0][1] == ["-"] and rows[0][2] == [keep_engaged]
   } else {
-    rows.size == useful.size and every at, row in rows { @shows_gear(row, useful[at], job) }
+    rows.size == useful.size and every at, row in rows { @shows_gear(row, useful[at], cut) }
   }
 }
 
-spec fn Lathe.shows_gear(self, row: [Cell], teeth: Count, job: Cut) -> Bool {
-  row.size >= 3 and row[1] == [signed_decimal(teeth)] and @shows_safe_marks(row[2], teeth, job, 0)
+spec fn Lathe.shows_gear(self, row: [Cell], teeth: Count, cut: Cut) -> Bool {
+  row.size >= 3 and row[1] == [signed_decimal(teeth)] and @shows_safe_marks(row[2], teeth, cut, 0)
 }
 
 // The cell is the shortest move that returns to the same groove.
-spec fn Lathe.shows_repeat(self, cell: [Text], job: Cut) -> Bool {
+spec fn Lathe.shows_repeat(self, cell: [Text], cut: Cut) -> Bool {
   any move: Whole {
-    carriage.is_repeat(job, move.value) and @shows_distance(cell, job.drive, move.value)
+    carriage.is_repeat(cut, move.value) and @shows_distance(cell, cut.drive, move.value)
   }
 }
 
@@ -163,98 +163,98 @@ spec fn is_labeled(row: [Cell], method: [u8], groove: Int) -> Bool {
     and row[1] == [signed_decimal(groove + 1)]
 }
 
-spec fn Lathe.cuts_by_marks(self, rows: [Row], teeth: Count, job: Cut) -> Bool {
-  rows.size == job.starts
-    and every groove, row in rows { @is_row_by_marks(row, teeth, job, groove) }
+spec fn Lathe.cuts_by_marks(self, rows: [Row], teeth: Count, cut: Cut) -> Bool {
+  rows.size == cut.starts
+    and every groove, row in rows { @is_row_by_marks(row, teeth, cut, groove) }
 }
 
 // The marks are those that reach the groove with the top slide as shown, and none would with less.
-spec fn Lathe.is_row_by_marks(self, row: [Cell], teeth: Count, job: Cut, groove: Int) -> Bool {
+spec fn Lathe.is_row_by_marks(self, row: [Cell], teeth: Count, cut: Cut, groove: Int) -> Bool {
   is_labeled(row, "Marks, gear " + signed_decimal(teeth), groove) and any slide in 0..=groove {
-    shows_length(row[3], job.pitch, slide)
-      and @shows_safe_marks(row[2], teeth, job, groove - slide)
-      and every nearer in groove - slide + 1..=groove { not @dial(teeth).reaches(job, nearer) }
+    shows_length(row[3], cut.pitch, slide)
+      and @shows_safe_marks(row[2], teeth, cut, groove - slide)
+      and every nearer in groove - slide + 1..=groove { not @dial(teeth).reaches(cut, nearer) }
   }
 }
 
-spec fn cuts_engaged(rows: [Row], job: Cut) -> Bool {
-  rows.size == job.starts and every groove, row in rows { is_row_engaged(row, job, groove) }
+spec fn cuts_engaged(rows: [Row], cut: Cut) -> Bool {
+  rows.size == cut.starts and every groove, row in rows { is_row_engaged(row, cut, groove) }
 }
 
 // The half nuts never open, so the top slide alone has to put the tool in the groove.
-spec fn is_row_engaged(row: [Cell], job: Cut, groove: Int) -> Bool {
+spec fn is_row_engaged(row: [Cell], cut: Cut, groove: Int) -> Bool {
   is_labeled(row, "No mark works", groove)
     and row[2] == [keep_engaged]
     and any slide in 0..=groove {
-      shows_length(row[3], job.pitch, slide) and job.lands_in(0, groove - slide)
+      shows_length(row[3], cut.pitch, slide) and cut.lands_in(0, groove - slide)
     }
 }
 
-spec fn Lathe.cuts_by_carriage(self, rows: [Row], job: Cut) -> Bool {
-  rows.size == job.starts and every groove, row in rows { @is_row_by_carriage(row, job, groove) }
+spec fn Lathe.cuts_by_carriage(self, rows: [Row], cut: Cut) -> Bool {
+  rows.size == cut.starts and every groove, row in rows { @is_row_by_carriage(row, cut, groove) }
 }
 
-spec fn Lathe.is_row_by_carriage(self, row: [Cell], job: Cut, groove: Int) -> Bool {
+spec fn Lathe.is_row_by_carriage(self, row: [Cell], cut: Cut, groove: Int) -> Bool {
   is_labeled(row, "By carriage", groove) and any slide in 0..=groove {
-    shows_length(row[3], job.pitch, slide) and @shows_move(row[2], job, groove, slide)
+    shows_length(row[3], cut.pitch, slide) and @shows_move(row[2], cut, groove, slide)
   }
 }
 
-spec fn Lathe.shows_move(self, cell: [Text], job: Cut, groove: Int, slide: Int) -> Bool {
+spec fn Lathe.shows_move(self, cell: [Text], cut: Cut, groove: Int, slide: Int) -> Bool {
   any move: Whole {
-    carriage.is_exact(job, groove, move.value, slide)
-      and @shows_distance(cell, job.drive, move.value)
+    carriage.is_exact(cut, groove, move.value, slide)
+      and @shows_distance(cell, cut.drive, move.value)
   }
 }
 
-spec fn Lathe.shows_move_back(self, cell: [Text], job: Cut, pass: Length) -> Bool {
+spec fn Lathe.shows_move_back(self, cell: [Text], cut: Cut, pass: Length) -> Bool {
   opaque
 
   any move: Whole {
-    is_move_back(job, pass, move.value) and @shows_distance(cell, job.drive, move.value)
+    is_move_back(cut, pass, move.value) and @shows_distance(cell, cut.drive, move.value)
   }
 }
 
 // The move returns to the same groove and covers the pass. A carriage distance less wouldn't.
-spec fn is_move_back(job: Cut, pass: Length, move: Int) -> Bool {
-  job.lands_in(move, 0) and covers_pass(job, pass, move) and any repeat: Whole {
-    carriage.is_repeat(job, repeat.value)
+spec fn is_move_back(cut: Cut, pass: Length, move: Int) -> Bool {
+  cut.lands_in(move, 0) and covers_pass(cut, pass, move) and any repeat: Whole {
+    carriage.is_repeat(cut, repeat.value)
       and move % repeat.value == 0
-      and not covers_pass(job, pass, move - repeat.value)
+      and not covers_pass(cut, pass, move - repeat.value)
   }
 }
 
-spec fn covers_pass(job: Cut, pass: Length, move: Int) -> Bool {
-  pitch.overrun(pass, move * job.drive.numerator.value(), job.drive.denominator.value()) >= 0
+spec fn covers_pass(cut: Cut, pass: Length, move: Int) -> Bool {
+  pitch.overrun(pass, move * cut.drive.numerator.value(), cut.drive.denominator.value()) >= 0
 }
 
-spec fn move_back_misses_a_groove(job: Cut, pass: Length) -> Bool {
+spec fn move_back_misses_a_groove(cut: Cut, pass: Length) -> Bool {
   any move: Whole {
-    is_move_back(job, pass, move.value)
-      and any groove in 0..job.starts { not job.lands_in(move.value, groove) }
+    is_move_back(cut, pass, move.value)
+      and any groove in 0..cut.starts { not cut.lands_in(move.value, groove) }
   }
 }
 
-spec fn Lathe.moves_back_too_far(self, job: Cut, pass: Length) -> Bool {
+spec fn Lathe.moves_back_too_far(self, cut: Cut, pass: Length) -> Bool {
   opaque
 
   travel = @travel else return false
-  (numerator, denominator) = (job.drive.numerator.value(), job.drive.denominator.value())
+  (numerator, denominator) = (cut.drive.numerator.value(), cut.drive.denominator.value())
   any move: Whole {
-    is_move_back(job, pass, move.value)
+    is_move_back(cut, pass, move.value)
       and pitch.overrun(travel, move.value * numerator, denominator) > 0
   }
 }
 
 // A row advances the top slide just when its groove can't be reached without it.
-spec fn Lathe.needs_top_slide(self, job: Cut, choice: Gear?) -> Bool {
+spec fn Lathe.needs_top_slide(self, cut: Cut, choice: Gear?) -> Bool {
   opaque
 
-  any groove in 0..job.starts {
+  any groove in 0..cut.starts {
     if choice is some(gear) {
-      not @dial(gear.teeth).reaches(job, groove)
+      not @dial(gear.teeth).reaches(cut, groove)
     } else {
-      not job.lands_in(0, groove)
+      not cut.lands_in(0, groove)
     }
   }
 }
@@ -289,13 +289,13 @@ spec fn same_groove_only() -> [u8] {
 
 // A step's gear has a safe mark and its true wait. A step goes without only if no gear has a safe
 // mark.
-spec fn Lathe.suits(self, choice: Gear?, job: Cut) -> Bool {
+spec fn Lathe.suits(self, choice: Gear?, cut: Cut) -> Bool {
   opaque
 
   if choice is some(gear) {
-    gear.describes(@marks, job)
+    gear.describes(@marks, cut)
   } else {
-    every teeth in @gears { not @dial(teeth).reaches(job, 0) }
+    every teeth in @gears { not @dial(teeth).reaches(cut, 0) }
   }
 }
 

@@ -97,7 +97,7 @@ def title_of(pitch):
     return f"{float(Fraction(number)):g} {unit}"
 
 
-class Job:
+class Cut:
     """One thread on the model lathe."""
 
     def __init__(self, drive, gears, names, travel, pitch, starts, length=None):
@@ -323,26 +323,26 @@ def check(drive, typed_gears, marks, threads, given_names=None, travel=None, rpm
     assert f"take the first pass on mark {names[0]}. " in directions
     assert directions.splitlines()[6:] == (TOO_FAR_DIRECTIONS.splitlines() if travel else [])
 
-    jobs = [Job(drive, gears, names, travel, *thread) for thread in threads]
+    cuts = [Cut(drive, gears, names, travel, *thread) for thread in threads]
     titles = ["Thread", "Gear", "Safe marks", "Carriage distance"]
     groups = split_at_titles(read_table(table, titles))
-    assert len(groups) == len(jobs)
-    for job, (title, rows) in zip(jobs, groups):
-        job.check_same_groove(title, rows)
+    assert len(groups) == len(cuts)
+    for cut, (title, rows) in zip(cuts, groups):
+        cut.check_same_groove(title, rows)
 
-    if steps := [job for job in jobs if job.length]:
+    if steps := [cut for cut in cuts if cut.length]:
         start = len(rest) - 2 * len(steps) - 2
         check_plan(rest[start:], steps, gears, rpm)
         del rest[start:]
         sheet = run([*arguments, "--plan-only", *(text for text in typed if "@" in text)])
         check_plan_only(sheet, chart, steps)
 
-    multi_start = [job for job in jobs if job.starts > 1]
+    multi_start = [cut for cut in cuts if cut.starts > 1]
     if multi_start:
         assert rest.pop().startswith("GROOVES: ")
     assert len(rest) == 2 * len(multi_start)
-    for job, heading, table in zip(multi_start, rest[::2], rest[1::2]):
-        job.check_grooves(heading, table)
+    for cut, heading, table in zip(multi_start, rest[::2], rest[1::2]):
+        cut.check_grooves(heading, table)
 
 
 choose = random.Random(1)

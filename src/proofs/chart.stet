@@ -67,22 +67,22 @@ proof fn joined_has_each(sections: [[u8]]) {
   if sections.size > 1 { joined_has_each(sections[..sections.size - 1]) }
 }
 
-proof fn safe_marks_are_shown(lathe: Lathe, cell: [Text], teeth: Count, job: Cut, groove: Int) {
-  require lathe.dial(teeth).reaches(job, groove)
-  require lathe.shows_marks(cell, lathe.dial(teeth).safe_list(job, groove))
-  claim lathe.shows_safe_marks(cell, teeth, job, groove)
+proof fn safe_marks_are_shown(lathe: Lathe, cell: [Text], teeth: Count, cut: Cut, groove: Int) {
+  require lathe.dial(teeth).reaches(cut, groove)
+  require lathe.shows_marks(cell, lathe.dial(teeth).safe_list(cut, groove))
+  claim lathe.shows_safe_marks(cell, teeth, cut, groove)
 
-  dial.all_are_listed(lathe.dial(teeth), job, groove)
+  dial.all_are_listed(lathe.dial(teeth), cut, groove)
 }
 
-proof fn move_back_is_unique(job: Cut, pass: Length, first: Int, second: Int) {
-  require is_move_back(job, pass, first), is_move_back(job, pass, second)
+proof fn move_back_is_unique(cut: Cut, pass: Length, first: Int, second: Int) {
+  require is_move_back(cut, pass, first), is_move_back(cut, pass, second)
   claim first == second
 }
 
-proof fn slid_grooves_need_top_slide(lathe: Lathe, job: Cut, choice: Gear?) {
-  require lathe.suits(choice, job)
-  claim uses_top_slide(job, choice) == lathe.needs_top_slide(job, choice)
+proof fn slid_grooves_need_top_slide(lathe: Lathe, cut: Cut, choice: Gear?) {
+  require lathe.suits(choice, cut)
+  claim uses_top_slide(cut, choice) == lathe.needs_top_slide(cut, choice)
 
-  if job.starts > 1 { cut.grooves_are_never_confused(job, 0, 0, 1) }
+  if cut.starts > 1 { grooves_are_never_confused(cut, 0, 0, 1) }
 }

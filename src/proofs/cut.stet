@@ -8,7 +8,7 @@ proof fn whole_leads(shift: Int, pitch: Int, starts: Int, groove: Int) {
 }
 
 // A shift that keeps the groove can be added any number of times, forward or back.
-pub proof fn repeats_keep_groove(job: Cut, first: Int, repeat: Int, times: Int, groove: Int) {
-  require job.lands_in(first, groove), job.lands_in(repeat, 0)
-  claim job.lands_in(first + times * repeat, groove)
+pub proof fn repeats_keep_groove(cut: Cut, first: Int, repeat: Int, times: Int, groove: Int) {
+  require cut.lands_in(first, groove), cut.lands_in(repeat, 0)
+  claim cut.lands_in(first + times * repeat, groove)
 }

@@ -165,11 +165,11 @@ proof fn cheapest_is_best(steps: [List<Gear>], ahead: [List<Prospect>], plan: [G
   }
 }
 
-proof fn fewest_are_candidates(useful: [Gear], best: Gear, gears: [Count], marks: Count, job: Cut) {
+proof fn fewest_are_candidates(useful: [Gear], best: Gear, gears: [Count], marks: Count, cut: Cut) {
   require useful.map(gear => gear.teeth)
-    == gears.filter(teeth => Dial { teeth, marks }.reaches(job, 0))
+    == gears.filter(teeth => Dial { teeth, marks }.reaches(cut, 0))
   require every gear in useful {
-    gear.describes(marks, job) and best.slid_grooves <= gear.slid_grooves
+    gear.describes(marks, cut) and best.slid_grooves <= gear.slid_grooves
   }
 
   require useful.has(best)
@@ -177,30 +177,30 @@ proof fn fewest_are_candidates(useful: [Gear], best: Gear, gears: [Count], marks
     useful.filter(gear => gear.slid_grooves == best.slid_grooves),
     gears,
     marks,
-    job,
+    cut,
   )
 
   reaching = useful.map(gear => gear.teeth)
   prove reaching.has(best.teeth) and gears.has(best.teeth)
   prove every teeth in gears {
-    if Dial { teeth, marks }.reaches(job, 0) {
-      best.slid_grooves <= Dial { teeth, marks }.grooves_missed(job)
+    if Dial { teeth, marks }.reaches(cut, 0) {
+      best.slid_grooves <= Dial { teeth, marks }.grooves_missed(cut)
     }
   }
 
   prove useful.filter(gear => gear.slid_grooves == best.slid_grooves).map(gear => gear.teeth)
-    == reaching.filter(teeth => is_candidate(teeth, gears, marks, job))
-  candidates_reach(gears, gears, marks, job)
+    == reaching.filter(teeth => is_candidate(teeth, gears, marks, cut))
+  candidates_reach(gears, gears, marks, cut)
 }
 
-proof fn candidates_reach(listed: [Count], gears: [Count], marks: Count, job: Cut) {
+proof fn candidates_reach(listed: [Count], gears: [Count], marks: Count, cut: Cut) {
   decreases listed.size
 
-  spec reaching = listed.filter(teeth => Dial { teeth, marks }.reaches(job, 0))
-  claim reaching.filter(teeth => is_candidate(teeth, gears, marks, job))
-    == listed.filter(teeth => is_candidate(teeth, gears, marks, job))
+  spec reaching = listed.filter(teeth => Dial { teeth, marks }.reaches(cut, 0))
+  claim reaching.filter(teeth => is_candidate(teeth, gears, marks, cut))
+    == listed.filter(teeth => is_candidate(teeth, gears, marks, cut))
 
   if listed.size > 0 {
-    candidates_reach(listed[..listed.size - 1], gears, marks, job)
+    candidates_reach(listed[..listed.size - 1], gears, marks, cut)
   }
 }
