@@ -3,7 +3,7 @@
 import big { Nat }
 import ./cut { Cut, repeats_keep_groove }
 import ./fraction { Fraction, Positive, divide_up, natural }
-import ./multiples { Whole, fewest_steps, is_period, period_decides }
+import ./multiples { Whole, is_period, period_decides, period_of }
 import ./route { Route }
 
 part proofs/carriage
@@ -14,7 +14,7 @@ pub fn repeat(cut: Cut) -> Positive {
   claim is_repeat(cut, result.value())
   claim every times: Int { cut.lands_in(times * result.value(), 0) }
 
-  drive_pitches = fewest_steps(cut.drive_ticks(), cut.pitch_ticks().mul(natural(cut.starts)))
+  drive_pitches = period_of(cut.drive_ticks(), cut.pitch_ticks().mul(natural(cut.starts)))
   proof period_is_repeat(cut, drive_pitches.value())
   drive_pitches
 }
@@ -48,17 +48,19 @@ pub fn routes(cut: Cut) -> List<Route<Nat>> {
   claim every groove, each in result { is_exact(cut, groove, each.way.value(), each.slide) }
 
   // Only the multiples of this land in any groove.
-  step = fewest_steps(cut.drive_ticks(), cut.pitch_ticks())
+  stride = period_of(cut.drive_ticks(), cut.pitch_ticks())
   var direct = List<Nat?>.filled(cut.starts, none)
   for count in 0..cut.starts {
-    invariant every groove, way in direct { is_first_below(cut, groove, way, step.value() * count) }
+    invariant every groove, way in direct {
+      is_first_below(cut, groove, way, stride.value() * count)
+    }
 
-    drive_pitches = step.mul(natural(count))
-    proof nothing_lands_between_steps(cut, step.value(), count)
+    drive_pitches = stride.mul(natural(count))
+    proof nothing_lands_between_strides(cut, stride.value(), count)
     landing = cut.groove_after(drive_pitches)
 
     // So the panic below can't happen.
-    prove landing is not none by { every_step_lands(cut, step.value(), count) }
+    prove landing is not none by { every_stride_lands(cut, stride.value(), count) }
 
     groove = landing else panic("a common multiple lands in a groove")
     if direct[groove] is none { direct[groove] = drive_pitches }
@@ -67,7 +69,7 @@ pub fn routes(cut: Cut) -> List<Route<Nat>> {
   prove every groove, way in direct {
     if way is none { not reaches(cut, groove) }
   } by {
-    search_is_complete(cut, step.value(), groove)
+    search_is_complete(cut, stride.value(), groove)
   }
 
   route.to_every_groove(direct)

@@ -46,14 +46,14 @@ test "a mark that reaches another start on each turn isn't safe" {
 }
 
 // Each groove's marks, plus its top slide's thread pitches.
-fn plan(thread: Str) -> Text? {
+fn places(thread: Str) -> Text? {
   routes = try Dial { teeth: 32, marks: 4 }.routes(cut_of("8tpi", thread))
   routes.map(each => "{each.way}+{each.slide}").join(" ")
 }
 
-expect plan("5tpi:2") == "[0, 2]+0 [1, 3]+0"
-expect plan("6tpi:4") == "[0, 2]+0 [0, 2]+1 [1, 3]+0 [1, 3]+1"
-expect plan("8tpi:3") is none
+expect places("5tpi:2") == "[0, 2]+0 [1, 3]+0"
+expect places("6tpi:4") == "[0, 2]+0 [0, 2]+1 [1, 3]+0 [1, 3]+1"
+expect places("8tpi:3") is none
 
 fn turns_waited(drive: Str, teeth: Count, marks: Count, thread: Str) -> Text {
   (fitted, cut) = (Dial { teeth, marks }, cut_of(drive, thread))

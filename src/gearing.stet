@@ -14,7 +14,7 @@ pub data Gear {
 }
 
 // Returns the gears with a safe mark that leave the fewest grooves to the top slide, in order.
-pub fn candidates(gears: [Count], marks: Count, cut: Cut) -> List<Gear> {
+pub fn candidates_for(gears: [Count], marks: Count, cut: Cut) -> List<Gear> {
   claim are_candidates(result, gears, marks, cut)
 
   var useful = List<Gear>()
@@ -72,103 +72,106 @@ data Prospect { teeth: Count, changes: Int, waits: Nat }
 
 // Takes each step's candidates, and returns the one that's chosen. That's none for a step that has
 // no candidate, which leaves the fitted gear on.
-pub fn choose(steps: [List<Gear>]) -> List<Gear?> {
-  claim is_best_plan(steps, result)
+pub fn choose(candidates: [List<Gear>]) -> List<Gear?> {
+  claim are_best_choices(candidates, result)
 
-  ahead = look_ahead(steps)
-  var plan = List<Gear?>(), fitted: Count? = none
-  for at, step in steps {
-    invariant plan.size == at and fitted == left_on(plan, at)
+  ahead = look_ahead(candidates)
+  var choices = List<Gear?>(), fitted: Count? = none
+  for at, gears in candidates {
+    invariant choices.size == at and fitted == left_on(choices, at)
 
-    // This is all that the proof needs to know of the plan, to show that it's the best.
-    invariant takes_cheapest(steps, ahead, plan)
+    // This is all that the proof needs to know of the choices, to show that they're the best.
+    invariant takes_cheapest(candidates, ahead, choices)
 
-    if step.is_empty() {
-      plan.push(none)
+    if gears.is_empty() {
+      choices.push(none)
       continue
     }
 
-    chosen = step[cheapest(ahead[at], fitted)]
-    plan.push(chosen)
+    chosen = gears[cheapest(ahead[at], fitted)]
+    choices.push(chosen)
     fitted = chosen.teeth
   }
 
-  proof cheapest_is_best(steps, ahead, plan)
-  plan
+  proof cheapest_is_best(candidates, ahead, choices)
+  choices
 }
 
-pub spec fn is_best_plan(steps: [List<Gear>], plan: [Gear?]) -> Bool {
+pub spec fn are_best_choices(candidates: [List<Gear>], choices: [Gear?]) -> Bool {
   opaque
 
-  is_plan(steps, plan) and every other: List<Gear?> {
-    if is_plan(steps, other) { is_no_worse(steps, plan, other) }
+  are_choices(candidates, choices) and every other: List<Gear?> {
+    if are_choices(candidates, other) { is_no_worse(candidates, choices, other) }
   }
 }
 
-// It has one of the candidates for each step that has any.
-pub spec fn is_plan(steps: [List<Gear>], plan: [Gear?]) -> Bool {
-  plan.size == steps.size and every at, choice in plan {
-    if choice is some(gear) { steps[at].has(gear) } else { steps[at].size == 0 }
+// There's one of the candidates for each step that has any.
+pub spec fn are_choices(candidates: [List<Gear>], choices: [Gear?]) -> Bool {
+  choices.size == candidates.size and every at, choice in choices {
+    if choice is some(gear) { candidates[at].has(gear) } else { candidates[at].size == 0 }
   }
 }
 
-// Fewer changes win, then less waiting, and then the earlier gear where the plans first differ.
-spec fn is_no_worse(steps: [List<Gear>], plan: [Gear?], other: [Gear?]) -> Bool {
-  if changes_from(plan, 0) != changes_from(other, 0) {
-    return changes_from(plan, 0) < changes_from(other, 0)
+// Fewer changes win, then less waiting, and then the earlier gear where they first differ.
+spec fn is_no_worse(candidates: [List<Gear>], choices: [Gear?], other: [Gear?]) -> Bool {
+  if changes_from(choices, 0) != changes_from(other, 0) {
+    return changes_from(choices, 0) < changes_from(other, 0)
   }
 
-  if waits_from(plan, 0) != waits_from(other, 0) {
-    return waits_from(plan, 0) < waits_from(other, 0)
+  if waits_from(choices, 0) != waits_from(other, 0) {
+    return waits_from(choices, 0) < waits_from(other, 0)
   }
 
-  plan.size == steps.size and other.size == steps.size and every at, step in steps {
-    if plan[..at] == other[..at] { position(step, plan[at]) <= position(step, other[at]) }
-  }
+  choices.size == candidates.size
+    and other.size == candidates.size
+    and every at, gears in candidates {
+      if choices[..at] == other[..at] { position(gears, choices[at]) <= position(gears, other[at]) }
+    }
 }
 
-spec fn position(step: [Gear], choice: Gear?) -> Int {
-  if choice is some(gear) and step.find(gear) is some(at) { at } else { step.size }
+spec fn position(gears: [Gear], choice: Gear?) -> Int {
+  if choice is some(gear) and gears.find(gear) is some(at) { at } else { gears.size }
 }
 
 // The gear of the last step before this one that had a gear.
-pub spec fn left_on(plan: [Gear?], at: Int) -> Count? {
-  if not (0 < at <= plan.size) { return none }
+pub spec fn left_on(choices: [Gear?], at: Int) -> Count? {
+  if not (0 < at <= choices.size) { return none }
 
-  if plan[at - 1] is some(gear) { gear.teeth } else { left_on(plan, at - 1) }
+  if choices[at - 1] is some(gear) { gear.teeth } else { left_on(choices, at - 1) }
 }
 
-pub spec fn changes_from(plan: [Gear?], at: Int) -> Int {
-  decreases plan.size - at
+pub spec fn changes_from(choices: [Gear?], at: Int) -> Int {
+  decreases choices.size - at
 
-  if not (0 <= at < plan.size) { return 0 }
+  if not (0 <= at < choices.size) { return 0 }
 
-  is_swapped = plan[at] is some(gear) and left_on(plan, at) is some(teeth) and teeth != gear.teeth
-  changes_from(plan, at + 1) + if is_swapped { 1 } else { 0 }
+  is_swapped =
+    choices[at] is some(gear) and left_on(choices, at) is some(teeth) and teeth != gear.teeth
+  changes_from(choices, at + 1) + if is_swapped { 1 } else { 0 }
 }
 
-spec fn waits_from(plan: [Gear?], at: Int) -> Int {
-  decreases plan.size - at
+spec fn waits_from(choices: [Gear?], at: Int) -> Int {
+  decreases choices.size - at
 
-  if not (0 <= at < plan.size) { return 0 }
+  if not (0 <= at < choices.size) { return 0 }
 
-  waits_from(plan, at + 1) + if plan[at] is some(gear) { gear.wait.value() } else { 0 }
+  waits_from(choices, at + 1) + if choices[at] is some(gear) { gear.wait.value() } else { 0 }
 }
 
 // Works back from the end of the job, where there are no prospects. A step has one for each of its
 // candidates, or else those of the step after it.
-fn look_ahead(steps: [List<Gear>]) -> List<List<Prospect>> {
-  claim looks_ahead(steps, result, 0)
+fn look_ahead(candidates: [List<Gear>]) -> List<List<Prospect>> {
+  claim looks_ahead(candidates, result, 0)
 
-  var ahead = List.filled(steps.size + 1, List<Prospect>())
-  for at in reverse 0..steps.size {
-    invariant looks_ahead(steps, ahead, at)
+  var ahead = List.filled(candidates.size + 1, List<Prospect>())
+  for at in reverse 0..candidates.size {
+    invariant looks_ahead(candidates, ahead, at)
 
     next = ahead[at + 1]
-    ahead[at] = if steps[at].is_empty() {
+    ahead[at] = if candidates[at].is_empty() {
       next
     } else {
-      steps[at].map(gear => prospect(gear, next))
+      candidates[at].map(gear => prospect(gear, next))
     }
   }
 

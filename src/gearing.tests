@@ -2,7 +2,7 @@ import ./fraction { natural }
 import ./helpers { cut_of }
 
 fn candidate_teeth(gears: [Count], thread: Str) -> List<Count> {
-  candidates(gears, 2, cut_of("6mm", thread)).map(gear => gear.teeth)
+  candidates_for(gears, 2, cut_of("6mm", thread)).map(gear => gear.teeth)
 }
 
 expect candidate_teeth([20, 14, 16], "1mm") == [20, 14, 16]
@@ -19,24 +19,24 @@ test "no wait is worth a change, even across a step where no mark works" {
   expect choose([first, [], last]) == [first[1], none, last[0]]
 }
 
-// Lists every plan, with the earlier gears first, and takes the first of the cheapest.
-fn best_of_all_plans(steps: [List<Gear>]) -> List<Gear?> {
-  var plans: List<List<Gear?>> = [[]]
-  for step in steps {
+// Lists every combination, with the earlier gears first, and takes the first of the cheapest.
+fn best_of_all_choices(candidates: [List<Gear>]) -> List<Gear?> {
+  var combinations: List<List<Gear?>> = [[]]
+  for gears in candidates {
     var longer = List<List<Gear?>>()
-    for plan in plans {
-      if step.is_empty() { longer.push(plan + [none]) }
-      for gear in step { longer.push(plan + [some(gear)]) }
+    for choices in combinations {
+      if gears.is_empty() { longer.push(choices + [none]) }
+      for gear in gears { longer.push(choices + [some(gear)]) }
     }
 
-    plans = longer
+    combinations = longer
   }
 
-  plans.min_by(plan => cost_of(plan)) else panic("there's always a plan")
+  combinations.min_by(choices => cost_of(choices)) else panic("there's always a combination")
 }
 
-fn cost_of(plan: [Gear?]) -> (Int, u64) {
-  used = plan.filter_map(choice => choice)
+fn cost_of(choices: [Gear?]) -> (Int, u64) {
+  used = choices.filter_map(choice => choice)
   waits = used.sum(gear => gear.wait.to_u64() else panic("a test's wait is short"))
   (used.chunks_by(gear => gear.teeth).size, waits)
 }
@@ -46,7 +46,7 @@ type Few = Int where 1 <= it <= 3
 type DrawnStep = List<(Few, Few)> where it.size <= 3
 type DrawnJob = List<DrawnStep> where it.size <= 7
 
-test "it agrees with trying every plan" (drawn: DrawnJob) {
-  steps = drawn.map(step => step.map(((teeth, wait)) => gear_of(teeth, wait)))
-  expect choose(steps) == best_of_all_plans(steps)
+test "it agrees with trying every combination" (drawn: DrawnJob) {
+  candidates = drawn.map(gears => gears.map(((teeth, wait)) => gear_of(teeth, wait)))
+  expect choose(candidates) == best_of_all_choices(candidates)
 }

@@ -8,10 +8,10 @@ const step_titles: [Str] = ["Groove", "Safe marks", "Top slide"]
 // needs are kept too, since the chart on the wall may not have them.
 pub fn plan_sheet(lathe: Lathe, steps: [Step]) -> Text {
   proved require every step in steps { lathe.marks * step.thread.starts <= max_marks_times_starts }
-  spec plan = chosen_gears(lathe, steps)
+  spec chosen = chosen_gears(lathe, steps)
 
   // The plan is the very text that ends the wall chart.
-  claim result.ends_with("\n" + job_plan(lathe, steps, plan))
+  claim result.ends_with("\n" + job_plan(lathe, steps, chosen))
 
   // As on the wall chart, nobody is left to guess how the marks are counted, or what a lead is.
   claim result.starts_with(heading(lathe) + lathe.below_heading())
@@ -25,15 +25,15 @@ pub fn plan_sheet(lathe: Lathe, steps: [Step]) -> Text {
       lathe.moves_back_too_far(Cut.new(lathe.drive, step.thread), step.pass)
     },
     any at, step in steps {
-      lathe.needs_top_slide(Cut.new(lathe.drive, step.thread), plan[at])
+      lathe.needs_top_slide(Cut.new(lathe.drive, step.thread), chosen[at])
     },
   )
   spec above_plan = if directions.size == 0 { "" } else { directions + "\n" }
-  claim result.ends_with("\n" + above_plan + job_plan(lathe, steps, plan))
+  claim result.ends_with("\n" + above_plan + job_plan(lathe, steps, chosen))
 
   // If there's no lead to give, there's nothing else on the sheet.
   claim if every step in steps { step.thread.starts == 1 } {
-    result == heading(lathe) + lathe.below_heading() + above_plan + job_plan(lathe, steps, plan)
+    result == heading(lathe) + lathe.below_heading() + above_plan + job_plan(lathe, steps, chosen)
   }
 
   var sections = opening_sections(lathe)
@@ -58,18 +58,19 @@ pub fn plan_sheet(lathe: Lathe, steps: [Step]) -> Text {
   if not needed.is_empty() { sections.push(needed) }
 
   sections.push(job_plan(lathe, steps, choices))
-  prove sections.join("\n") == opening.join("\n") + "\n" + above_plan + job_plan(lathe, steps, plan)
+  prove sections.join("\n")
+    == opening.join("\n") + "\n" + above_plan + job_plan(lathe, steps, chosen)
   sections.join("\n")
 }
 
-fn plan_directions(lathe: Lathe, steps: [Step], plan: [Gear?]) -> Text {
-  proved require lathe.suits_job(plan, steps)
+fn plan_directions(lathe: Lathe, steps: [Step], choices: [Gear?]) -> Text {
+  proved require lathe.suits_job(choices, steps)
   claim result == directions_for(
     any step in steps {
       lathe.moves_back_too_far(Cut.new(lathe.drive, step.thread), step.pass)
     },
     any at, step in steps {
-      lathe.needs_top_slide(Cut.new(lathe.drive, step.thread), plan[at])
+      lathe.needs_top_slide(Cut.new(lathe.drive, step.thread), choices[at])
     },
   )
 
@@ -80,13 +81,13 @@ fn plan_directions(lathe: Lathe, steps: [Step], plan: [Gear?]) -> Text {
     }
 
     invariant has_top_slide == any done in 0..at {
-      lathe.needs_top_slide(Cut.new(lathe.drive, steps[done].thread), plan[done])
+      lathe.needs_top_slide(Cut.new(lathe.drive, steps[done].thread), choices[done])
     }
 
     cut = Cut.new(lathe.drive, step.thread)
     if is_move_back_too_far(lathe, cut, step.pass) { has_too_far = true }
-    proof slid_grooves_need_top_slide(lathe, cut, plan[at])
-    if uses_top_slide(cut, plan[at]) { has_top_slide = true }
+    proof slid_grooves_need_top_slide(lathe, cut, choices[at])
+    if uses_top_slide(cut, choices[at]) { has_top_slide = true }
   }
 
   warning = if has_too_far { too_far_directions } else { "" }
@@ -124,11 +125,11 @@ fn lead_line(lathe: Lathe, thread: Thread) -> Text {
   "LEAD OF {thread.text()}: {lead}"
 }
 
-fn job_plan(lathe: Lathe, steps: [Step], plan: [Gear?]) -> Text {
-  proved require lathe.suits_job(plan, steps)
-  claim result.starts_with(plan_title(steps.size, gearing.changes_from(plan, 0)))
+fn job_plan(lathe: Lathe, steps: [Step], choices: [Gear?]) -> Text {
+  proved require lathe.suits_job(choices, steps)
+  claim result.starts_with(plan_title(steps.size, gearing.changes_from(choices, 0)))
   claim every at, step in steps {
-    result.contains(step_section(lathe, at + 1, step, plan[at], gearing.left_on(plan, at)))
+    result.contains(step_section(lathe, at + 1, step, choices[at], gearing.left_on(choices, at)))
   }
 
   // Nobody is left to think that a move back reaches a groove that it misses.
@@ -141,11 +142,12 @@ fn job_plan(lathe: Lathe, steps: [Step], plan: [Gear?]) -> Text {
   claim result.ends_with("\n" + how_to_move_back(steps))
 
   var sections = List<Text>(), fitted: Count? = none, changes = 0
-  for at, choice in plan {
-    invariant sections.size == at and fitted == gearing.left_on(plan, at)
-    invariant changes + gearing.changes_from(plan, at) == gearing.changes_from(plan, 0)
+  for at, choice in choices {
+    invariant sections.size == at and fitted == gearing.left_on(choices, at)
+    invariant changes + gearing.changes_from(choices, at) == gearing.changes_from(choices, 0)
     invariant every done, section in sections {
-      section == step_section(lathe, done + 1, steps[done], plan[done], gearing.left_on(plan, done))
+      section
+        == step_section(lathe, done + 1, steps[done], choices[done], gearing.left_on(choices, done))
     }
 
     sections.push(step_section(lathe, at + 1, steps[at], choice, fitted))
@@ -172,7 +174,7 @@ fn move_back_directions(steps: [Step]) -> Text {
 }
 
 fn chosen_gears(lathe: Lathe, steps: [Step]) -> List<Gear?> {
-  claim gearing.is_best_plan(all_candidates(lathe, steps), result)
+  claim gearing.are_best_choices(all_candidates(lathe, steps), result)
   claim lathe.suits_job(result, steps)
 
   gearing.choose(all_candidates(lathe, steps))
@@ -183,7 +185,9 @@ fn all_candidates(lathe: Lathe, steps: [Step]) -> List<List<Gear>> {
     gearing.are_candidates(result[at], lathe.gears, lathe.marks, Cut.new(lathe.drive, step.thread))
   }
 
-  steps.map(step => gearing.candidates(lathe.gears, lathe.marks, Cut.new(lathe.drive, step.thread)))
+  steps.map(
+    step => gearing.candidates_for(lathe.gears, lathe.marks, Cut.new(lathe.drive, step.thread))
+  )
 }
 
 // `fitted` is the gear that the earlier steps left on.

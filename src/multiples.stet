@@ -4,30 +4,30 @@ import ./fraction { Positive, divide }
 
 part proofs/multiples
 
-// Returns how many steps it first takes to cover a whole number of spans. The multiples of that
-// count do so too, and no other count does.
-pub fn fewest_steps(step: Positive, span: Positive) -> Positive {
-  claim is_period(result.value(), step.value(), span.value())
+// Returns how many of the length it first takes to cover a whole number of spans. The multiples of
+// that count do so too, and no other count does.
+pub fn period_of(length: Positive, span: Positive) -> Positive {
+  claim is_period(result.value(), length.value(), span.value())
 
-  steps = divide(span, common_divisor(span, step)).quotient
+  period = divide(span, common_divisor(span, length)).quotient
   prove every count: Whole {
-    decides(steps.value(), step.value(), span.value(), count.value)
+    decides(period.value(), length.value(), span.value(), count.value)
   } by {
-    steps_cover_spans(count.value, step.value(), span.value())
+    lengths_cover_spans(count.value, length.value(), span.value())
   }
 
-  steps
+  period
 }
 
 // Any whole number, with no limit on its size.
 pub spec data Whole { value: Int }
 
-pub spec fn is_period(period: Int, step: Int, span: Int) -> Bool {
-  period > 0 and span > 0 and every count: Whole { decides(period, step, span, count.value) }
+pub spec fn is_period(period: Int, length: Int, span: Int) -> Bool {
+  period > 0 and span > 0 and every count: Whole { decides(period, length, span, count.value) }
 }
 
-spec fn decides(period: Int, step: Int, span: Int, count: Int) -> Bool {
-  period > 0 and span > 0 and (count * step % span == 0) == (count % period == 0)
+spec fn decides(period: Int, length: Int, span: Int, count: Int) -> Bool {
+  period > 0 and span > 0 and (count * length % span == 0) == (count % period == 0)
 }
 
 // This is Euclid's algorithm. The library has a gcd too, but that one isn't proved.

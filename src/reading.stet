@@ -299,9 +299,9 @@ spec fn Lathe.suits(self, choice: Gear?, cut: Cut) -> Bool {
   }
 }
 
-spec fn Lathe.suits_job(self, plan: [Gear?], steps: [Step]) -> Bool {
-  plan.size == steps.size
-    and every at, step in steps { @suits(plan[at], Cut.new(@drive, step.thread)) }
+spec fn Lathe.suits_job(self, choices: [Gear?], steps: [Step]) -> Bool {
+  choices.size == steps.size
+    and every at, step in steps { @suits(choices[at], Cut.new(@drive, step.thread)) }
 }
 
 spec fn plan_title(steps: Int, changes: Int) -> [u8] {

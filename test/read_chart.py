@@ -233,15 +233,15 @@ def check_plan(sections, steps, gears, rpm):
     """Tries every choice among the candidates, and expects the best."""
     waits = [step.candidates() for step in steps]
 
-    def cost(plan):
-        used = [teeth for teeth in plan if teeth]
+    def cost(choices):
+        used = [teeth for teeth in choices if teeth]
         return (sum(before != after for before, after in zip(used, used[1:])),
-                sum(wait[teeth] for wait, teeth in zip(waits, plan) if teeth),
+                sum(wait[teeth] for wait, teeth in zip(waits, choices) if teeth),
                 [gears.index(teeth) for teeth in used])
 
-    plan = min(itertools.product(*(wait or [None] for wait in waits)), key=cost)
+    choices = min(itertools.product(*(wait or [None] for wait in waits)), key=cost)
     title, *body, last = sections
-    changes = counted(cost(plan)[0], "gear change")
+    changes = counted(cost(choices)[0], "gear change")
     assert title == f"JOB PLAN: {counted(len(steps), 'step')}, {changes}"
     ending = "MOVE BACK: In place of the marks, and only with the spindle stopped.\n"
     if any(step.starts > 1 for step in steps):
@@ -250,7 +250,7 @@ def check_plan(sections, steps, gears, rpm):
     assert len(body) == 2 * len(steps)
 
     fitted = None
-    for at, (step, teeth) in enumerate(zip(steps, plan)):
+    for at, (step, teeth) in enumerate(zip(steps, choices)):
         verb = "fit" if not fitted else "keep" if fitted == teeth else "change to"
         lines = body[2 * at].splitlines()
         assert lines[0] == f"STEP {at + 1}: {step.title}"

@@ -27,49 +27,51 @@ spec fn is_first_below(cut: Cut, groove: Int, way: Nat?, limit: Int) -> Bool {
   }
 }
 
-proof fn only_steps_land(cut: Cut, step: Int, move: Int, groove: Int) {
-  require is_period(step, drive_length(cut), pitch_length(cut)), cut.lands_in(move, groove)
-  claim move % step == 0
+proof fn only_strides_land(cut: Cut, stride: Int, move: Int, groove: Int) {
+  require is_period(stride, drive_length(cut), pitch_length(cut)), cut.lands_in(move, groove)
+  claim move % stride == 0
 
   leads = (move * drive_length(cut) - groove * pitch_length(cut)) / (cut.starts * pitch_length(cut))
   prove move * drive_length(cut) == (leads * cut.starts + groove) * pitch_length(cut)
-  period_decides(step, drive_length(cut), pitch_length(cut), move)
+  period_decides(stride, drive_length(cut), pitch_length(cut), move)
 }
 
-proof fn every_step_lands(cut: Cut, step: Int, count: Int) {
-  require is_period(step, drive_length(cut), pitch_length(cut)), count >= 0
-  claim any groove in 0..cut.starts { cut.lands_in(step * count, groove) }
+proof fn every_stride_lands(cut: Cut, stride: Int, count: Int) {
+  require is_period(stride, drive_length(cut), pitch_length(cut)), count >= 0
+  claim any groove in 0..cut.starts { cut.lands_in(stride * count, groove) }
 
-  period_decides(step, drive_length(cut), pitch_length(cut), step * count)
-  pitches = step * count * drive_length(cut) / pitch_length(cut)
-  prove cut.lands_in(step * count, pitches % cut.starts) by {
-    prove step * count * drive_length(cut) - pitches % cut.starts * pitch_length(cut)
+  period_decides(stride, drive_length(cut), pitch_length(cut), stride * count)
+  pitches = stride * count * drive_length(cut) / pitch_length(cut)
+  prove cut.lands_in(stride * count, pitches % cut.starts) by {
+    prove stride * count * drive_length(cut) - pitches % cut.starts * pitch_length(cut)
       == pitches / cut.starts * (cut.starts * pitch_length(cut))
   }
 }
 
-proof fn nothing_lands_between_steps(cut: Cut, step: Int, count: Int) {
-  require is_period(step, drive_length(cut), pitch_length(cut)), count >= 0
+proof fn nothing_lands_between_strides(cut: Cut, stride: Int, count: Int) {
+  require is_period(stride, drive_length(cut), pitch_length(cut)), count >= 0
   claim every groove in 0..cut.starts {
-    if misses_below(cut, groove, step * count) and not cut.lands_in(step * count, groove) {
-      misses_below(cut, groove, step * (count + 1))
+    if misses_below(cut, groove, stride * count) and not cut.lands_in(stride * count, groove) {
+      misses_below(cut, groove, stride * (count + 1))
     }
   } by {
-    prove every move in step * count + 1..step * (count + 1) { not cut.lands_in(move, groove) } by {
-      if cut.lands_in(move, groove) { only_steps_land(cut, step, move, groove) }
+    prove every move in stride * count + 1..stride * (count + 1) {
+      not cut.lands_in(move, groove)
+    } by {
+      if cut.lands_in(move, groove) { only_strides_land(cut, stride, move, groove) }
     }
   }
 }
 
-// A step for each start keeps the groove, so any other move lands where one of those tried did.
-proof fn search_is_complete(cut: Cut, step: Int, groove: Int) {
-  require is_period(step, drive_length(cut), pitch_length(cut))
-  require misses_below(cut, groove, step * cut.starts)
+// A stride for each start keeps the groove, so any other move lands where one of those tried did.
+proof fn search_is_complete(cut: Cut, stride: Int, groove: Int) {
+  require is_period(stride, drive_length(cut), pitch_length(cut))
+  require misses_below(cut, groove, stride * cut.starts)
   claim not reaches(cut, groove)
 
-  period_decides(step, drive_length(cut), pitch_length(cut), step)
-  round = step * cut.starts
-  pitches = step * drive_length(cut) / pitch_length(cut)
+  period_decides(stride, drive_length(cut), pitch_length(cut), stride)
+  round = stride * cut.starts
+  pitches = stride * drive_length(cut) / pitch_length(cut)
   prove round * drive_length(cut) == pitches * (cut.starts * pitch_length(cut))
   prove every move: Whole { not cut.lands_in(move.value, groove) } by {
     if cut.lands_in(move.value, groove) {

@@ -1,7 +1,7 @@
 part of gearing
 
-// The proof shows that no plan can finish from a step for less than the cheapest of that step's
-// prospects, and that a plan which always takes the cheapest costs exactly that.
+// The proof shows that no choices can finish from a step for less than the cheapest of that step's
+// prospects, and that always taking the cheapest costs exactly that.
 
 spec data Cost { changes: Int, waits: Int }
 
@@ -9,8 +9,8 @@ spec fn is_less(cost: Cost, other: Cost) -> Bool {
   cost.changes < other.changes or (cost.changes == other.changes and cost.waits < other.waits)
 }
 
-spec fn cost_from(plan: [Gear?], at: Int) -> Cost {
-  Cost { changes: changes_from(plan, at), waits: waits_from(plan, at) }
+spec fn cost_from(choices: [Gear?], at: Int) -> Cost {
+  Cost { changes: changes_from(choices, at), waits: waits_from(choices, at) }
 }
 
 spec fn Prospect.cost(self, fitted: Count?) -> Cost {
@@ -56,112 +56,130 @@ spec fn is_prospect(found: Prospect, gear: Gear, next: [Prospect]) -> Bool {
     and found.waits.value() == gear.wait.value() + rest.waits
 }
 
-spec fn are_prospects(found: [Prospect], step: [Gear], next: [Prospect]) -> Bool {
-  if step.size == 0 { return found == next }
+spec fn are_prospects(found: [Prospect], gears: [Gear], next: [Prospect]) -> Bool {
+  if gears.size == 0 { return found == next }
 
-  found.size == step.size and every at, gear in step { is_prospect(found[at], gear, next) }
+  found.size == gears.size and every at, gear in gears { is_prospect(found[at], gear, next) }
 }
 
-spec fn looks_ahead(steps: [List<Gear>], ahead: [List<Prospect>], first: Int) -> Bool {
+spec fn looks_ahead(candidates: [List<Gear>], ahead: [List<Prospect>], first: Int) -> Bool {
   first >= 0
-    and ahead.size == steps.size + 1
-    and ahead[steps.size].size == 0
-    and every at in first..steps.size { are_prospects(ahead[at], steps[at], ahead[at + 1]) }
+    and ahead.size == candidates.size + 1
+    and ahead[candidates.size].size == 0
+    and every at in first..candidates.size {
+      are_prospects(ahead[at], candidates[at], ahead[at + 1])
+    }
 }
 
-spec fn cheapest_gear(step: [Gear], prospects: [Prospect], fitted: Count?) -> Gear? {
-  if 0 < step.size and step.size == prospects.size {
-    step[first_best(prospects, fitted, prospects.size)]
+spec fn cheapest_gear(gears: [Gear], prospects: [Prospect], fitted: Count?) -> Gear? {
+  if 0 < gears.size and gears.size == prospects.size {
+    gears[first_best(prospects, fitted, prospects.size)]
   } else {
     none
   }
 }
 
-// The plan may be unfinished.
-spec fn takes_cheapest(steps: [List<Gear>], ahead: [List<Prospect>], plan: [Gear?]) -> Bool {
-  plan.size <= steps.size < ahead.size and every at, choice in plan {
-    choice == cheapest_gear(steps[at], ahead[at], left_on(plan, at))
+// The later steps may have no choice yet.
+spec fn takes_cheapest(
+  candidates: [List<Gear>],
+  ahead: [List<Prospect>],
+  choices: [Gear?],
+) -> Bool {
+  choices.size <= candidates.size < ahead.size and every at, choice in choices {
+    choice == cheapest_gear(candidates[at], ahead[at], left_on(choices, at))
   }
 }
 
-proof fn same_start_leaves_same_gear(plan: [Gear?], other: [Gear?], at: Int) {
-  require 0 <= at <= plan.size, at <= other.size, plan[..at] == other[..at]
+proof fn same_start_leaves_same_gear(choices: [Gear?], other: [Gear?], at: Int) {
+  require 0 <= at <= choices.size, at <= other.size, choices[..at] == other[..at]
   decreases at
-  claim left_on(plan, at) == left_on(other, at)
+  claim left_on(choices, at) == left_on(other, at)
 
-  if at > 0 { same_start_leaves_same_gear(plan, other, at - 1) }
+  if at > 0 { same_start_leaves_same_gear(choices, other, at - 1) }
 }
 
-proof fn same_start_costs_the_same(plan: [Gear?], other: [Gear?], at: Int) {
-  require 0 <= at <= plan.size, at <= other.size, plan[..at] == other[..at]
+proof fn same_start_costs_the_same(choices: [Gear?], other: [Gear?], at: Int) {
+  require 0 <= at <= choices.size, at <= other.size, choices[..at] == other[..at]
   decreases at
-  claim changes_from(plan, 0) - changes_from(plan, at)
+  claim changes_from(choices, 0) - changes_from(choices, at)
     == changes_from(other, 0) - changes_from(other, at)
-  claim waits_from(plan, 0) - waits_from(plan, at) == waits_from(other, 0) - waits_from(other, at)
+  claim waits_from(choices, 0) - waits_from(choices, at)
+    == waits_from(other, 0) - waits_from(other, at)
 
   if at > 0 {
-    same_start_leaves_same_gear(plan, other, at - 1)
-    same_start_costs_the_same(plan, other, at - 1)
+    same_start_leaves_same_gear(choices, other, at - 1)
+    same_start_costs_the_same(choices, other, at - 1)
   }
 }
 
 proof fn cheapest_costs_the_least(
-  steps: [List<Gear>],
+  candidates: [List<Gear>],
   ahead: [List<Prospect>],
-  plan: [Gear?],
+  choices: [Gear?],
   at: Int,
 ) {
-  require looks_ahead(steps, ahead, 0), takes_cheapest(steps, ahead, plan)
-  require plan.size == steps.size, 0 <= at <= steps.size
-  decreases steps.size - at
-  claim cost_from(plan, at) == least(ahead[at], left_on(plan, at))
+  require looks_ahead(candidates, ahead, 0), takes_cheapest(candidates, ahead, choices)
+  require choices.size == candidates.size, 0 <= at <= candidates.size
+  decreases candidates.size - at
+  claim cost_from(choices, at) == least(ahead[at], left_on(choices, at))
 
-  if at < steps.size { cheapest_costs_the_least(steps, ahead, plan, at + 1) }
+  if at < candidates.size { cheapest_costs_the_least(candidates, ahead, choices, at + 1) }
 }
 
-proof fn no_plan_costs_less(steps: [List<Gear>], ahead: [List<Prospect>], plan: [Gear?], at: Int) {
-  require looks_ahead(steps, ahead, 0), is_plan(steps, plan), 0 <= at <= steps.size
-  decreases steps.size - at
-  claim if at < steps.size and plan[at] is some(gear) and steps[at].find(gear) is some(chosen) {
-    not is_less(cost_from(plan, at), ahead[at][chosen].cost(left_on(plan, at)))
+proof fn no_choices_cost_less(
+  candidates: [List<Gear>],
+  ahead: [List<Prospect>],
+  choices: [Gear?],
+  at: Int,
+) {
+  require looks_ahead(candidates, ahead, 0),
+    are_choices(candidates, choices),
+    0 <= at <= candidates.size
+  decreases candidates.size - at
+  claim if at < candidates.size
+      and choices[at] is some(gear)
+      and candidates[at].find(gear) is some(chosen) {
+    not is_less(cost_from(choices, at), ahead[at][chosen].cost(left_on(choices, at)))
   }
 
-  claim not is_less(cost_from(plan, at), least(ahead[at], left_on(plan, at)))
+  claim not is_less(cost_from(choices, at), least(ahead[at], left_on(choices, at)))
 
-  if at < steps.size { no_plan_costs_less(steps, ahead, plan, at + 1) }
+  if at < candidates.size { no_choices_cost_less(candidates, ahead, choices, at + 1) }
 }
 
 proof fn cheapest_is_no_worse(
-  steps: [List<Gear>],
+  candidates: [List<Gear>],
   ahead: [List<Prospect>],
-  plan: [Gear?],
+  choices: [Gear?],
   other: [Gear?],
 ) {
-  require looks_ahead(steps, ahead, 0), takes_cheapest(steps, ahead, plan)
-  require plan.size == steps.size, is_plan(steps, other)
-  claim is_no_worse(steps, plan, other)
+  require looks_ahead(candidates, ahead, 0), takes_cheapest(candidates, ahead, choices)
+  require choices.size == candidates.size, are_choices(candidates, other)
+  claim is_no_worse(candidates, choices, other)
 
-  no_plan_costs_less(steps, ahead, other, 0)
-  if cost_from(plan, 0) == cost_from(other, 0) {
-    prove every at, step in steps {
-      if plan[..at] == other[..at] { position(step, plan[at]) <= position(step, other[at]) }
+  no_choices_cost_less(candidates, ahead, other, 0)
+  if cost_from(choices, 0) == cost_from(other, 0) {
+    prove every at, gears in candidates {
+      if choices[..at] == other[..at] { position(gears, choices[at]) <= position(gears, other[at]) }
     } by {
-      same_start_leaves_same_gear(plan, other, at)
-      same_start_costs_the_same(plan, other, at)
-      cheapest_costs_the_least(steps, ahead, plan, at)
-      no_plan_costs_less(steps, ahead, other, at)
+      same_start_leaves_same_gear(choices, other, at)
+      same_start_costs_the_same(choices, other, at)
+      cheapest_costs_the_least(candidates, ahead, choices, at)
+      no_choices_cost_less(candidates, ahead, other, at)
     }
   }
 }
 
-proof fn cheapest_is_best(steps: [List<Gear>], ahead: [List<Prospect>], plan: [Gear?]) {
-  require looks_ahead(steps, ahead, 0), takes_cheapest(steps, ahead, plan), plan.size == steps.size
-  claim is_best_plan(steps, plan)
+proof fn cheapest_is_best(candidates: [List<Gear>], ahead: [List<Prospect>], choices: [Gear?]) {
+  require looks_ahead(candidates, ahead, 0),
+    takes_cheapest(candidates, ahead, choices),
+    choices.size == candidates.size
+  claim are_best_choices(candidates, choices)
 
   prove every other: List<Gear?> {
-    if is_plan(steps, other) { is_no_worse(steps, plan, other) }
+    if are_choices(candidates, other) { is_no_worse(candidates, choices, other) }
   } by {
-    cheapest_is_no_worse(steps, ahead, plan, other)
+    cheapest_is_no_worse(candidates, ahead, choices, other)
   }
 }
 

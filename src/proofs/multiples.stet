@@ -28,16 +28,16 @@ proof fn divides_multiple_of_gcd(a: Int, b: Int, count: Int, span: Int) {
   }
 }
 
-proof fn steps_cover_spans(count: Int, step: Int, span: Int) {
-  require step > 0, span > 0
-  claim span / gcd(span, step) > 0
-    and (count * step % span == 0) == (count % (span / gcd(span, step)) == 0)
+proof fn lengths_cover_spans(count: Int, length: Int, span: Int) {
+  require length > 0, span > 0
+  claim span / gcd(span, length) > 0
+    and (count * length % span == 0) == (count % (span / gcd(span, length)) == 0)
 
-  gcd_divides(span, step)
-  common = gcd(span, step)
+  gcd_divides(span, length)
+  common = gcd(span, length)
   period = span / common
   cancel_factor(count, period, common)
-  if count * step % span == 0 { divides_multiple_of_gcd(span, step, count, span) }
+  if count * length % span == 0 { divides_multiple_of_gcd(span, length, count, span) }
 }
 
 proof fn cancel_factor(a: Int, b: Int, factor: Int) {
@@ -45,9 +45,9 @@ proof fn cancel_factor(a: Int, b: Int, factor: Int) {
   claim (a * factor % (b * factor) == 0) == (a % b == 0)
 }
 
-pub proof fn period_decides(period: Int, step: Int, span: Int, count: Int) {
-  require is_period(period, step, span)
-  claim (count * step % span == 0) == (count % period == 0)
+pub proof fn period_decides(period: Int, length: Int, span: Int, count: Int) {
+  require is_period(period, length, span)
+  claim (count * length % span == 0) == (count % period == 0)
 
-  prove decides(period, step, span, Whole { value: count }.value)
+  prove decides(period, length, span, Whole { value: count }.value)
 }
