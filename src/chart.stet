@@ -7,17 +7,13 @@ import ./dial { Dial }
 import ./fraction { Fraction, natural }
 import ./gearing { Gear }
 import ./layout { Cell, Row }
+import ./mark_names { MarkName, any_mark, keep_engaged }
 import ./multiples { Whole }
 import ./pitch { Count, Length, Pitch, Step, Thread }
 
 part job_plan, reading, proofs/chart
 
-pub const any_mark = "any mark"
-pub const keep_engaged = "KEEP THE DRIVE ENGAGED"
 const too_far = "TOO FAR"
-
-// A name can't be what the chart prints in place of names, or read as a list of several.
-pub type MarkName = Text where it != any_mark and it != keep_engaged and not it.has(',')
 
 // Gears with the same teeth are one gear.
 pub type DistinctGears = List<Count> where Set.of(it).size == it.size

@@ -1,7 +1,7 @@
 import cli
 import io
-import unicode
-import ./chart { Lathe, MarkName }
+import ./chart { Lathe }
+import ./mark_names { MarkName }
 import ./pitch { Count, Length, Step, Thread }
 
 // Prints a wall chart of where to close a lathe's half nuts to catch the same thread again.
@@ -47,80 +47,14 @@ fn read_lathe(options: Options) -> Lathe {
   Lathe { drive, gears, marks: options.marks, names, travel, rpm: options.rpm }
 }
 
+fn read_names(list: Str, marks: Count) -> List<MarkName> {
+  mark_names.parse(list, marks) catch fault { fail mistake("--names {fault.message}") }
+}
+
 fn read_travel(text: Str) -> Length {
   pitch.parse_length(text)
     else fail mistake("--travel has to be a length above zero, such as 300mm or 12in")
 }
-
-// A name that could be taken for another mark's would send the tool into the wrong place.
-fn read_names(list: Str, marks: Count) -> List<MarkName> {
-  names = list.split(',').map(name => copy unicode.trim(name))
-  if names.size != marks { fail mistake("--names needs one name for each mark") }
-
-  if names.any(name => looks_blank(name)) or list.char_list().any(is_unprintable) {
-    fail mistake("--names has a name that's blank or can't be printed")
-  }
-
-  keys = names.map(name => appearance(name))
-  if Set.of(keys).size != marks { fail mistake("--names has two names that look alike") }
-
-  phrases = [appearance(chart.any_mark), appearance(chart.keep_engaged)]
-  has_comma = keys.any(key => key.contains(",") or key.contains("、"))
-  if has_comma or names.any(name => phrases.any(phrase => reads_as(name, phrase))) {
-    fail mistake("--names has a name that looks like the chart's own words, or like two names")
-  }
-
-  names.map(name => MarkName.of(name) else panic("whatever looks like that was refused"))
-}
-
-// Names that differ only in case, width or spacing have the same appearance.
-fn appearance(name: Str) -> Text { unicode.name_key(without(unicode.nfkc(name), is_gap)) }
-
-// Says whether the name has the phrase's appearance once some of its decorations are passed over.
-// A symbol can also spell letters, as ⓐ and ™ do, so each is tried both ways. That's why the name
-// isn't normalized as a whole, which would turn a symbol into letters or an accent on one.
-fn reads_as(name: Str, phrase: Str) -> Bool {
-  // Each way of reading the name so far leaves some of the phrase unread.
-  var unread = Set.of([copy phrase]), is_on_letter = false
-  for c in name.chars {
-    if not is_combining(c) { is_on_letter = not is_decoration(c) }
-    letters = without(appearance("{c}"), unicode.is_punctuation_or_symbol)
-    after = unread.filter_map(rest => rest.strip_prefix(letters).map(left => copy left))
-    if is_on_letter { unread = Set() }
-    unread.extend(after)
-    if unread.is_empty() { return false }
-  }
-
-  unread.has("")
-}
-
-// A gap, a punctuation mark, a symbol or an accent that stands by itself.
-fn is_decoration(c: Char) -> Bool {
-  unicode.is_punctuation_or_symbol(c)
-    or is_accent_like_letter(c)
-    or unicode.nfkc("{c}").char_list().all(part => is_gap(part) or is_combining(part))
-}
-
-// Unicode calls some lone accents and apostrophes letters, such as ˆ, ˇ and ʼ.
-fn is_accent_like_letter(c: Char) -> Bool {
-  c is '\u{2b9}'..='\u{2bf}' | '\u{2c6}'..='\u{2cf}' | '\u{2ec}' | '\u{2ee}' | '\u{2e2f}'
-    | '\u{a788}'
-}
-
-fn is_combining(c: Char) -> Bool {
-  unicode.category(c) is :nonspacing_mark | :spacing_mark | :enclosing_mark
-}
-
-fn without(text: Str, is_dropped: fn(Char) -> Bool) -> Text {
-  unicode.split_where(text, is_dropped).join("")
-}
-
-fn looks_blank(name: Str) -> Bool { unicode.display_width(without(name, is_gap)) == 0 }
-
-// The Braille cell with no dots prints as a space, though Unicode calls it a symbol.
-fn is_gap(c: Char) -> Bool { c.is_space() or c == '\u{2800}' }
-
-fn is_unprintable(c: Char) -> Bool { c.is_unsafe_to_print() or unicode.is_default_ignorable(c) }
 
 fn read_thread(text: Str) -> Thread {
   (thread, _) = text.cut('@')
