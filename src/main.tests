@@ -14,7 +14,7 @@ pub fn printed(name: Str) -> CommandResult {
   CommandResult { stdout: file.1.utf8_lossy() }
 }
 
-fn refusal(message: Str) -> CommandResult {
+pub fn refusal(message: Str) -> CommandResult {
   CommandResult { exit_code: 2, stderr: "threadchart: {message} (see --help)\n" }
 }
 
@@ -139,59 +139,5 @@ test "the help, the chart and the plan by itself all count every line on the dia
     (_, some(rest)) = text.cut_text(start) else panic("each says how to count the marks")
     (how, _) = rest.cut_text(end)
     expect how.contains("count every line") and how.contains("numbered or not")
-  })
-}
-
-test "each mark needs a name of its own" with scenarios {
-  lathe = "--drive 6mm --gear 14 --marks 2 1mm --names"
-  with_tool(() => {
-    expect run_command("{lathe} {each("a", "a,b,c", "a,b,")}")
-      == refusal("--names needs one name for each mark")
-    expect run_command("{lathe} {each("a,", "a,\u{200b}", "a,b\u{1b}")}")
-      == refusal("--names has a name that's blank or can't be printed")
-    expect run_command("{lathe} {each("a,a", "a,A", "1,１", "1,①")}")
-      == refusal("--names has two names that look alike")
-  })
-}
-
-// Only the first mark is safe here, and a chart that called it "any mark" would ruin the part.
-test "a name can't pass for the chart's own words, or for two names" with scenarios {
-  name = each("any mark", "Any Mark", "ａｎｙ mark", "KEEP THE DRIVE ENGAGED", "a，b")
-  with_tool(() => {
-    expect run_command("--drive 8tpi --gear 32 --marks 2 --names '{name},b' 2.25tpi")
-      == refusal("--names has a name that looks like the chart's own words, or like two names")
-  })
-}
-
-test "spaces, punctuation and unseen characters don't disguise a name" with scenarios {
-  passing = "a name that looks like the chart's own words, or like two names"
-  (names, fault) = each(
-    ("any  mark,b", passing),
-    ("any mark.,b", passing),
-    ("イ、ロ,ロ", passing),
-    ("赤 1,赤1", "two names that look alike"),
-    ("\u{2800},b", "a name that's blank or can't be printed"),
-    ("\u{3099},b", "a name that's blank or can't be printed"),
-  )
-  with_tool(() => {
-    expect run_command("--drive 8tpi --gear 32 --marks 2 --names '{names}' 2.25tpi")
-      == refusal("--names has {fault}")
-  })
-}
-
-test "an overline or a lone accent doesn't disguise the chart's own words" with scenarios {
-  names = each(
-    "any‾mark,B",
-    "keep‾the‾drive‾engaged,B",
-    "any￣mark,B",
-    "any mark´,B",
-    "any mark¨,B",
-    "any\u{2017}mark,B",
-    "any\u{fe4c}mark,B",
-    "A,keep\u{fe49}the\u{fe49}drive\u{fe49}engaged´",
-  )
-  with_tool(() => {
-    expect run_command("--drive 6mm --gear 14 --marks 2 --names '{names}' 4mm")
-      == refusal("--names has a name that looks like the chart's own words, or like two names")
   })
 }

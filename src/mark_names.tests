@@ -1,5 +1,55 @@
-// Ways to retype a name that leave it reading the same.
+import server/scenarios { run_command }
+import ./main { refusal, with_tool }
+
+// Only the first mark is safe here, and a chart that called it "any mark" would ruin the part.
+fn expect_refused(names: Str, message: Str) {
+  with_tool(() => {
+    expect run_command("--drive 8tpi --gear 32 --marks 2 --names '{names}' 2.25tpi")
+      == refusal("--names {message}")
+  })
+}
+
+test "each mark needs one name" with scenarios {
+  expect_refused(each("a", "a,b,c", "a,b,"), "needs one name for each mark")
+}
+
+test "a name has to show on the page" with scenarios {
+  names = each("a,", "a,\u{200b}", "a,b\u{1b}", "\u{2800},b", "\u{3099},b")
+  expect_refused(names, "has a name that's blank or can't be printed")
+}
+
+test "two names have to differ in more than case, width, spacing or form" with scenarios {
+  expect_refused(each("a,a", "a,A", "1,１", "赤 1,赤1", "1,①"), "has two names that look alike")
+}
+
+test "a name can't pass for the chart's own words, or for two names" with scenarios {
+  names = each(
+    "any mark,b",
+    "Any Mark,b",
+    "ａｎｙ mark,b",
+    "any  mark,b",
+    "any mark.,b",
+    "KEEP THE DRIVE ENGAGED,b",
+    "a，b,b",
+    "イ、ロ,ロ",
+
+    // Normalizing a name turns these signs into a space and an accent, which once let them through.
+    "any‾mark,B",
+    "keep‾the‾drive‾engaged,B",
+    "any￣mark,B",
+    "any mark´,B",
+    "any mark¨,B",
+    "any\u{2017}mark,B",
+    "any\u{fe4c}mark,B",
+    "A,keep\u{fe49}the\u{fe49}drive\u{fe49}engaged´",
+  )
+  expect_refused(names, "has a name that looks like the chart's own words, or like two names")
+}
+
+// A place in a name, which wraps round at its end.
 type Position = Int where 0 <= it < 32
+
+// Ways to retype a name that leave it reading the same.
 type Retyping = space(Position) | wide_space(Position) | capital(Position) | full_width(Position)
 
 fn retyped(name: Str, changes: [Retyping]) -> Text {
@@ -21,15 +71,16 @@ fn full_width(c: Char) -> Char {
   Char.of(u32(Int(c) + 0xfee0)) else panic("each of those has a full-width form")
 }
 
-test "a name that reads as something else is refused" (changes: List<Retyping>) {
-  name = each("any mark", "keep the drive engaged", "line 1", "a，b", "イ、ロ", "イ､ロ", "\u{2800}")
-  expect parse("line 1,{retyped(name, changes)}", 2) fails _
+test "retyping hides no blank name, repeated name or comma" (changes: List<Retyping>) {
+  expect parse("line 1,{retyped("\u{2800}", changes)}", 2) fails :unreadable
+  expect parse("line 1,{retyped("line 1", changes)}", 2) fails :alike
+  expect parse("line 1,{retyped(each("a，b", "イ、ロ", "イ､ロ"), changes)}", 2) fails :misleading
 }
 
-test "punctuation doesn't hide the chart's own words" (at: Position, changes: List<Retyping>) {
+test "retyping and punctuation hide neither phrase" (at: Position, changes: List<Retyping>) {
   var name: Text = each("any mark", "keep the drive engaged")
-  name.insert(at % (name.size + 1), each(".", "-", "_", "*", "。", "・", "「"))
-  expect parse("line 1,{retyped(name, changes)}", 2) fails _
+  name.insert(at % (name.size + 1), each("", ".", "-", "_", "*", "。", "・", "「"))
+  expect parse("line 1,{retyped(name, changes)}", 2) fails :misleading
 }
 
 fn chars_in(category: Str) -> List<Char> {
