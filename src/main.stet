@@ -56,32 +56,17 @@ fn read_travel(text: Str) -> Length {
     else fail mistake("--travel has to be a length above zero, such as 300mm or 12in")
 }
 
-fn read_thread(text: Str) -> Thread {
-  (thread, _) = text.cut('@')
-  pitch.parse_thread(thread)
-    else fail mistake("{text} isn't a thread, such as 1.5mm, 13tpi, 1/8in or 2mm:3")
-}
-
-// Returns none for a thread that has no pass length, which is only charted.
-fn read_pass(text: Str, travel: Length?) -> Length? {
-  (_, length) = text.cut('@')
-  pass = pitch.parse_length(try length)
-    else fail mistake("{text} needs a length above zero after the @, such as 40mm or 1.5in")
-  if travel is some(room) and not pitch.fits(pass.millimeters(), room) {
-    fail mistake("{text} has a pass that's longer than --travel")
+// Returns all of the threads, and then those that are the job's steps.
+fn read_threads(options: Options, travel: Length?) -> (List<Thread>, List<Step>) {
+  claim if succeeds {
+    every step in result.1 { result.0.has(step.thread) }
   }
 
-  pass
-}
-
-fn requested_chart() -> Text {
-  // A second --drive or --marks is a slip, and a chart for the wrong one would ruin parts.
-  options = cli.read<Options>("threadchart", reject_repeats: true)
-  lathe = read_lathe(options)
   var threads = List<Thread>(), steps = List<Step>()
   for text in options.threads {
-    thread = read_thread(text)
-    if read_pass(text, lathe.travel) is some(pass) {
+    (thread, length) = read_thread(text)
+    if length is some(pass) {
+      check_pass_fits(text, pass, travel)
       steps.push(Step { thread, pass })
     } else if options.plan_only {
       fail mistake("{text} needs a pass length with --plan-only, such as 2mm@40mm")
@@ -90,21 +75,54 @@ fn requested_chart() -> Text {
     threads.push(thread)
   }
 
+  (threads, steps)
+}
+
+// Reads a thread and any pass length, as in 2mm:2@40mm. A thread with none is only charted.
+fn read_thread(text: Str) -> (Thread, Length?) {
+  (before, after) = text.cut('@')
+  thread = pitch.parse_thread(before)
+    else fail mistake("{text} isn't a thread, such as 1.5mm, 13tpi, 1/8in or 2mm:3")
+  length = after else return (thread, none)
+  pass = pitch.parse_length(length)
+    else fail mistake("{text} needs a length above zero after the @, such as 40mm or 1.5in")
+  (thread, pass)
+}
+
+fn check_pass_fits(text: Str, pass: Length, travel: Length?) {
+  if travel is some(room) and not pitch.fits(pass.millimeters(), room) {
+    fail mistake("{text} has a pass that's longer than --travel")
+  }
+}
+
+fn check_rpm_is_used(lathe: Lathe, steps: [Step]) {
   if lathe.rpm is not none and steps.is_empty() {
     fail mistake("--rpm needs a thread with a pass length, such as 2mm@40mm")
   }
+}
+
+fn check_size(lathe: Lathe, threads: [Thread]) {
+  claim succeeds
+    == every thread in threads { lathe.marks * thread.starts <= chart.max_marks_times_starts }
 
   if threads.any(thread => thread.starts > chart.max_marks_times_starts / lathe.marks) {
     fail mistake("--marks times a thread's starts can be at most {chart.max_marks_times_starts}")
   }
+}
 
-  // The limit was tested on the threads, and so it holds for the steps.
-  prove every step in steps { threads.has(step.thread) }
-  prove every thread in threads { lathe.marks * thread.starts <= chart.max_marks_times_starts }
+fn requested_chart() -> Text {
+  // A second --drive or --marks is a slip, and a chart for the wrong one would ruin parts.
+  options = cli.read<Options>("threadchart", reject_repeats: true)
+  lathe = read_lathe(options)
+  (threads, steps) = read_threads(options, lathe.travel)
+  check_rpm_is_used(lathe, steps)
+  check_size(lathe, threads)
 
-  if options.plan_only { return chart.plan_sheet(lathe, steps) }
-
-  chart.wall_chart(lathe, threads, steps)
+  if options.plan_only {
+    chart.plan_sheet(lathe, steps)
+  } else {
+    chart.wall_chart(lathe, threads, steps)
+  }
 }
 
 fn main() -> u8 {
