@@ -6,32 +6,21 @@ import ./cut { Cut, grooves_are_never_confused }
 import ./dial { Dial }
 import ./fraction { Fraction, natural }
 import ./gearing { Gear }
+import ./lathe { Lathe }
 import ./layout { Cell, Row }
-import ./mark_names { MarkName, any_mark, keep_engaged }
+import ./mark_names { any_mark, keep_engaged }
 import ./multiples { Whole }
-import ./pitch { Count, Length, Pitch, Step, Thread }
+import ./pitch { Count, Length, Step, Thread }
 
 part job_plan, reading, proofs/chart
 
 const too_far = "TOO FAR"
 
-// Gears with the same teeth are one gear.
-pub type DistinctGears = List<Count> where Set.of(it).size == it.size
+fn mark_name(lathe: Lathe, mark: Int) -> Text {
+  require 0 <= mark < lathe.marks
+  claim result == name_of(lathe, mark)
 
-pub data Lathe {
-  drive: Pitch,
-  gears: DistinctGears,
-  marks: Count,
-  names: List<MarkName>?,  // Without names, the marks are numbered from 1.
-  travel: Length?,         // Without it, no move is too far.
-  rpm: Count?,             // Without it, a wait is only given in turns.
-} where if names is some(listed) { listed.size == marks } else { true }
-
-fn Lathe.mark_name(self, mark: Int) -> Text {
-  require 0 <= mark < @marks
-  claim result == @name_of(mark)
-
-  if @names is some(names) { names[mark] } else { "{mark + 1}" }
+  if lathe.names is some(names) { names[mark] } else { "{mark + 1}" }
 }
 
 const marks_per_line = 8
@@ -70,7 +59,7 @@ pub fn wall_chart(lathe: Lathe, threads: [Thread], steps: [Step]) -> Text {
 
   // No mark is listed by a number of the chart's own until it has said how to count them.
   claim result.starts_with(
-    heading(lathe) + lathe.below_heading() + same_groove_table(lathe, threads)
+    heading(lathe) + below_heading(lathe) + same_groove_table(lathe, threads)
   )
 
   // However many starts a thread has, it gets its lead and its grooves.
@@ -107,7 +96,7 @@ pub fn wall_chart(lathe: Lathe, threads: [Thread], steps: [Step]) -> Text {
 
 // Whatever lists marks has to begin with these.
 fn opening_sections(lathe: Lathe) -> List<Text> {
-  claim 1 <= result.size <= 2 and result.join("\n") + "\n" == heading(lathe) + lathe.below_heading()
+  claim 1 <= result.size <= 2 and result.join("\n") + "\n" == heading(lathe) + below_heading(lathe)
 
   var sections: List<Text> = [heading(lathe)]
   if lathe.names is none and lathe.marks > 1 { sections.push(counting_directions(lathe)) }
@@ -141,7 +130,7 @@ fn counting_directions(lathe: Lathe) -> Text {
 
 fn same_groove_directions(lathe: Lathe) -> Text {
   var directions = """
-    MARKS: Fit the gear, and take the first pass on mark {lathe.mark_name(0)}. Take each later pass
+    MARKS: Fit the gear, and take the first pass on mark {mark_name(lathe, 0)}. Take each later pass
       on a safe mark. Don't shift any gear or lift the dial until the thread is cut.
     KEEP THE DRIVE ENGAGED: No mark works. Leave the half nuts closed, back the
       tool out, and reverse the spindle to return.
@@ -164,13 +153,13 @@ fn same_groove_table(lathe: Lathe, threads: [Thread]) -> Text {
 fn same_groove_rows(lathe: Lathe, thread: Thread) -> List<Row> {
   spec asked = Cut.new(lathe.drive, thread)
   claim result.size > 0 and result[0].size == 4 and result[0][0] == [thread.text()]
-  claim lathe.shows_repeat(result[0][3], asked)
-  claim lathe.shows_gears(result, asked)
+  claim shows_repeat(lathe, result[0][3], asked)
+  claim shows_gears(lathe, result, asked)
   claim every at in 1..result.size { result[at].size == 3 and result[at][0].size == 0 }
 
   // Nobody is told to open the half nuts without a safe mark, or to keep them closed with one.
   claim every row in result {
-    row.size >= 3 and (row[2] == [keep_engaged]) == (lathe.useful_gears(asked).size == 0)
+    row.size >= 3 and (row[2] == [keep_engaged]) == (useful_gears(lathe, asked).size == 0)
   }
 
   cut = Cut.new(lathe.drive, thread)
@@ -184,14 +173,14 @@ fn same_groove_rows(lathe: Lathe, thread: Thread) -> List<Row> {
 
 fn gear_rows(lathe: Lathe, cut: Cut) -> List<Row> {
   claim result.size > 0 and every row in result { row.size == 3 and row[0].size == 0 }
-  claim lathe.shows_gears(result, cut)
+  claim shows_gears(lathe, result, cut)
 
   var rows = List<Row>()
   for done, teeth in lathe.gears {
-    spec useful = lathe.gears[..done].filter(each => lathe.dial(each).reaches(cut, 0))
+    spec useful = lathe.gears[..done].filter(each => dial_with(lathe, each).reaches(cut, 0))
 
     invariant rows.size == useful.size
-    invariant every at, row in rows { lathe.shows_gear(row, useful[at], cut) }
+    invariant every at, row in rows { shows_gear(lathe, row, useful[at], cut) }
 
     safe = Dial { teeth, marks: lathe.marks }.safe_marks(cut, 0)
     if safe.is_empty() { continue }
@@ -224,7 +213,7 @@ fn groove_rows(lathe: Lathe, thread: Thread) -> List<Row> {
 
   // Whatever the dial can do, no groove is left without a way to cut it.
   claim result.size >= thread.starts
-    and lathe.cuts_by_carriage(result[result.size - thread.starts..], asked)
+    and cuts_by_carriage(lathe, result[result.size - thread.starts..], asked)
 
   // A flat_map would copy every row.
   found = methods(lathe, thread, Cut.new(lathe.drive, thread))
@@ -241,18 +230,18 @@ fn groove_rows(lathe: Lathe, thread: Thread) -> List<Row> {
 
 // Returns the rows of each way to cut all the grooves.
 fn methods(lathe: Lathe, thread: Thread, cut: Cut) -> List<List<Row>> {
-  spec useful = lathe.useful_gears(cut)
+  spec useful = useful_gears(lathe, cut)
   claim result.size == max(useful.size, 1) + 1
-  claim every at, teeth in useful { lathe.cuts_by_marks(result[at], teeth, cut) }
+  claim every at, teeth in useful { cuts_by_marks(lathe, result[at], teeth, cut) }
   claim if useful.size == 0 { cuts_engaged(result[0], cut) }
-  claim lathe.cuts_by_carriage(result[result.size - 1], cut)
+  claim cuts_by_carriage(lathe, result[result.size - 1], cut)
 
   var found = List<List<Row>>()
   for done, teeth in lathe.gears {
-    spec so_far = lathe.gears[..done].filter(each => lathe.dial(each).reaches(cut, 0))
+    spec so_far = lathe.gears[..done].filter(each => dial_with(lathe, each).reaches(cut, 0))
 
     invariant found.size == so_far.size
-    invariant every at, rows in found { lathe.cuts_by_marks(rows, so_far[at], cut) }
+    invariant every at, rows in found { cuts_by_marks(lathe, rows, so_far[at], cut) }
 
     if rows_by_marks(lathe, thread, cut, teeth) is some(rows) { found.push(rows) }
   }
@@ -264,8 +253,8 @@ fn methods(lathe: Lathe, thread: Thread, cut: Cut) -> List<List<Row>> {
 }
 
 fn rows_by_marks(lathe: Lathe, thread: Thread, cut: Cut, teeth: Count) -> List<Row>? {
-  claim (result is none) == not lathe.dial(teeth).reaches(cut, 0)
-  claim if result is some(rows) { lathe.cuts_by_marks(rows, teeth, cut) }
+  claim (result is none) == not dial_with(lathe, teeth).reaches(cut, 0)
+  claim if result is some(rows) { cuts_by_marks(lathe, rows, teeth, cut) }
 
   routes = try Dial { teeth, marks: lathe.marks }.routes(cut)
   var rows = List<Row>()
@@ -296,7 +285,7 @@ fn rows_engaged(lathe: Lathe, thread: Thread, cut: Cut) -> List<Row> {
 }
 
 fn rows_by_carriage(lathe: Lathe, thread: Thread, cut: Cut) -> List<Row> {
-  claim lathe.cuts_by_carriage(result, cut)
+  claim cuts_by_carriage(lathe, result, cut)
 
   var rows = List<Row>()
   for groove, route in carriage.routes(cut) {
@@ -304,7 +293,7 @@ fn rows_by_carriage(lathe: Lathe, thread: Thread, cut: Cut) -> List<Row> {
 
     place = move_cell(lathe, thread, cut.drive, route.way)
     slide = distance_cell(lathe, thread, cut.pitch, natural(route.slide))
-    prove lathe.shows_move(place, cut, groove, route.slide)
+    prove shows_move(lathe, place, cut, groove, route.slide)
 
     rows.push(groove_row("By carriage", groove, place, slide))
   }
@@ -318,11 +307,11 @@ fn groove_row(method: Str, groove: Int, take place: Cell, take slide: Cell) -> R
 
 fn marks_cell(lathe: Lathe, marks: [Int]) -> Cell {
   proved require marks.size > 0, every mark in marks { 0 <= mark < lathe.marks }
-  claim lathe.shows_marks(result, marks)
+  claim shows_marks(lathe, result, marks)
 
   if marks.size == lathe.marks and marks.size > 1 { return [any_mark] }
 
-  spec names = marks.map(mark => lathe.name_of(mark))
+  spec names = marks.map(mark => name_of(lathe, mark))
   var lines = List<Text>(), done = 0
   while done < marks.size {
     invariant 0 <= done <= names.size and (lines.size == 0) == (done == 0)
@@ -330,7 +319,7 @@ fn marks_cell(lathe: Lathe, marks: [Int]) -> Cell {
 
     end = min(done + marks_per_line, marks.size)
     proof joins_in_two(names[..end], done)
-    line = marks[done..end].map(mark => lathe.mark_name(mark))
+    line = marks[done..end].map(mark => mark_name(lathe, mark))
     prove line == names[done..end]
     lines.push(line.join(", "))
     done = end
@@ -341,7 +330,7 @@ fn marks_cell(lathe: Lathe, marks: [Int]) -> Cell {
 
 // Writes a move of the carriage by `count` drive pitches, with a warning if there's no room for it.
 fn move_cell(lathe: Lathe, thread: Thread, drive: Fraction, count: Nat) -> Cell {
-  claim lathe.shows_distance(result, drive, count.value())
+  claim shows_distance(lathe, result, drive, count.value())
 
   var cell = distance_cell(lathe, thread, drive, count)
   if is_too_far(lathe, drive, count) { cell.push(too_far) }

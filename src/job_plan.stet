@@ -14,7 +14,7 @@ pub fn plan_sheet(lathe: Lathe, steps: [Step]) -> Text {
   claim result.ends_with("\n" + job_plan(lathe, steps, chosen))
 
   // As on the wall chart, nobody is left to guess how the marks are counted, or what a lead is.
-  claim result.starts_with(heading(lathe) + lathe.below_heading())
+  claim result.starts_with(heading(lathe) + below_heading(lathe))
   claim every step in steps {
     if step.thread.starts > 1 { result.contains(lead_line(lathe, step.thread)) }
   }
@@ -22,10 +22,10 @@ pub fn plan_sheet(lathe: Lathe, steps: [Step]) -> Text {
   // Just above the plan, it says what to do about a move that's too far and a top slide setting.
   spec directions = directions_for(
     any step in steps {
-      lathe.moves_back_too_far(Cut.new(lathe.drive, step.thread), step.pass)
+      moves_back_too_far(lathe, Cut.new(lathe.drive, step.thread), step.pass)
     },
     any at, step in steps {
-      lathe.needs_top_slide(Cut.new(lathe.drive, step.thread), chosen[at])
+      needs_top_slide(lathe, Cut.new(lathe.drive, step.thread), chosen[at])
     },
   )
   spec above_plan = if directions.size == 0 { "" } else { directions + "\n" }
@@ -33,7 +33,7 @@ pub fn plan_sheet(lathe: Lathe, steps: [Step]) -> Text {
 
   // If there's no lead to give, there's nothing else on the sheet.
   claim if every step in steps { step.thread.starts == 1 } {
-    result == heading(lathe) + lathe.below_heading() + above_plan + job_plan(lathe, steps, chosen)
+    result == heading(lathe) + below_heading(lathe) + above_plan + job_plan(lathe, steps, chosen)
   }
 
   var sections = opening_sections(lathe)
@@ -50,7 +50,7 @@ pub fn plan_sheet(lathe: Lathe, steps: [Step]) -> Text {
   }
 
   prove if multi_start.is_empty() {
-    opening.join("\n") + "\n" == heading(lathe) + lathe.below_heading()
+    opening.join("\n") + "\n" == heading(lathe) + below_heading(lathe)
   }
 
   choices = chosen_gears(lathe, steps)
@@ -64,24 +64,24 @@ pub fn plan_sheet(lathe: Lathe, steps: [Step]) -> Text {
 }
 
 fn plan_directions(lathe: Lathe, steps: [Step], choices: [Gear?]) -> Text {
-  proved require lathe.suits_job(choices, steps)
+  proved require suits_job(lathe, choices, steps)
   claim result == directions_for(
     any step in steps {
-      lathe.moves_back_too_far(Cut.new(lathe.drive, step.thread), step.pass)
+      moves_back_too_far(lathe, Cut.new(lathe.drive, step.thread), step.pass)
     },
     any at, step in steps {
-      lathe.needs_top_slide(Cut.new(lathe.drive, step.thread), choices[at])
+      needs_top_slide(lathe, Cut.new(lathe.drive, step.thread), choices[at])
     },
   )
 
   var has_too_far = false, has_top_slide = false
   for at, step in steps {
     invariant has_too_far == any done in 0..at {
-      lathe.moves_back_too_far(Cut.new(lathe.drive, steps[done].thread), steps[done].pass)
+      moves_back_too_far(lathe, Cut.new(lathe.drive, steps[done].thread), steps[done].pass)
     }
 
     invariant has_top_slide == any done in 0..at {
-      lathe.needs_top_slide(Cut.new(lathe.drive, steps[done].thread), choices[done])
+      needs_top_slide(lathe, Cut.new(lathe.drive, steps[done].thread), choices[done])
     }
 
     cut = Cut.new(lathe.drive, step.thread)
@@ -98,7 +98,7 @@ fn plan_directions(lathe: Lathe, steps: [Step], choices: [Gear?]) -> Text {
 }
 
 fn is_move_back_too_far(lathe: Lathe, cut: Cut, pass: Length) -> Bool {
-  claim result == lathe.moves_back_too_far(cut, pass)
+  claim result == moves_back_too_far(lathe, cut, pass)
 
   move = move_back(cut, pass)
   prove every other: Whole {
@@ -126,7 +126,7 @@ fn lead_line(lathe: Lathe, thread: Thread) -> Text {
 }
 
 fn job_plan(lathe: Lathe, steps: [Step], choices: [Gear?]) -> Text {
-  proved require lathe.suits_job(choices, steps)
+  proved require suits_job(lathe, choices, steps)
   claim result.starts_with(plan_title(steps.size, gearing.changes_from(choices, 0)))
   claim every at, step in steps {
     result.contains(step_section(lathe, at + 1, step, choices[at], gearing.left_on(choices, at)))
@@ -175,7 +175,7 @@ fn move_back_directions(steps: [Step]) -> Text {
 
 fn chosen_gears(lathe: Lathe, steps: [Step]) -> List<Gear?> {
   claim gearing.are_best_choices(all_candidates(lathe, steps), result)
-  claim lathe.suits_job(result, steps)
+  claim suits_job(lathe, result, steps)
 
   gearing.choose(all_candidates(lathe, steps))
 }
@@ -192,7 +192,7 @@ fn all_candidates(lathe: Lathe, steps: [Step]) -> List<List<Gear>> {
 
 // `fitted` is the gear that the earlier steps left on.
 fn step_section(lathe: Lathe, number: Int, step: Step, choice: Gear?, fitted: Count?) -> Text {
-  proved require lathe.suits(choice, Cut.new(lathe.drive, step.thread))
+  proved require suits(lathe, choice, Cut.new(lathe.drive, step.thread))
   claim result
     == "STEP "
       + signed_decimal(number)
@@ -236,7 +236,7 @@ fn wait_words(choice: Gear?, rpm: Count?) -> Text {
 
 fn move_back_cell(lathe: Lathe, step: Step) -> Cell {
   spec asked = Cut.new(lathe.drive, step.thread)
-  claim lathe.shows_move_back(result, asked, step.pass)
+  claim shows_move_back(lathe, result, asked, step.pass)
 
   cut = Cut.new(lathe.drive, step.thread)
   move_cell(lathe, step.thread, cut.drive, move_back(cut, step.pass))
@@ -267,7 +267,7 @@ fn move_back(cut: Cut, length: Length) -> Nat {
 fn step_rows(lathe: Lathe, thread: Thread, choice: Gear?) -> List<Row> {
   spec asked = Cut.new(lathe.drive, thread)
   claim if choice is some(gear) {
-    lathe.cuts_by_marks(result, gear.teeth, asked)
+    cuts_by_marks(lathe, result, gear.teeth, asked)
   } else {
     cuts_engaged(result, asked)
   }

@@ -1,6 +1,7 @@
 import cli
 import io
-import ./chart { Lathe }
+import ./chart
+import ./lathe { Lathe }
 import ./mark_names { MarkName }
 import ./pitch { Count, Length, Step, Thread }
 

@@ -46,10 +46,10 @@ spec fn in_both_units(text: [u8], numerator: Int, denominator: Int) -> Bool {
 
 // The cell is a move of `count` drive pitches. Its last line is TOO FAR if that's beyond the
 // travel, and otherwise it has only the distance.
-spec fn Lathe.shows_distance(self, cell: [Text], drive: Fraction, count: Int) -> Bool {
+spec fn shows_distance(lathe: Lathe, cell: [Text], drive: Fraction, count: Int) -> Bool {
   opaque
 
-  if @travel is some(travel)
+  if lathe.travel is some(travel)
       and pitch.overrun(travel, count * drive.numerator.value(), drive.denominator.value()) > 0 {
     cell.size > 0
       and cell[cell.size - 1] == "TOO FAR"
@@ -59,10 +59,10 @@ spec fn Lathe.shows_distance(self, cell: [Text], drive: Fraction, count: Int) ->
   }
 }
 
-spec fn Lathe.dial(self, teeth: Count) -> Dial { Dial { teeth, marks: @marks } }
+spec fn dial_with(lathe: Lathe, teeth: Count) -> Dial { Dial { teeth, marks: lathe.marks } }
 
-spec fn Lathe.name_of(self, mark: Int) -> [u8] {
-  if @names is some(names) and 0 <= mark < names.size {
+spec fn name_of(lathe: Lathe, mark: Int) -> [u8] {
+  if lathe.names is some(names) and 0 <= mark < names.size {
     names[mark]
   } else {
     signed_decimal(mark + 1)
@@ -70,8 +70,12 @@ spec fn Lathe.name_of(self, mark: Int) -> [u8] {
 }
 
 // All that stands between the heading and the first table.
-spec fn Lathe.below_heading(self) -> [u8] {
-  if @names is not none or @marks == 1 { "\n" } else { "\n" + how_to_count(@marks) + "\n" }
+spec fn below_heading(lathe: Lathe) -> [u8] {
+  if lathe.names is not none or lathe.marks == 1 {
+    "\n"
+  } else {
+    "\n" + how_to_count(lathe.marks) + "\n"
+  }
 }
 
 spec fn how_to_count(marks: Count) -> [u8] {
@@ -85,47 +89,50 @@ spec fn how_to_count(marks: Count) -> [u8] {
 
 // The cell names just these marks, or says "any mark" if they're all that the dial has. A dial
 // with one mark has it named.
-spec fn Lathe.shows_marks(self, cell: [Text], marks: [Int]) -> Bool {
+spec fn shows_marks(lathe: Lathe, cell: [Text], marks: [Int]) -> Bool {
   opaque
 
-  (cell == [any_mark]) == (marks.size == @marks and @marks > 1)
+  (cell == [any_mark]) == (marks.size == lathe.marks and lathe.marks > 1)
     and cell != [keep_engaged]
-    and (cell == [any_mark] or cell.join(", ") == marks.map(mark => @name_of(mark)).join(", "))
+    and (cell == [any_mark]
+      or cell.join(", ") == marks.map(mark => name_of(lathe, mark)).join(", "))
 }
 
 // The cell names just the marks that are safe for the groove with this gear, and there is one.
-spec fn Lathe.shows_safe_marks(self, cell: [Text], teeth: Count, cut: Cut, groove: Int) -> Bool {
-  fitted = @dial(teeth)
+spec fn shows_safe_marks(lathe: Lathe, cell: [Text], teeth: Count, cut: Cut, groove: Int) -> Bool {
+  fitted = dial_with(lathe, teeth)
   fitted.reaches(cut, groove)
-    and @shows_marks(cell, fitted.safe_list(cut, groove))
+    and shows_marks(lathe, cell, fitted.safe_list(cut, groove))
     and cell != [keep_engaged]
     and (cell == [any_mark])
-      == (@marks > 1 and every mark in 0..@marks { fitted.is_safe(cut, mark, groove) })
+      == (lathe.marks > 1 and every mark in 0..lathe.marks { fitted.is_safe(cut, mark, groove) })
 }
 
-spec fn Lathe.useful_gears(self, cut: Cut) -> [Count] {
-  @gears.filter(teeth => @dial(teeth).reaches(cut, 0))
+spec fn useful_gears(lathe: Lathe, cut: Cut) -> [Count] {
+  lathe.gears.filter(teeth => dial_with(lathe, teeth).reaches(cut, 0))
 }
 
 // There's a row for each gear that has a safe mark, in order, or else one to keep the drive
 // engaged.
-spec fn Lathe.shows_gears(self, rows: [Row], cut: Cut) -> Bool {
-  useful = @useful_gears(cut)
+spec fn shows_gears(lathe: Lathe, rows: [Row], cut: Cut) -> Bool {
+  useful = useful_gears(lathe, cut)
   if useful.size == 0 {
     rows.size == 1 and rows[0].size >= 3 and rows[0][1] == ["-"] and rows[0][2] == [keep_engaged]
   } else {
-    rows.size == useful.size and every at, row in rows { @shows_gear(row, useful[at], cut) }
+    rows.size == useful.size and every at, row in rows { shows_gear(lathe, row, useful[at], cut) }
   }
 }
 
-spec fn Lathe.shows_gear(self, row: [Cell], teeth: Count, cut: Cut) -> Bool {
-  row.size >= 3 and row[1] == [signed_decimal(teeth)] and @shows_safe_marks(row[2], teeth, cut, 0)
+spec fn shows_gear(lathe: Lathe, row: [Cell], teeth: Count, cut: Cut) -> Bool {
+  row.size >= 3
+    and row[1] == [signed_decimal(teeth)]
+    and shows_safe_marks(lathe, row[2], teeth, cut, 0)
 }
 
 // The cell is the shortest move that returns to the same groove.
-spec fn Lathe.shows_repeat(self, cell: [Text], cut: Cut) -> Bool {
+spec fn shows_repeat(lathe: Lathe, cell: [Text], cut: Cut) -> Bool {
   any move: Whole {
-    carriage.is_repeat(cut, move.value) and @shows_distance(cell, cut.drive, move.value)
+    carriage.is_repeat(cut, move.value) and shows_distance(lathe, cell, cut.drive, move.value)
   }
 }
 
@@ -163,17 +170,19 @@ spec fn is_labeled(row: [Cell], method: [u8], groove: Int) -> Bool {
     and row[1] == [signed_decimal(groove + 1)]
 }
 
-spec fn Lathe.cuts_by_marks(self, rows: [Row], teeth: Count, cut: Cut) -> Bool {
+spec fn cuts_by_marks(lathe: Lathe, rows: [Row], teeth: Count, cut: Cut) -> Bool {
   rows.size == cut.starts
-    and every groove, row in rows { @is_row_by_marks(row, teeth, cut, groove) }
+    and every groove, row in rows { is_row_by_marks(lathe, row, teeth, cut, groove) }
 }
 
 // The marks are those that reach the groove with the top slide as shown, and none would with less.
-spec fn Lathe.is_row_by_marks(self, row: [Cell], teeth: Count, cut: Cut, groove: Int) -> Bool {
+spec fn is_row_by_marks(lathe: Lathe, row: [Cell], teeth: Count, cut: Cut, groove: Int) -> Bool {
   is_labeled(row, "Marks, gear " + signed_decimal(teeth), groove) and any slide in 0..=groove {
     shows_length(row[3], cut.pitch, slide)
-      and @shows_safe_marks(row[2], teeth, cut, groove - slide)
-      and every nearer in groove - slide + 1..=groove { not @dial(teeth).reaches(cut, nearer) }
+      and shows_safe_marks(lathe, row[2], teeth, cut, groove - slide)
+      and every nearer in groove - slide + 1..=groove {
+        not dial_with(lathe, teeth).reaches(cut, nearer)
+      }
   }
 }
 
@@ -190,28 +199,29 @@ spec fn is_row_engaged(row: [Cell], cut: Cut, groove: Int) -> Bool {
     }
 }
 
-spec fn Lathe.cuts_by_carriage(self, rows: [Row], cut: Cut) -> Bool {
-  rows.size == cut.starts and every groove, row in rows { @is_row_by_carriage(row, cut, groove) }
+spec fn cuts_by_carriage(lathe: Lathe, rows: [Row], cut: Cut) -> Bool {
+  rows.size == cut.starts
+    and every groove, row in rows { is_row_by_carriage(lathe, row, cut, groove) }
 }
 
-spec fn Lathe.is_row_by_carriage(self, row: [Cell], cut: Cut, groove: Int) -> Bool {
+spec fn is_row_by_carriage(lathe: Lathe, row: [Cell], cut: Cut, groove: Int) -> Bool {
   is_labeled(row, "By carriage", groove) and any slide in 0..=groove {
-    shows_length(row[3], cut.pitch, slide) and @shows_move(row[2], cut, groove, slide)
+    shows_length(row[3], cut.pitch, slide) and shows_move(lathe, row[2], cut, groove, slide)
   }
 }
 
-spec fn Lathe.shows_move(self, cell: [Text], cut: Cut, groove: Int, slide: Int) -> Bool {
+spec fn shows_move(lathe: Lathe, cell: [Text], cut: Cut, groove: Int, slide: Int) -> Bool {
   any move: Whole {
     carriage.is_exact(cut, groove, move.value, slide)
-      and @shows_distance(cell, cut.drive, move.value)
+      and shows_distance(lathe, cell, cut.drive, move.value)
   }
 }
 
-spec fn Lathe.shows_move_back(self, cell: [Text], cut: Cut, pass: Length) -> Bool {
+spec fn shows_move_back(lathe: Lathe, cell: [Text], cut: Cut, pass: Length) -> Bool {
   opaque
 
   any move: Whole {
-    is_move_back(cut, pass, move.value) and @shows_distance(cell, cut.drive, move.value)
+    is_move_back(cut, pass, move.value) and shows_distance(lathe, cell, cut.drive, move.value)
   }
 }
 
@@ -235,10 +245,10 @@ spec fn move_back_misses_a_groove(cut: Cut, pass: Length) -> Bool {
   }
 }
 
-spec fn Lathe.moves_back_too_far(self, cut: Cut, pass: Length) -> Bool {
+spec fn moves_back_too_far(lathe: Lathe, cut: Cut, pass: Length) -> Bool {
   opaque
 
-  travel = @travel else return false
+  travel = lathe.travel else return false
   (numerator, denominator) = (cut.drive.numerator.value(), cut.drive.denominator.value())
   any move: Whole {
     is_move_back(cut, pass, move.value)
@@ -247,12 +257,12 @@ spec fn Lathe.moves_back_too_far(self, cut: Cut, pass: Length) -> Bool {
 }
 
 // A row advances the top slide just when its groove can't be reached without it.
-spec fn Lathe.needs_top_slide(self, cut: Cut, choice: Gear?) -> Bool {
+spec fn needs_top_slide(lathe: Lathe, cut: Cut, choice: Gear?) -> Bool {
   opaque
 
   any groove in 0..cut.starts {
     if choice is some(gear) {
-      not @dial(gear.teeth).reaches(cut, groove)
+      not dial_with(lathe, gear.teeth).reaches(cut, groove)
     } else {
       not cut.lands_in(0, groove)
     }
@@ -289,19 +299,19 @@ spec fn same_groove_only() -> [u8] {
 
 // A step's gear has a safe mark and its true wait. A step goes without only if no gear has a safe
 // mark.
-spec fn Lathe.suits(self, choice: Gear?, cut: Cut) -> Bool {
+spec fn suits(lathe: Lathe, choice: Gear?, cut: Cut) -> Bool {
   opaque
 
   if choice is some(gear) {
-    gear.describes(@marks, cut)
+    gear.describes(lathe.marks, cut)
   } else {
-    every teeth in @gears { not @dial(teeth).reaches(cut, 0) }
+    every teeth in lathe.gears { not dial_with(lathe, teeth).reaches(cut, 0) }
   }
 }
 
-spec fn Lathe.suits_job(self, choices: [Gear?], steps: [Step]) -> Bool {
+spec fn suits_job(lathe: Lathe, choices: [Gear?], steps: [Step]) -> Bool {
   choices.size == steps.size
-    and every at, step in steps { @suits(choices[at], Cut.new(@drive, step.thread)) }
+    and every at, step in steps { suits(lathe, choices[at], Cut.new(lathe.drive, step.thread)) }
 }
 
 spec fn plan_title(steps: Int, changes: Int) -> [u8] {

@@ -68,11 +68,11 @@ proof fn joined_has_each(sections: [[u8]]) {
 }
 
 proof fn safe_marks_are_shown(lathe: Lathe, cell: [Text], teeth: Count, cut: Cut, groove: Int) {
-  require lathe.dial(teeth).reaches(cut, groove)
-  require lathe.shows_marks(cell, lathe.dial(teeth).safe_list(cut, groove))
-  claim lathe.shows_safe_marks(cell, teeth, cut, groove)
+  require dial_with(lathe, teeth).reaches(cut, groove)
+  require shows_marks(lathe, cell, dial_with(lathe, teeth).safe_list(cut, groove))
+  claim shows_safe_marks(lathe, cell, teeth, cut, groove)
 
-  dial.all_are_listed(lathe.dial(teeth), cut, groove)
+  dial.all_are_listed(dial_with(lathe, teeth), cut, groove)
 }
 
 proof fn move_back_is_unique(cut: Cut, pass: Length, first: Int, second: Int) {
@@ -81,8 +81,8 @@ proof fn move_back_is_unique(cut: Cut, pass: Length, first: Int, second: Int) {
 }
 
 proof fn slid_grooves_need_top_slide(lathe: Lathe, cut: Cut, choice: Gear?) {
-  require lathe.suits(choice, cut)
-  claim uses_top_slide(cut, choice) == lathe.needs_top_slide(cut, choice)
+  require suits(lathe, choice, cut)
+  claim uses_top_slide(cut, choice) == needs_top_slide(lathe, cut, choice)
 
   if cut.starts > 1 { grooves_are_never_confused(cut, 0, 0, 1) }
 }
