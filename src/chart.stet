@@ -1,4 +1,5 @@
-// Words the wall chart. It numbers marks and grooves from 1, and the other modules from 0.
+// Words all that's printed. This file has the full chart, and its parts have the plan and what the
+// two share. They number marks and grooves from 1, and the other modules from 0.
 import big { Nat }
 import unicode
 import ./carriage
@@ -12,19 +13,8 @@ import ./mark_names { any_mark, keep_engaged }
 import ./multiples { Whole }
 import ./pitch { Count, Length, Step, Thread }
 
-part job_plan, reading, proofs/chart
+part cells, grooves, heading, job_plan, reading, proofs/chart
 
-const too_far = "TOO FAR"
-
-fn mark_name(lathe: Lathe, mark: Int) -> Text {
-  require 0 <= mark < lathe.marks
-  claim result == name_of(lathe, mark)
-
-  if lathe.names is some(names) { names[mark] } else { "{mark + 1}" }
-}
-
-const marks_per_line = 8
-const distance_width = 30
 const groove_titles: [Str] = ["Method", "Groove", "Safe marks or distance", "Top slide"]
 
 const too_far_directions = "{too_far}: The carriage has no room for this move. Don't use it.\n"
@@ -92,29 +82,6 @@ pub fn wall_chart(lathe: Lathe, threads: [Thread], steps: [Step]) -> Text {
   proof joined_starts_with(sections, opening)
   proof joined_has_each(sections)
   sections.join("\n")
-}
-
-// Whatever lists marks has to begin with these.
-fn opening_sections(lathe: Lathe) -> List<Text> {
-  claim 1 <= result.size <= 2 and result.join("\n") + "\n" == heading(lathe) + below_heading(lathe)
-
-  var sections: List<Text> = [heading(lathe)]
-  if lathe.names is none and lathe.marks > 1 { sections.push(counting_directions(lathe)) }
-
-  sections
-}
-
-fn heading(lathe: Lathe) -> Text {
-  names = if lathe.names is some(listed) { ": {listed.join(", ")}" } else { "" }
-  var rows: List<List<Text>> = [
-    ["Drive screw", lathe.drive.text()],
-    ["Dial", "{lathe.marks.with_noun("mark", "marks")}, evenly spaced{names}"],
-    ["Dial gears", "{lathe.gears.map(teeth => "{teeth}").join(", ")} teeth"],
-  ]
-
-  if lathe.travel is some(travel) { rows.push(["Travel", travel.text()]) }
-
-  "CATCH THE SAME THREAD AGAIN\n\n{unicode.format_table(rows, [])}"
 }
 
 // Many dials number every other line, so the chart's mark 2 needn't be the one that's engraved 2.
@@ -250,131 +217,4 @@ fn methods(lathe: Lathe, thread: Thread, cut: Cut) -> List<List<Row>> {
 
   found.push(rows_by_carriage(lathe, thread, cut))
   found
-}
-
-fn rows_by_marks(lathe: Lathe, thread: Thread, cut: Cut, teeth: Count) -> List<Row>? {
-  claim (result is none) == not dial_with(lathe, teeth).reaches(cut, 0)
-  claim if result is some(rows) { cuts_by_marks(lathe, rows, teeth, cut) }
-
-  routes = try Dial { teeth, marks: lathe.marks }.routes(cut)
-  var rows = List<Row>()
-  for groove, route in routes {
-    invariant rows.size == groove
-
-    marks = marks_cell(lathe, route.way)
-    proof safe_marks_are_shown(lathe, marks, teeth, cut, groove - route.slide)
-    slide = distance_cell(lathe, thread, cut.pitch, natural(route.slide))
-    rows.push(groove_row("Marks, gear {teeth}", groove, marks, slide))
-  }
-
-  rows
-}
-
-fn rows_engaged(lathe: Lathe, thread: Thread, cut: Cut) -> List<Row> {
-  claim cuts_engaged(result, cut)
-
-  var rows = List<Row>()
-  for groove in 0..cut.starts {
-    invariant rows.size == groove
-
-    slide = distance_cell(lathe, thread, cut.pitch, natural(groove))
-    rows.push(groove_row("No mark works", groove, [keep_engaged], slide))
-  }
-
-  rows
-}
-
-fn rows_by_carriage(lathe: Lathe, thread: Thread, cut: Cut) -> List<Row> {
-  claim cuts_by_carriage(lathe, result, cut)
-
-  var rows = List<Row>()
-  for groove, route in carriage.routes(cut) {
-    invariant rows.size == groove
-
-    place = move_cell(lathe, thread, cut.drive, route.way)
-    slide = distance_cell(lathe, thread, cut.pitch, natural(route.slide))
-    prove shows_move(lathe, place, cut, groove, route.slide)
-
-    rows.push(groove_row("By carriage", groove, place, slide))
-  }
-
-  rows
-}
-
-fn groove_row(method: Str, groove: Int, take place: Cell, take slide: Cell) -> Row {
-  [if groove == 0 { [method] } else { [] }, ["{groove + 1}"], place, slide]
-}
-
-fn marks_cell(lathe: Lathe, marks: [Int]) -> Cell {
-  proved require marks.size > 0, every mark in marks { 0 <= mark < lathe.marks }
-  claim shows_marks(lathe, result, marks)
-
-  if marks.size == lathe.marks and marks.size > 1 { return [any_mark] }
-
-  spec names = marks.map(mark => name_of(lathe, mark))
-  var lines = List<Text>(), done = 0
-  while done < marks.size {
-    invariant 0 <= done <= names.size and (lines.size == 0) == (done == 0)
-    invariant lines.join(", ") == names[..done].join(", ")
-
-    end = min(done + marks_per_line, marks.size)
-    proof joins_in_two(names[..end], done)
-    line = marks[done..end].map(mark => mark_name(lathe, mark))
-    prove line == names[done..end]
-    lines.push(line.join(", "))
-    done = end
-  }
-
-  lines
-}
-
-// Writes a move of the carriage by `count` drive pitches, with a warning if there's no room for it.
-fn move_cell(lathe: Lathe, thread: Thread, drive: Fraction, count: Nat) -> Cell {
-  claim shows_distance(lathe, result, drive, count.value())
-
-  var cell = distance_cell(lathe, thread, drive, count)
-  if is_too_far(lathe, drive, count) { cell.push(too_far) }
-
-  cell
-}
-
-fn is_too_far(lathe: Lathe, drive: Fraction, count: Nat) -> Bool {
-  lathe.travel is some(travel)
-    and not count.is_zero()
-    and not pitch.fits(drive.times(count), travel)
-}
-
-// Writes `count` times a length in millimeters, and in inches unless both pitches are metric.
-fn distance_cell(lathe: Lathe, thread: Thread, length: Fraction, count: Nat) -> Cell {
-  claim shows_length(result, length, count.value())
-
-  if count.is_zero() {
-    proof zero_is_shown(length)
-    return ["0 mm"]
-  }
-
-  millimeters = length.times(count)
-  metric = measurement(millimeters, "mm", places: 3)
-  if lathe.drive.unit is :millimeters and thread.pitch.unit is :millimeters { return [metric] }
-
-  in_inches = pitch.millimeters_to_inches(millimeters)
-  inches = measurement(in_inches, "in", places: 4)
-  proof both_units(metric, inches, in_inches, length, count.value())
-  both = "{metric} = {inches}"
-  if both.size <= distance_width { [both] } else { [metric, "= {inches}"] }
-}
-
-// A fraction such as 62/65 is on no scale, so a rounded decimal goes beside it.
-fn measurement(amount: Fraction, unit: Str, places: Size) -> Text {
-  proved require places == places_for(unit)
-  claim measures(result, unit, amount.numerator.value(), amount.denominator.value())
-
-  number = amount.text()
-  if amount.decimal() is not none {
-    proof number_then_unit(number, unit, amount.numerator.value(), amount.denominator.value())
-    return "{number} {unit}"
-  }
-
-  rounded = amount.rounded(places)
-  "{number} {unit} (about {rounded})"
 }

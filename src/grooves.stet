@@ -1,0 +1,56 @@
+// The rows of each method of cutting a thread's grooves. The chart has them all, and a step has
+// one.
+part of chart
+
+fn rows_by_marks(lathe: Lathe, thread: Thread, cut: Cut, teeth: Count) -> List<Row>? {
+  claim (result is none) == not dial_with(lathe, teeth).reaches(cut, 0)
+  claim if result is some(rows) { cuts_by_marks(lathe, rows, teeth, cut) }
+
+  routes = try Dial { teeth, marks: lathe.marks }.routes(cut)
+  var rows = List<Row>()
+  for groove, route in routes {
+    invariant rows.size == groove
+
+    marks = marks_cell(lathe, route.way)
+    proof safe_marks_are_shown(lathe, marks, teeth, cut, groove - route.slide)
+    slide = distance_cell(lathe, thread, cut.pitch, natural(route.slide))
+    rows.push(groove_row("Marks, gear {teeth}", groove, marks, slide))
+  }
+
+  rows
+}
+
+fn rows_engaged(lathe: Lathe, thread: Thread, cut: Cut) -> List<Row> {
+  claim cuts_engaged(result, cut)
+
+  var rows = List<Row>()
+  for groove in 0..cut.starts {
+    invariant rows.size == groove
+
+    slide = distance_cell(lathe, thread, cut.pitch, natural(groove))
+    rows.push(groove_row("No mark works", groove, [keep_engaged], slide))
+  }
+
+  rows
+}
+
+fn rows_by_carriage(lathe: Lathe, thread: Thread, cut: Cut) -> List<Row> {
+  claim cuts_by_carriage(lathe, result, cut)
+
+  var rows = List<Row>()
+  for groove, route in carriage.routes(cut) {
+    invariant rows.size == groove
+
+    place = move_cell(lathe, thread, cut.drive, route.way)
+    slide = distance_cell(lathe, thread, cut.pitch, natural(route.slide))
+    prove shows_move(lathe, place, cut, groove, route.slide)
+
+    rows.push(groove_row("By carriage", groove, place, slide))
+  }
+
+  rows
+}
+
+fn groove_row(method: Str, groove: Int, take place: Cell, take slide: Cell) -> Row {
+  [if groove == 0 { [method] } else { [] }, ["{groove + 1}"], place, slide]
+}
