@@ -13,31 +13,9 @@ import ./mark_names { any_mark, keep_engaged }
 import ./multiples { Whole }
 import ./pitch { Count, Length, Step, Thread }
 
-part cells, grooves, heading, job_plan, reading, proofs/chart
+part cells, directions, grooves, heading, job_plan, reading, proofs/chart
 
 const groove_titles: [Str] = ["Method", "Groove", "Safe marks or distance", "Top slide"]
-
-const too_far_directions = "{too_far}: The carriage has no room for this move. Don't use it.\n"
-
-const grooves_directions = """
-  GROOVES: Set the gearbox to the lead, and keep to one method for the part. Take
-    every pass of a groove by its own row. The first table's marks are groove 1's.
-
-  """
-
-const top_slide_directions = """
-  TOP SLIDE: Set it parallel to the bed, and zero it on groove 1. Advance it
-    the way that the carriage goes when moving it brings up the marks in order.
-
-  """
-
-const by_carriage_directions = """
-  BY CARRIAGE: Only with the spindle stopped. Distances run that same way from
-    groove 1. To go between two other grooves, move by their difference.
-
-  """
-
-const more_grooves_directions = grooves_directions + top_slide_directions + by_carriage_directions
 
 // Every mark is tried for every groove, and may be printed in its row. So a thread's time and
 // memory grow as marks times starts. This is far more than any lathe has, and takes seconds.
@@ -74,7 +52,7 @@ pub fn wall_chart(lathe: Lathe, threads: [Thread], steps: [Step]) -> Text {
 
   multi_start = threads.filter(thread => thread.starts > 1)
   sections.append(multi_start.map(thread => grooves_table(lathe, thread)))
-  if not multi_start.is_empty() { sections.push(more_grooves_directions) }
+  if not multi_start.is_empty() { sections.push(grooves_directions) }
   if not steps.is_empty() {
     sections.push(job_plan(lathe, steps, chosen_gears(lathe, steps)))
   }
@@ -82,32 +60,6 @@ pub fn wall_chart(lathe: Lathe, threads: [Thread], steps: [Step]) -> Text {
   proof joined_starts_with(sections, opening)
   proof joined_has_each(sections)
   sections.join("\n")
-}
-
-// Many dials number every other line, so the chart's mark 2 needn't be the one that's engraved 2.
-fn counting_directions(lathe: Lathe) -> Text {
-  claim result == how_to_count(lathe.marks)
-
-  """
-    MARK NUMBERS: Pick one line on the dial as mark 1, and count every line as it
-      comes up, numbered or not, to mark {lathe.marks}. The engraved numbers may differ.
-
-    """
-}
-
-fn same_groove_directions(lathe: Lathe) -> Text {
-  var directions = """
-    MARKS: Fit the gear, and take the first pass on mark {mark_name(lathe, 0)}. Take each later pass
-      on a safe mark. Don't shift any gear or lift the dial until the thread is cut.
-    KEEP THE DRIVE ENGAGED: No mark works. Leave the half nuts closed, back the
-      tool out, and reverse the spindle to return.
-    CARRIAGE DISTANCE: Only with the spindle stopped. Open the half nuts, move the
-      carriage this far or a multiple of it, and close them before you restart.
-
-    """
-  if lathe.travel is not none { directions.add(too_far_directions) }
-
-  directions
 }
 
 fn same_groove_table(lathe: Lathe, threads: [Thread]) -> Text {

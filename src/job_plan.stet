@@ -90,11 +90,7 @@ fn plan_directions(lathe: Lathe, steps: [Step], choices: [Gear?]) -> Text {
     if uses_top_slide(cut, choices[at]) { has_top_slide = true }
   }
 
-  warning = if has_too_far { too_far_directions } else { "" }
-  setup = if has_top_slide { top_slide_directions } else { "" }
-  prove warning == if has_too_far { what_too_far_means() } else { "" }
-  prove setup == if has_top_slide { how_to_set_top_slide() } else { "" }
-  warning + setup
+  sheet_directions(has_too_far, has_top_slide)
 }
 
 fn is_move_back_too_far(lathe: Lathe, cut: Cut, pass: Length) -> Bool {
@@ -160,17 +156,6 @@ fn job_plan(lathe: Lathe, steps: [Step], choices: [Gear?]) -> Text {
   proof joined_has_each(sections)
   totals = "{counted(natural(steps.size), "step")}, {counted(natural(changes), "gear change")}"
   "JOB PLAN: {totals}\n\n{sections.join("\n")}\n{move_back_directions(steps)}"
-}
-
-fn move_back_directions(steps: [Step]) -> Text {
-  claim result == how_to_move_back(steps)
-
-  var directions = "MOVE BACK: In place of the marks, and only with the spindle stopped.\n"
-  if steps.any(step => step.thread.starts > 1) {
-    directions.add("  It only returns to the same groove. Begin each groove by its own row.\n")
-  }
-
-  directions
 }
 
 fn chosen_gears(lathe: Lathe, steps: [Step]) -> List<Gear?> {
