@@ -36,23 +36,28 @@ fn mark_name(lathe: Lathe, mark: Int) -> Text {
 }
 
 // Writes a move of the carriage by `count` drive pitches, with a warning if there's no room for it.
-fn move_cell(lathe: Lathe, thread: Thread, drive: Fraction, count: Nat) -> Cell {
-  claim shows_distance(lathe, result, drive, count.value())
+fn move_cell(lathe: Lathe, cut: Cut, count: Nat) -> Cell {
+  claim shows_distance(lathe, result, cut.drive, count.value())
 
-  var cell = distance_cell(lathe, thread, drive, count)
-  if is_too_far(lathe, drive, count) { cell.push(too_far) }
+  var cell = distance_cell(cut, cut.drive, count)
+  if is_too_far(lathe, cut, count) { cell.push(too_far) }
 
   cell
 }
 
-fn is_too_far(lathe: Lathe, drive: Fraction, count: Nat) -> Bool {
+fn is_too_far(lathe: Lathe, cut: Cut, count: Nat) -> Bool {
   lathe.travel is some(travel)
     and not count.is_zero()
-    and not pitch.fits(drive.times(count), travel)
+    and not pitch.fits(cut.drive.times(count), travel)
 }
 
+// Writes `count` of the thread's pitches, which are never too far.
+fn pitches_cell(cut: Cut, count: Int) -> Cell { distance_cell(cut, cut.pitch, natural(count)) }
+
+fn lead_text(cut: Cut) -> Text { pitches_cell(cut, cut.starts).join(" ") }
+
 // Writes `count` times a length in millimeters, and in inches unless both pitches are metric.
-fn distance_cell(lathe: Lathe, thread: Thread, length: Fraction, count: Nat) -> Cell {
+fn distance_cell(cut: Cut, length: Fraction, count: Nat) -> Cell {
   claim shows_length(result, length, count.value())
 
   if count.is_zero() {
@@ -62,7 +67,7 @@ fn distance_cell(lathe: Lathe, thread: Thread, length: Fraction, count: Nat) -> 
 
   millimeters = length.times(count)
   metric = measurement(millimeters, "mm", places: 3)
-  if lathe.drive.unit is :millimeters and thread.pitch.unit is :millimeters { return [metric] }
+  if cut.is_metric { return [metric] }
 
   in_inches = pitch.millimeters_to_inches(millimeters)
   inches = measurement(in_inches, "in", places: 4)

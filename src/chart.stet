@@ -70,7 +70,7 @@ fn same_groove_table(lathe: Lathe, threads: [Thread]) -> Text {
 // Each row has the thread, the gear, the safe marks and the carriage distance. Only the first
 // gives the thread and the distance.
 fn same_groove_rows(lathe: Lathe, thread: Thread) -> List<Row> {
-  spec asked = Cut.new(lathe.drive, thread)
+  spec asked = lathe.cut(thread)
   claim result.size > 0 and result[0].size == 4 and result[0][0] == [thread.text()]
   claim shows_repeat(lathe, result[0][3], asked)
   claim shows_gears(lathe, result, asked)
@@ -81,10 +81,10 @@ fn same_groove_rows(lathe: Lathe, thread: Thread) -> List<Row> {
     row.size >= 3 and (row[2] == [keep_engaged]) == (useful_gears(lathe, asked).size == 0)
   }
 
-  cut = Cut.new(lathe.drive, thread)
+  cut = lathe.cut(thread)
   var rows = gear_rows(lathe, cut)
   repeat = carriage.repeat(cut)
-  distance = move_cell(lathe, thread, cut.drive, repeat)
+  distance = move_cell(lathe, cut, repeat)
   rows[0][0] = [thread.text()]
   rows[0].push(distance)
   rows
@@ -115,27 +115,25 @@ fn gear_rows(lathe: Lathe, cut: Cut) -> List<Row> {
 }
 
 fn grooves_table(lathe: Lathe, thread: Thread) -> Text {
-  spec asked = Cut.new(lathe.drive, thread)
+  spec asked = lathe.cut(thread)
   claim gives_lead(result, thread.text(), asked.pitch, thread.starts)
-  claim result.ends_with("\n\n" + layout.ruled_table(groove_titles, groove_rows(lathe, thread)))
+  claim result.ends_with("\n\n" + layout.ruled_table(groove_titles, groove_rows(lathe, asked)))
 
-  cut = Cut.new(lathe.drive, thread)
-  spacing = distance_cell(lathe, thread, cut.pitch, natural(1)).join(" ")
-  lead = distance_cell(lathe, thread, cut.pitch, natural(cut.starts)).join(" ")
-  grooves = layout.ruled_table(groove_titles, groove_rows(lathe, thread))
-  "GROOVES OF {thread.text()}\nPitch  {spacing}\nLead   {lead}\n\n{grooves}"
+  cut = lathe.cut(thread)
+  spacing = pitches_cell(cut, 1).join(" ")
+  grooves = layout.ruled_table(groove_titles, groove_rows(lathe, cut))
+  "GROOVES OF {thread.text()}\nPitch  {spacing}\nLead   {lead_text(cut)}\n\n{grooves}"
 }
 
-fn groove_rows(lathe: Lathe, thread: Thread) -> List<Row> {
-  spec asked = Cut.new(lathe.drive, thread)
-  claim result == methods(lathe, thread, asked).flat_map(method => method)
+fn groove_rows(lathe: Lathe, cut: Cut) -> List<Row> {
+  claim result == methods(lathe, cut).flat_map(method => method)
 
   // Whatever the dial can do, no groove is left without a way to cut it.
-  claim result.size >= thread.starts
-    and cuts_by_carriage(lathe, result[result.size - thread.starts..], asked)
+  claim result.size >= cut.starts
+    and cuts_by_carriage(lathe, result[result.size - cut.starts..], cut)
 
   // A flat_map would copy every row.
-  found = methods(lathe, thread, Cut.new(lathe.drive, thread))
+  found = methods(lathe, cut)
   spec all = found
   var rows = List<Row>()
   for done, method in take found {
@@ -148,7 +146,7 @@ fn groove_rows(lathe: Lathe, thread: Thread) -> List<Row> {
 }
 
 // Returns the rows of each way to cut all the grooves.
-fn methods(lathe: Lathe, thread: Thread, cut: Cut) -> List<List<Row>> {
+fn methods(lathe: Lathe, cut: Cut) -> List<List<Row>> {
   spec useful = useful_gears(lathe, cut)
   claim result.size == max(useful.size, 1) + 1
   claim every at, teeth in useful { cuts_by_marks(lathe, result[at], teeth, cut) }
@@ -162,11 +160,11 @@ fn methods(lathe: Lathe, thread: Thread, cut: Cut) -> List<List<Row>> {
     invariant found.size == so_far.size
     invariant every at, rows in found { cuts_by_marks(lathe, rows, so_far[at], cut) }
 
-    if rows_by_marks(lathe, thread, cut, teeth) is some(rows) { found.push(rows) }
+    if rows_by_marks(lathe, cut, teeth) is some(rows) { found.push(rows) }
   }
 
-  if found.is_empty() { found.push(rows_engaged(lathe, thread, cut)) }
+  if found.is_empty() { found.push(rows_engaged(cut)) }
 
-  found.push(rows_by_carriage(lathe, thread, cut))
+  found.push(rows_by_carriage(lathe, cut))
   found
 }

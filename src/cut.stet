@@ -9,13 +9,23 @@ import ./pitch { Count, Pitch, Thread }
 part proofs/cut
 
 // One thread on one lathe. The pitches are in millimeters.
-pub data Cut { drive: Fraction, pitch: Fraction, starts: Count }
+pub data Cut {
+  drive: Fraction,
+  pitch: Fraction,
+  starts: Count,
+  is_metric: Bool,  // Both pitches were given in millimeters, so no distance needs inches.
+}
 
 pub fn Cut.new(drive: Pitch, thread: Thread) -> Cut {
   claim result.drive == drive.millimeters() and result.pitch == thread.pitch.millimeters()
   claim result.starts == thread.starts
 
-  Cut { drive: drive.millimeters(), pitch: thread.pitch.millimeters(), starts: thread.starts }
+  Cut {
+    drive: drive.millimeters(),
+    pitch: thread.pitch.millimeters(),
+    starts: thread.starts,
+    is_metric: drive.unit is :millimeters and thread.pitch.unit is :millimeters,
+  }
 }
 
 // What "exactly zero offset" means: after a shift of this many drive pitches, the distance from the

@@ -1,8 +1,7 @@
-// The rows of each method of cutting a thread's grooves. The chart has them all, and a step has
-// one.
+// The rows of each method of cutting a thread's grooves. A step of the plan has just one method.
 part of chart
 
-fn rows_by_marks(lathe: Lathe, thread: Thread, cut: Cut, teeth: Count) -> List<Row>? {
+fn rows_by_marks(lathe: Lathe, cut: Cut, teeth: Count) -> List<Row>? {
   claim (result is none) == not dial_with(lathe, teeth).reaches(cut, 0)
   claim if result is some(rows) { cuts_by_marks(lathe, rows, teeth, cut) }
 
@@ -13,36 +12,36 @@ fn rows_by_marks(lathe: Lathe, thread: Thread, cut: Cut, teeth: Count) -> List<R
 
     marks = marks_cell(lathe, route.way)
     proof safe_marks_are_shown(lathe, marks, teeth, cut, groove - route.slide)
-    slide = distance_cell(lathe, thread, cut.pitch, natural(route.slide))
+    slide = pitches_cell(cut, route.slide)
     rows.push(groove_row("Marks, gear {teeth}", groove, marks, slide))
   }
 
   rows
 }
 
-fn rows_engaged(lathe: Lathe, thread: Thread, cut: Cut) -> List<Row> {
+fn rows_engaged(cut: Cut) -> List<Row> {
   claim cuts_engaged(result, cut)
 
   var rows = List<Row>()
   for groove in 0..cut.starts {
     invariant rows.size == groove
 
-    slide = distance_cell(lathe, thread, cut.pitch, natural(groove))
+    slide = pitches_cell(cut, groove)
     rows.push(groove_row("No mark works", groove, [keep_engaged], slide))
   }
 
   rows
 }
 
-fn rows_by_carriage(lathe: Lathe, thread: Thread, cut: Cut) -> List<Row> {
+fn rows_by_carriage(lathe: Lathe, cut: Cut) -> List<Row> {
   claim cuts_by_carriage(lathe, result, cut)
 
   var rows = List<Row>()
   for groove, route in carriage.routes(cut) {
     invariant rows.size == groove
 
-    place = move_cell(lathe, thread, cut.drive, route.way)
-    slide = distance_cell(lathe, thread, cut.pitch, natural(route.slide))
+    place = move_cell(lathe, cut, route.way)
+    slide = pitches_cell(cut, route.slide)
     prove shows_move(lathe, place, cut, groove, route.slide)
 
     rows.push(groove_row("By carriage", groove, place, slide))

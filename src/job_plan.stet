@@ -21,12 +21,8 @@ pub fn plan_sheet(lathe: Lathe, steps: [Step]) -> Text {
 
   // Just above the plan, it says what to do about a move that's too far and a top slide setting.
   spec directions = directions_for(
-    any step in steps {
-      moves_back_too_far(lathe, Cut.new(lathe.drive, step.thread), step.pass)
-    },
-    any at, step in steps {
-      needs_top_slide(lathe, Cut.new(lathe.drive, step.thread), chosen[at])
-    },
+    any step in steps { moves_back_too_far(lathe, lathe.cut(step.thread), step.pass) },
+    any at, step in steps { needs_top_slide(lathe, lathe.cut(step.thread), chosen[at]) },
   )
   spec above_plan = if directions.size == 0 { "" } else { directions + "\n" }
   claim result.ends_with("\n" + above_plan + job_plan(lathe, steps, chosen))
@@ -66,25 +62,21 @@ pub fn plan_sheet(lathe: Lathe, steps: [Step]) -> Text {
 fn plan_directions(lathe: Lathe, steps: [Step], choices: [Gear?]) -> Text {
   proved require suits_job(lathe, choices, steps)
   claim result == directions_for(
-    any step in steps {
-      moves_back_too_far(lathe, Cut.new(lathe.drive, step.thread), step.pass)
-    },
-    any at, step in steps {
-      needs_top_slide(lathe, Cut.new(lathe.drive, step.thread), choices[at])
-    },
+    any step in steps { moves_back_too_far(lathe, lathe.cut(step.thread), step.pass) },
+    any at, step in steps { needs_top_slide(lathe, lathe.cut(step.thread), choices[at]) },
   )
 
   var has_too_far = false, has_top_slide = false
   for at, step in steps {
     invariant has_too_far == any done in 0..at {
-      moves_back_too_far(lathe, Cut.new(lathe.drive, steps[done].thread), steps[done].pass)
+      moves_back_too_far(lathe, lathe.cut(steps[done].thread), steps[done].pass)
     }
 
     invariant has_top_slide == any done in 0..at {
-      needs_top_slide(lathe, Cut.new(lathe.drive, steps[done].thread), choices[done])
+      needs_top_slide(lathe, lathe.cut(steps[done].thread), choices[done])
     }
 
-    cut = Cut.new(lathe.drive, step.thread)
+    cut = lathe.cut(step.thread)
     if is_move_back_too_far(lathe, cut, step.pass) { has_too_far = true }
     proof slid_grooves_need_top_slide(lathe, cut, choices[at])
     if uses_top_slide(cut, choices[at]) { has_top_slide = true }
@@ -105,7 +97,7 @@ fn is_move_back_too_far(lathe: Lathe, cut: Cut, pass: Length) -> Bool {
     }
   }
 
-  is_too_far(lathe, cut.drive, move)
+  is_too_far(lathe, cut, move)
 }
 
 // Where no mark works, the top slide reaches every groove but the first.
@@ -114,11 +106,9 @@ fn uses_top_slide(cut: Cut, choice: Gear?) -> Bool {
 }
 
 fn lead_line(lathe: Lathe, thread: Thread) -> Text {
-  claim says_lead(result, thread.text(), Cut.new(lathe.drive, thread).pitch, thread.starts)
+  claim says_lead(result, thread.text(), lathe.cut(thread).pitch, thread.starts)
 
-  cut = Cut.new(lathe.drive, thread)
-  lead = distance_cell(lathe, thread, cut.pitch, natural(cut.starts)).join(" ")
-  "LEAD OF {thread.text()}: {lead}"
+  "LEAD OF {thread.text()}: {lead_text(lathe.cut(thread))}"
 }
 
 fn job_plan(lathe: Lathe, steps: [Step], choices: [Gear?]) -> Text {
@@ -130,7 +120,7 @@ fn job_plan(lathe: Lathe, steps: [Step], choices: [Gear?]) -> Text {
 
   // Nobody is left to think that a move back reaches a groove that it misses.
   claim every step in steps {
-    if Cut.new(lathe.drive, step.thread) returns cut {
+    if lathe.cut(step.thread) returns cut {
       if move_back_misses_a_groove(cut, step.pass) { result.ends_with(same_groove_only()) }
     }
   }
@@ -167,17 +157,16 @@ fn chosen_gears(lathe: Lathe, steps: [Step]) -> List<Gear?> {
 
 fn all_candidates(lathe: Lathe, steps: [Step]) -> List<List<Gear>> {
   claim result.size == steps.size and every at, step in steps {
-    gearing.are_candidates(result[at], lathe.gears, lathe.marks, Cut.new(lathe.drive, step.thread))
+    gearing.are_candidates(result[at], lathe.gears, lathe.marks, lathe.cut(step.thread))
   }
 
-  steps.map(
-    step => gearing.candidates_for(lathe.gears, lathe.marks, Cut.new(lathe.drive, step.thread))
-  )
+  steps.map(step => gearing.candidates_for(lathe.gears, lathe.marks, lathe.cut(step.thread)))
 }
 
 // `fitted` is the gear that the earlier steps left on.
 fn step_section(lathe: Lathe, number: Int, step: Step, choice: Gear?, fitted: Count?) -> Text {
-  proved require suits(lathe, choice, Cut.new(lathe.drive, step.thread))
+  spec asked = lathe.cut(step.thread)
+  proved require suits(lathe, choice, asked)
   claim result
     == "STEP "
       + signed_decimal(number)
@@ -186,17 +175,18 @@ fn step_section(lathe: Lathe, number: Int, step: Step, choice: Gear?, fitted: Co
       + ("\nPass length   " + step.pass.text())
       + ("\nGear          " + gear_words(choice, fitted))
       + ("\nLongest wait  " + wait_words(choice, lathe.rpm))
-      + ("\nMove back     " + move_back_cell(lathe, step).join(" "))
-      + ("\n\n" + step_table(step_rows(lathe, step.thread, choice)))
+      + ("\nMove back     " + move_back_cell(lathe, asked, step.pass).join(" "))
+      + ("\n\n" + step_table(step_rows(lathe, asked, choice)))
 
+  cut = lathe.cut(step.thread)
   """
     STEP {number}: {step.thread.text()}
     Pass length   {step.pass.text()}
     Gear          {gear_words(choice, fitted)}
     Longest wait  {wait_words(choice, lathe.rpm)}
-    Move back     {move_back_cell(lathe, step).join(" ")}
+    Move back     {move_back_cell(lathe, cut, step.pass).join(" ")}
 
-    {step_table(step_rows(lathe, step.thread, choice))}
+    {step_table(step_rows(lathe, cut, choice))}
     """
 }
 
@@ -219,12 +209,10 @@ fn wait_words(choice: Gear?, rpm: Count?) -> Text {
   "{turns} (about {seconds.decimal()} s)"
 }
 
-fn move_back_cell(lathe: Lathe, step: Step) -> Cell {
-  spec asked = Cut.new(lathe.drive, step.thread)
-  claim shows_move_back(lathe, result, asked, step.pass)
+fn move_back_cell(lathe: Lathe, cut: Cut, pass: Length) -> Cell {
+  claim shows_move_back(lathe, result, cut, pass)
 
-  cut = Cut.new(lathe.drive, step.thread)
-  move_cell(lathe, step.thread, cut.drive, move_back(cut, step.pass))
+  move_cell(lathe, cut, move_back(cut, pass))
 }
 
 fn move_back(cut: Cut, length: Length) -> Nat {
@@ -249,17 +237,15 @@ fn move_back(cut: Cut, length: Length) -> Nat {
 }
 
 // Returns the chosen method's rows from the thread's table of grooves.
-fn step_rows(lathe: Lathe, thread: Thread, choice: Gear?) -> List<Row> {
-  spec asked = Cut.new(lathe.drive, thread)
+fn step_rows(lathe: Lathe, cut: Cut, choice: Gear?) -> List<Row> {
   claim if choice is some(gear) {
-    cuts_by_marks(lathe, result, gear.teeth, asked)
+    cuts_by_marks(lathe, result, gear.teeth, cut)
   } else {
-    cuts_engaged(result, asked)
+    cuts_engaged(result, cut)
   }
 
-  cut = Cut.new(lathe.drive, thread)
-  gear = choice else return rows_engaged(lathe, thread, cut)
-  rows_by_marks(lathe, thread, cut, gear.teeth) else panic("a candidate has a safe mark")
+  gear = choice else return rows_engaged(cut)
+  rows_by_marks(lathe, cut, gear.teeth) else panic("a candidate has a safe mark")
 }
 
 // A step has only one method, so that column is left out.

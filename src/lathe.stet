@@ -1,6 +1,7 @@
 // The lathe that a chart is for, as its owner described it.
+import ./cut { Cut }
 import ./mark_names { MarkName }
-import ./pitch { Count, Length, Pitch }
+import ./pitch { Count, Length, Pitch, Thread }
 
 // Gears with the same teeth are one gear.
 pub type DistinctGears = List<Count> where Set.of(it).size == it.size
@@ -13,3 +14,10 @@ pub data Lathe {
   travel: Length?,         // Without it, no move is too far.
   rpm: Count?,             // Without it, a wait is only given in turns.
 } where if names is some(listed) { listed.size == marks } else { true }
+
+pub fn Lathe.cut(self, thread: Thread) -> Cut {
+  // The chart's claims call this too, so they wouldn't notice a slip in it.
+  claim result == Cut.new(@drive, thread)
+
+  Cut.new(@drive, thread)
+}

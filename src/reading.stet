@@ -311,7 +311,7 @@ spec fn suits(lathe: Lathe, choice: Gear?, cut: Cut) -> Bool {
 
 spec fn suits_job(lathe: Lathe, choices: [Gear?], steps: [Step]) -> Bool {
   choices.size == steps.size
-    and every at, step in steps { suits(lathe, choices[at], Cut.new(lathe.drive, step.thread)) }
+    and every at, step in steps { suits(lathe, choices[at], lathe.cut(step.thread)) }
 }
 
 spec fn plan_title(steps: Int, changes: Int) -> [u8] {
