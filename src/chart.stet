@@ -13,7 +13,7 @@ import ./mark_names { any_mark, keep_engaged }
 import ./multiples { Whole }
 import ./pitch { Count, Length, Step, Thread }
 
-part cells, directions, grooves, heading, job_plan, reading, proofs/chart
+part cells, directions, grooves, heading, job_plan, plan_sheet, reading, proofs/chart
 
 const groove_titles: [Str] = ["Method", "Groove", "Safe marks or distance", "Top slide"]
 

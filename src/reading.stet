@@ -269,6 +269,15 @@ spec fn needs_top_slide(lathe: Lathe, cut: Cut, choice: Gear?) -> Bool {
   }
 }
 
+spec fn any_moves_back_too_far(lathe: Lathe, steps: [Step]) -> Bool {
+  any step in steps { moves_back_too_far(lathe, lathe.cut(step.thread), step.pass) }
+}
+
+spec fn any_needs_top_slide(lathe: Lathe, steps: [Step], choices: [Gear?]) -> Bool {
+  choices.size == steps.size
+    and any at, step in steps { needs_top_slide(lathe, lathe.cut(step.thread), choices[at]) }
+}
+
 // The directions that a plan by itself needs, in order.
 spec fn directions_for(has_too_far: Bool, has_top_slide: Bool) -> [u8] {
   (if has_too_far { what_too_far_means() } else { "" })
