@@ -130,7 +130,7 @@ fn groove_rows(lathe: Lathe, cut: Cut) -> List<Row> {
 
   // Whatever the dial can do, no groove is left without a way to cut it.
   claim result.size >= cut.starts
-    and cuts_by_carriage(lathe, result[result.size - cut.starts..], cut)
+    and is_method_by_carriage(lathe, result[result.size - cut.starts..], cut)
 
   // A flat_map would copy every row.
   found = methods(lathe, cut)
@@ -149,22 +149,37 @@ fn groove_rows(lathe: Lathe, cut: Cut) -> List<Row> {
 fn methods(lathe: Lathe, cut: Cut) -> List<List<Row>> {
   spec useful = useful_gears(lathe, cut)
   claim result.size == max(useful.size, 1) + 1
-  claim every at, teeth in useful { cuts_by_marks(lathe, result[at], teeth, cut) }
-  claim if useful.size == 0 { cuts_engaged(result[0], cut) }
-  claim cuts_by_carriage(lathe, result[result.size - 1], cut)
+  claim every at, teeth in useful { is_method_by_marks(lathe, result[at], teeth, cut) }
+  claim if useful.size == 0 { is_method_engaged(result[0], cut) }
+  claim is_method_by_carriage(lathe, result[result.size - 1], cut)
 
   var found = List<List<Row>>()
   for done, teeth in lathe.gears {
     spec so_far = lathe.gears[..done].filter(each => dial_with(lathe, each).reaches(cut, 0))
 
     invariant found.size == so_far.size
-    invariant every at, rows in found { cuts_by_marks(lathe, rows, so_far[at], cut) }
+    invariant every at, rows in found { is_method_by_marks(lathe, rows, so_far[at], cut) }
 
-    if rows_by_marks(lathe, cut, teeth) is some(rows) { found.push(rows) }
+    if rows_by_marks(lathe, cut, teeth) is some(rows) {
+      found.push(titled("Marks, gear {teeth}", rows))
+    }
   }
 
-  if found.is_empty() { found.push(rows_engaged(cut)) }
+  if found.is_empty() { found.push(titled("No mark works", rows_engaged(cut))) }
 
-  found.push(rows_by_carriage(lathe, cut))
+  found.push(titled("By carriage", rows_by_carriage(lathe, cut)))
   found
+}
+
+// Adds the Method column.
+fn titled(title: Str, take rows: List<Row>) -> List<Row> {
+  proved require every row in rows { row.size == 3 }
+  claim is_titled(result, title) and untitled(result) == old rows
+
+  for at, edit row in rows {
+    row.reserve_exact(1)  // There may be a million rows, so none is left with room to spare.
+    row.insert(0, if at == 0 { [title] } else { [] })
+  }
+
+  rows
 }

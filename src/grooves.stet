@@ -13,7 +13,7 @@ fn rows_by_marks(lathe: Lathe, cut: Cut, teeth: Count) -> List<Row>? {
     marks = marks_cell(lathe, route.way)
     proof safe_marks_are_shown(lathe, marks, teeth, cut, groove - route.slide)
     slide = pitches_cell(cut, route.slide)
-    rows.push(groove_row("Marks, gear {teeth}", groove, marks, slide))
+    rows.push(groove_row(groove, marks, slide))
   }
 
   rows
@@ -27,7 +27,7 @@ fn rows_engaged(cut: Cut) -> List<Row> {
     invariant rows.size == groove
 
     slide = pitches_cell(cut, groove)
-    rows.push(groove_row("No mark works", groove, [keep_engaged], slide))
+    rows.push(groove_row(groove, [keep_engaged], slide))
   }
 
   rows
@@ -44,12 +44,12 @@ fn rows_by_carriage(lathe: Lathe, cut: Cut) -> List<Row> {
     slide = pitches_cell(cut, route.slide)
     prove shows_move(lathe, place, cut, groove, route.slide)
 
-    rows.push(groove_row("By carriage", groove, place, slide))
+    rows.push(groove_row(groove, place, slide))
   }
 
   rows
 }
 
-fn groove_row(method: Str, groove: Int, take place: Cell, take slide: Cell) -> Row {
-  [if groove == 0 { [method] } else { [] }, ["{groove + 1}"], place, slide]
+fn groove_row(groove: Int, take place: Cell, take slide: Cell) -> Row {
+  [["{groove + 1}"], place, slide]
 }

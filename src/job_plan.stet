@@ -68,7 +68,7 @@ fn step_section(lathe: Lathe, number: Int, step: Step, choice: Gear?, fitted: Co
       + ("\nGear          " + gear_words(choice, fitted))
       + ("\nLongest wait  " + wait_words(choice, lathe.rpm))
       + ("\nMove back     " + move_back_cell(lathe, asked, step.pass).join(" "))
-      + ("\n\n" + step_table(step_rows(lathe, asked, choice)))
+      + ("\n\n" + layout.ruled_table(step_titles, step_rows(lathe, asked, choice)))
 
   cut = lathe.cut(step.thread)
   """
@@ -78,7 +78,7 @@ fn step_section(lathe: Lathe, number: Int, step: Step, choice: Gear?, fitted: Co
     Longest wait  {wait_words(choice, lathe.rpm)}
     Move back     {move_back_cell(lathe, cut, step.pass).join(" ")}
 
-    {step_table(step_rows(lathe, cut, choice))}
+    {layout.ruled_table(step_titles, step_rows(lathe, cut, choice))}
     """
 }
 
@@ -128,7 +128,7 @@ fn move_back(cut: Cut, length: Length) -> Nat {
   move
 }
 
-// Returns the chosen method's rows from the thread's table of grooves.
+// These are the rows that the chosen method has in the thread's table of grooves.
 fn step_rows(lathe: Lathe, cut: Cut, choice: Gear?) -> List<Row> {
   claim if choice is some(gear) {
     cuts_by_marks(lathe, result, gear.teeth, cut)
@@ -138,11 +138,6 @@ fn step_rows(lathe: Lathe, cut: Cut, choice: Gear?) -> List<Row> {
 
   gear = choice else return rows_engaged(cut)
   rows_by_marks(lathe, cut, gear.teeth) else panic("a candidate has a safe mark")
-}
-
-// A step has only one method, so that column is left out.
-fn step_table(rows: [Row]) -> Text {
-  layout.ruled_table(step_titles, rows.map(row => copy row[1..]))
 }
 
 fn counted(count: Nat, noun: Str) -> Text {

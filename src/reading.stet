@@ -162,51 +162,47 @@ spec fn says_lead(line: [u8], title: [u8], spacing: Fraction, starts: Count) -> 
   }
 }
 
-// A method has a row for each groove: the method's title, the groove, where to close the half nuts
-// and how far to advance the top slide.
-spec fn is_labeled(row: [Cell], method: [u8], groove: Int) -> Bool {
-  row.size == 4
-    and (if groove == 0 { row[0] == [method] } else { row[0].size == 0 })
-    and row[1] == [signed_decimal(groove + 1)]
+// A method has a row for each groove: its number, where to close the half nuts and how far to
+// advance the top slide.
+spec fn is_numbered(row: [Cell], groove: Int) -> Bool {
+  row.size == 3 and row[0] == [signed_decimal(groove + 1)]
 }
 
-spec fn cuts_by_marks(lathe: Lathe, rows: [Row], teeth: Count, cut: Cut) -> Bool {
+spec fn cuts_by_marks(lathe: Lathe, rows: [[Cell]], teeth: Count, cut: Cut) -> Bool {
   rows.size == cut.starts
     and every groove, row in rows { is_row_by_marks(lathe, row, teeth, cut, groove) }
 }
 
 // The marks are those that reach the groove with the top slide as shown, and none would with less.
 spec fn is_row_by_marks(lathe: Lathe, row: [Cell], teeth: Count, cut: Cut, groove: Int) -> Bool {
-  is_labeled(row, "Marks, gear " + signed_decimal(teeth), groove) and any slide in 0..=groove {
-    shows_length(row[3], cut.pitch, slide)
-      and shows_safe_marks(lathe, row[2], teeth, cut, groove - slide)
+  is_numbered(row, groove) and any slide in 0..=groove {
+    shows_length(row[2], cut.pitch, slide)
+      and shows_safe_marks(lathe, row[1], teeth, cut, groove - slide)
       and every nearer in groove - slide + 1..=groove {
         not dial_with(lathe, teeth).reaches(cut, nearer)
       }
   }
 }
 
-spec fn cuts_engaged(rows: [Row], cut: Cut) -> Bool {
+spec fn cuts_engaged(rows: [[Cell]], cut: Cut) -> Bool {
   rows.size == cut.starts and every groove, row in rows { is_row_engaged(row, cut, groove) }
 }
 
 // The half nuts never open, so the top slide alone has to put the tool in the groove.
 spec fn is_row_engaged(row: [Cell], cut: Cut, groove: Int) -> Bool {
-  is_labeled(row, "No mark works", groove)
-    and row[2] == [keep_engaged]
-    and any slide in 0..=groove {
-      shows_length(row[3], cut.pitch, slide) and cut.lands_in(0, groove - slide)
-    }
+  is_numbered(row, groove) and row[1] == [keep_engaged] and any slide in 0..=groove {
+    shows_length(row[2], cut.pitch, slide) and cut.lands_in(0, groove - slide)
+  }
 }
 
-spec fn cuts_by_carriage(lathe: Lathe, rows: [Row], cut: Cut) -> Bool {
+spec fn cuts_by_carriage(lathe: Lathe, rows: [[Cell]], cut: Cut) -> Bool {
   rows.size == cut.starts
     and every groove, row in rows { is_row_by_carriage(lathe, row, cut, groove) }
 }
 
 spec fn is_row_by_carriage(lathe: Lathe, row: [Cell], cut: Cut, groove: Int) -> Bool {
-  is_labeled(row, "By carriage", groove) and any slide in 0..=groove {
-    shows_length(row[3], cut.pitch, slide) and shows_move(lathe, row[2], cut, groove, slide)
+  is_numbered(row, groove) and any slide in 0..=groove {
+    shows_length(row[2], cut.pitch, slide) and shows_move(lathe, row[1], cut, groove, slide)
   }
 }
 
@@ -216,6 +212,28 @@ spec fn shows_move(lathe: Lathe, cell: [Text], cut: Cut, groove: Int, slide: Int
       and shows_distance(lathe, cell, cut.drive, move.value)
   }
 }
+
+spec fn is_method_by_marks(lathe: Lathe, rows: [Row], teeth: Count, cut: Cut) -> Bool {
+  is_titled(rows, "Marks, gear " + signed_decimal(teeth))
+    and cuts_by_marks(lathe, untitled(rows), teeth, cut)
+}
+
+spec fn is_method_engaged(rows: [Row], cut: Cut) -> Bool {
+  is_titled(rows, "No mark works") and cuts_engaged(untitled(rows), cut)
+}
+
+spec fn is_method_by_carriage(lathe: Lathe, rows: [Row], cut: Cut) -> Bool {
+  is_titled(rows, "By carriage") and cuts_by_carriage(lathe, untitled(rows), cut)
+}
+
+// In a table of grooves, a method's rows begin with one more cell, and the first has its title.
+spec fn is_titled(rows: [Row], title: [u8]) -> Bool {
+  every at, row in rows {
+    row.size == 4 and if at == 0 { row[0] == [title] } else { row[0].size == 0 }
+  }
+}
+
+spec fn untitled(rows: [Row]) -> [[Cell]] { rows.map(row => row.last_items(3)) }
 
 spec fn shows_move_back(lathe: Lathe, cell: [Text], cut: Cut, pass: Length) -> Bool {
   opaque
