@@ -16,8 +16,9 @@ pub data Lathe {
 } where if names is some(listed) { listed.size == marks } else { true }
 
 pub fn Lathe.cut(self, thread: Thread) -> Cut {
-  // The chart's claims call this too, so they wouldn't notice a slip in it.
-  claim result == Cut.new(@drive, thread)
+  // The chart's claims call this too, so only these would notice a slip in it.
+  claim result.drive == @drive.millimeters() and result.pitch == thread.pitch.millimeters()
+  claim result.starts == thread.starts
 
   Cut.new(@drive, thread)
 }

@@ -86,6 +86,11 @@ fn has_top_slide_setting(lathe: Lathe, steps: [Step], choices: [Gear?]) -> Bool 
   claim result == any_needs_top_slide(lathe, steps, choices)
 
   for at, step in steps {
+    // The prover can find this by itself, but only after a long search.
+    invariant every done in 0..at {
+      not needs_top_slide(lathe, lathe.cut(steps[done].thread), choices[done])
+    }
+
     cut = lathe.cut(step.thread)
     proof slid_grooves_need_top_slide(lathe, cut, choices[at])
     if uses_top_slide(cut, choices[at]) { return true }

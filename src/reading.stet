@@ -288,10 +288,14 @@ spec fn needs_top_slide(lathe: Lathe, cut: Cut, choice: Gear?) -> Bool {
 }
 
 spec fn any_moves_back_too_far(lathe: Lathe, steps: [Step]) -> Bool {
+  opaque
+
   any step in steps { moves_back_too_far(lathe, lathe.cut(step.thread), step.pass) }
 }
 
 spec fn any_needs_top_slide(lathe: Lathe, steps: [Step], choices: [Gear?]) -> Bool {
+  opaque
+
   choices.size == steps.size
     and any at, step in steps { needs_top_slide(lathe, lathe.cut(step.thread), choices[at]) }
 }
