@@ -30,6 +30,7 @@ pub fn Cut.new(drive: Pitch, thread: Thread) -> Cut {
 
 // What "exactly zero offset" means: after a shift of this many drive pitches, the distance from the
 // tool to the groove is a whole number of leads. Lengths are multiplied by both denominators.
+// That repeats drive_ticks and pitch_ticks on purpose, so that a slip in them is caught.
 pub spec fn Cut.lands_in(self, drive_pitches: Int, groove: Int) -> Bool {
   drive = @drive.numerator.value() * @pitch.denominator.value()
   pitch = @pitch.numerator.value() * @drive.denominator.value()

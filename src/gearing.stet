@@ -140,6 +140,7 @@ pub spec fn left_on(choices: [Gear?], at: Int) -> Count? {
   if choices[at - 1] is some(gear) { gear.teeth } else { left_on(choices, at - 1) }
 }
 
+// It doesn't call is_change, so that a slip there is caught.
 pub spec fn changes_from(choices: [Gear?], at: Int) -> Int {
   decreases choices.size - at
 

@@ -20,6 +20,7 @@ test "no wait is worth a change, even across a step where no mark works" {
 }
 
 // Lists every combination, with the earlier gears first, and takes the first of the cheapest.
+// This model and cost_of share no code with `choose`, or a slip there would change them too.
 fn best_of_all_choices(candidates: [List<Gear>]) -> List<Gear?> {
   var combinations: List<List<Gear?>> = [[]]
   for gears in candidates {

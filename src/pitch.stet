@@ -105,6 +105,7 @@ pub fn Thread.text(self) -> Text {
 }
 
 // How far this many millimeters go past the length, scaled so that only its sign means anything.
+// It converts inches by itself, so that a slip in the code's conversion is caught.
 pub spec fn overrun(length: Length, numerator: Int, denominator: Int) -> Int {
   tenths = length.amount.numerator.value() * if length.unit is :inches { 254 } else { 10 }
   10 * numerator * length.amount.denominator.value() - tenths * denominator

@@ -99,6 +99,7 @@ fn has_top_slide_setting(lathe: Lathe, steps: [Step], choices: [Gear?]) -> Bool 
   false
 }
 
+// This is the quick way to answer needs_top_slide, which is kept apart to check it.
 // Where no mark works, the top slide reaches every groove but the first.
 fn uses_top_slide(cut: Cut, choice: Gear?) -> Bool {
   if choice is some(gear) { gear.slid_grooves > 0 } else { cut.starts > 1 }

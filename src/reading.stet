@@ -1,4 +1,8 @@
 // What the chart's cells tell a machinist who reads them. Only claims use these.
+//
+// They repeat the code's wording and arithmetic on purpose. Don't share a constant or a helper with
+// the code that they check, since one slip would then change both and the proofs would still pass.
+// The two phrases from mark_names are shared already, which is why their wording is only tested.
 part of chart
 
 // The text is this exact amount and its unit.

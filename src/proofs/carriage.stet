@@ -1,6 +1,6 @@
 part of carriage
 
-// The two pitches, in ticks.
+// The two pitches, in ticks. They're apart from Cut's methods, so that a slip there is caught.
 spec fn drive_length(cut: Cut) -> Int {
   cut.drive.numerator.value() * cut.pitch.denominator.value()
 }

@@ -3,6 +3,7 @@ part of gearing
 // The proof shows that no choices can finish from a step for less than the cheapest of that step's
 // prospects, and that always taking the cheapest costs exactly that.
 
+// Cost, is_less and first_best repeat the code's comparisons on purpose. Don't merge them with it.
 spec data Cost { changes: Int, waits: Int }
 
 spec fn is_less(cost: Cost, other: Cost) -> Bool {
