@@ -1,10 +1,11 @@
 #!/usr/bin/env python3
 """Reads the built program's charts as a machinist would, and follows them on a model lathe.
 
-The model shares nothing with the program. It tries each mark on several turns of the dial, and
-finds distances by moving a drive pitch at a time.
+The model tries each mark on several turns of the dial, and finds distances by moving a drive pitch
+at a time. It repeats the program's rules and wording on purpose, and has to share nothing with it.
 """
 import collections
+import dataclasses
 import itertools
 import math
 import os
@@ -31,10 +32,41 @@ STARTS = [1, 1, 2, 3, 4, 6]
 NAMES = [*map(str, range(61)), *"ABCDEFいろはにほへと甲乙丙丁",
          "1½", "2.5", "long line", "赤 1", "any"]
 
+# The parts of what's printed. A blank line comes between one block of lines and the next.
+LINES = r"(?:.+\n)+"
+OPENING = (rf"(?P<opening>CATCH THE SAME THREAD AGAIN\n\n(?P<heading>{LINES})\n"
+           rf"(?:(?P<counting>MARK NUMBERS: {LINES})\n)?)")
+CHART = (rf"{OPENING}(?P<table>{LINES})\n(?P<directions>{LINES})"
+         rf"(?:\n(?P<grooves>(?:GROOVES OF {LINES}\n{LINES}\n)+)GROOVES: {LINES})?"
+         r"(?:\n(?P<plan>JOB PLAN: (?s:.+)))?")
+SHEET = (rf"{OPENING}(?:(?P<leads>(?:LEAD OF .+\n)+)\n)?"
+         rf"(?:(?P<directions>(?:TOO FAR|TOP SLIDE): {LINES})\n)?(?P<plan>JOB PLAN: (?s:.+))")
+PLAN = rf"(?P<title>.+)\n\n(?P<steps>(?:STEP {LINES}\n{LINES}\n)+)(?P<ending>{LINES})"
+STEP_LINES = (r"STEP (?P<title>.+)\nPass length   (?P<pass_length>.+)\nGear          (?P<gear>.+)\n"
+              r"Longest wait  (?P<wait>.+)\nMove back     (?P<move>\S.*?)(?: (?P<flag>TOO FAR))?\n")
+STEP_TITLES = ["Groove", "Safe marks", "Top slide"]
+
 seen = collections.Counter()
 seen_in_jobs = collections.Counter()
 seen_in_plans = collections.Counter()
 seen_directions = collections.Counter()
+
+
+def run(arguments):
+    print(ascii(arguments))
+    return subprocess.check_output([os.environ["PROGRAM"], *arguments], encoding="utf-8")
+
+
+def read_parts(pattern, text):
+    """Returns the text's parts by name. One that was left out is empty."""
+    parts = re.fullmatch(pattern, text)
+    assert parts, f"this isn't laid out as expected:\n{text}"
+    return parts.groupdict("")
+
+
+def headed_tables(text):
+    """Returns each table with the lines that head it."""
+    return re.findall(rf"({LINES})\n({LINES})\n", text)
 
 
 def millimeters(pitch):
@@ -97,16 +129,44 @@ def title_of(pitch):
     return f"{float(Fraction(number)):g} {unit}"
 
 
-class Cut:
-    """One thread on the model lathe."""
+@dataclasses.dataclass
+class Lathe:
+    """The model lathe, as it's typed."""
 
-    def __init__(self, drive, gears, names, travel, pitch, starts, length=None):
-        self.drive, self.pitch = millimeters(drive), millimeters(pitch)
-        self.names, self.starts, self.lead = names, starts, starts * self.pitch
-        self.room, self.length = millimeters(travel) if travel else math.inf, length
-        self.is_metric = drive.endswith("mm") and pitch.endswith("mm")
+    drive: str
+    typed_gears: list
+    marks: int
+    given_names: list = None
+    travel: str = None
+    rpm: int = None
+
+    def gears(self):
+        return list(dict.fromkeys(self.typed_gears))
+
+    def names(self):
+        return self.given_names or [str(mark + 1) for mark in range(self.marks)]
+
+    def arguments(self):
+        arguments = ["--drive", self.drive, "--marks", str(self.marks)]
+        arguments += [f"--gear={teeth}" for teeth in self.typed_gears]
+        arguments += ["--names", ",".join(self.given_names)] if self.given_names else []
+        arguments += ["--travel", self.travel] if self.travel else []
+        arguments += ["--rpm", str(self.rpm)] if self.rpm else []
+        return arguments
+
+
+class Cut:
+    """One thread on the model lathe. If it has a pass length, it's a step of the job."""
+
+    def __init__(self, lathe, pitch, starts, pass_length=None):
+        self.argument = f"{pitch}:{starts}" + (f"@{pass_length}" if pass_length else "")
+        self.drive, self.pitch = millimeters(lathe.drive), millimeters(pitch)
+        self.names, self.starts, self.lead = lathe.names(), starts, starts * self.pitch
+        self.travel = millimeters(lathe.travel) if lathe.travel else math.inf
+        self.pass_length = pass_length
+        self.is_metric = lathe.drive.endswith("mm") and pitch.endswith("mm")
         self.title = title_of(pitch) + (f", {starts} starts" if starts > 1 else "")
-        self.useful_gears = [teeth for teeth in gears if self.safe_marks(teeth, 0)]
+        self.useful_gears = [teeth for teeth in lathe.gears() if self.safe_marks(teeth, 0)]
 
         # Move a drive pitch at a time until the tool is back, noting each place in the lead.
         self.first_visits, self.repeat = {}, 0
@@ -114,8 +174,9 @@ class Cut:
             self.first_visits[place] = self.repeat
             self.repeat += self.drive
 
-    def lands(self, travel, groove, slide=0):
-        return travel % self.drive == 0 and (travel + slide - groove * self.pitch) % self.lead == 0
+    def lands(self, shift, groove, slide=0):
+        """Says if the half nuts close this far along the drive screw, and in the groove."""
+        return shift % self.drive == 0 and (shift + slide - groove * self.pitch) % self.lead == 0
 
     def safe_marks(self, teeth, groove, slide=0):
         spacing = teeth * self.drive / len(self.names)
@@ -136,8 +197,8 @@ class Cut:
         """Returns a carriage move's distance, having checked its warning against the travel."""
         is_flagged = cell[-1] == "TOO FAR"
         length = self.distance(cell[:-1] if is_flagged else cell)
-        assert is_flagged == (length > self.room)
-        if length >= self.room:
+        assert is_flagged == (length > self.travel)
+        if length >= self.travel:
             seen_in_jobs["too far" if is_flagged else "just fits"] += 1
         return length
 
@@ -176,7 +237,7 @@ class Cut:
         assert not any(row[2] for row in rows[1:])
 
     def check_grooves(self, heading, table):
-        pattern = "GROOVES OF (.*)\nPitch  (.*)\nLead   (.*)"
+        pattern = "GROOVES OF (.*)\nPitch  (.*)\nLead   (.*)\n"
         title, pitch, lead = re.fullmatch(pattern, heading).groups()
         assert title == self.title
         assert self.distance([pitch]) == self.pitch
@@ -211,14 +272,13 @@ class Cut:
             turns = self.longest_wait(teeth)
             wait = counted(turns, "spindle turn")
             wait += f" (about {math.ceil(turns * 60 / rpm)} s)" if rpm else ""
-        assert len(lines) == 5 and lines[1] == f"Pass length   {title_of(self.length)}"
-        assert lines[3] == f"Longest wait  {wait}"
+        assert lines["pass_length"] == title_of(self.pass_length)
+        assert lines["wait"] == wait
 
-        cell = re.fullmatch(r"Move back     (\S.*?)(?: (TOO FAR))?", lines[4]).groups()
-        move = self.move([part for part in cell if part])
-        assert self.lands(move, 0) and move - self.repeat < millimeters(self.length) <= move
+        move = self.move([part for part in (lines["move"], lines["flag"]) if part])
+        assert self.lands(move, 0) and move - self.repeat < millimeters(self.pass_length) <= move
 
-        rows = read_table(table, ["Groove", "Safe marks", "Top slide"])
+        rows = read_table(table, STEP_TITLES)
         assert [row[0] for row in rows] == [[str(groove + 1)] for groove in range(self.starts)]
         method = f"Marks, gear {teeth}" if teeth else "No mark works"
         for groove, (_, place, slide) in enumerate(rows):
@@ -229,120 +289,115 @@ def counted(count, noun):
     return f"{count} {noun}" + ("" if count == 1 else "s")
 
 
-def check_plan(sections, steps, gears, rpm):
-    """Tries every choice among the candidates, and expects the best."""
+def count_changes(choices):
+    used = [teeth for teeth in choices if teeth]
+    return sum(before != after for before, after in zip(used, used[1:]))
+
+
+def best_choices(steps, gears):
+    """Tries every choice among the candidates. A step that has none gets None."""
     waits = [step.candidates() for step in steps]
 
     def cost(choices):
-        used = [teeth for teeth in choices if teeth]
-        return (sum(before != after for before, after in zip(used, used[1:])),
+        return (count_changes(choices),
                 sum(wait[teeth] for wait, teeth in zip(waits, choices) if teeth),
-                [gears.index(teeth) for teeth in used])
+                [gears.index(teeth) for teeth in choices if teeth])
 
-    choices = min(itertools.product(*(wait or [None] for wait in waits)), key=cost)
-    title, *body, last = sections
-    changes = counted(cost(choices)[0], "gear change")
-    assert title == f"JOB PLAN: {counted(len(steps), 'step')}, {changes}"
+    return min(itertools.product(*(wait or [None] for wait in waits)), key=cost)
+
+
+def check_plan(text, lathe, steps):
+    plan = read_parts(PLAN, text)
+    choices = best_choices(steps, lathe.gears())
+    changes = counted(count_changes(choices), "gear change")
+    assert plan["title"] == f"JOB PLAN: {counted(len(steps), 'step')}, {changes}"
     ending = "MOVE BACK: In place of the marks, and only with the spindle stopped.\n"
     if any(step.starts > 1 for step in steps):
         ending += "  It only returns to the same groove. Begin each groove by its own row.\n"
-    assert last == ending
-    assert len(body) == 2 * len(steps)
+    assert plan["ending"] == ending
 
     fitted = None
-    for at, (step, teeth) in enumerate(zip(steps, choices)):
+    sections = zip(steps, choices, headed_tables(plan["steps"]), strict=True)
+    for number, (step, teeth, (heading, table)) in enumerate(sections, 1):
         verb = "fit" if not fitted else "keep" if fitted == teeth else "change to"
-        lines = body[2 * at].splitlines()
-        assert lines[0] == f"STEP {at + 1}: {step.title}"
-        assert lines[2] == "Gear          " + (f"{verb} {teeth}" if teeth else "-")
-        step.check_step(lines, body[2 * at + 1], teeth, rpm)
+        lines = read_parts(STEP_LINES, heading)
+        assert lines["title"] == f"{number}: {step.title}"
+        assert lines["gear"] == (f"{verb} {teeth}" if teeth else "-")
+        step.check_step(lines, table, teeth, lathe.rpm)
         seen_in_jobs[verb if teeth else "no gear"] += 1
         fitted = teeth or fitted
 
 
-def run(arguments):
-    print(ascii(arguments))
-    return subprocess.check_output([os.environ["PROGRAM"], *arguments], encoding="utf-8")
-
-
 def directions_needed(plan):
     """Returns the directions for what a machinist finds in the printed plan."""
-    steps = plan.split("\n\n")[1:-1]
-    is_too_far = any(lines.endswith(" TOO FAR") for lines in steps[::2])
-    is_slid = any(slide != ["0 mm"] for table in steps[1::2]
-                  for _, _, slide in read_table(table, ["Groove", "Safe marks", "Top slide"]))
+    steps = headed_tables(read_parts(PLAN, plan)["steps"])
+    is_too_far = any(heading.endswith(" TOO FAR\n") for heading, _ in steps)
+    is_slid = any(slide != ["0 mm"] for _, table in steps
+                  for _, _, slide in read_table(table, STEP_TITLES))
     seen_directions[is_too_far, is_slid] += 1
     return TOO_FAR_DIRECTIONS * is_too_far + TOP_SLIDE_DIRECTIONS * is_slid
 
 
-def check_plan_only(sheet, chart, steps):
+def check_sheet(text, chart_text, steps):
     """Expects the chart's opening, any leads, the directions that the plan needs, and the plan."""
-    opening, plan = chart[:chart.index("\nThread ") + 1], chart[chart.index("JOB PLAN: "):]
-    directions = directions_needed(plan)
-    assert all(line in chart for line in directions.splitlines(keepends=True))
-    ending = f"{directions}\n{plan}" if directions else plan
-    assert sheet.startswith(opening) and sheet.endswith(ending)
+    sheet, chart = read_parts(SHEET, text), read_parts(CHART, chart_text)
+    assert sheet["opening"] == chart["opening"] and sheet["plan"] == chart["plan"]
+    assert sheet["directions"] == directions_needed(sheet["plan"])
+    assert all(line in chart_text for line in sheet["directions"].splitlines(keepends=True))
 
-    between = sheet[len(opening):-len(ending)].splitlines()
     multi_start = [step for step in steps if step.starts > 1]
-    if multi_start:
-        assert between.pop() == ""
-    for step, line in zip(multi_start, between, strict=True):
+    for step, line in zip(multi_start, sheet["leads"].splitlines(), strict=True):
         title, lead = re.fullmatch("LEAD OF (.*): (.*)", line).groups()
         assert title == step.title and step.distance([lead]) == step.lead
-    seen_in_plans["MARK NUMBERS" in opening, bool(multi_start)] += 1
+    seen_in_plans[bool(sheet["counting"]), bool(multi_start)] += 1
 
 
-def thread_argument(pitch, starts, length=None):
-    return f"{pitch}:{starts}" + (f"@{length}" if length else "")
+def check_opening(chart, lathe):
+    dial = f"{counted(lathe.marks, 'mark')}, evenly spaced"
+    assert chart["heading"].splitlines() == [
+        f"Drive screw  {title_of(lathe.drive)}",
+        f"Dial         {dial}" + (f": {', '.join(lathe.names())}" if lathe.given_names else ""),
+        f"Dial gears   {', '.join(map(str, lathe.gears()))} teeth",
+        *([f"Travel       {title_of(lathe.travel)}"] if lathe.travel else [])]
+
+    counting = (
+        "MARK NUMBERS: Pick one line on the dial as mark 1, and count every line as it\n"
+        f"  comes up, numbered or not, to mark {lathe.marks}. The engraved numbers may differ.\n")
+    assert chart["counting"] == (counting if not lathe.given_names and lathe.marks >= 2 else "")
 
 
-def check(drive, typed_gears, marks, threads, given_names=None, travel=None, rpm=None):
-    gears = [teeth for at, teeth in enumerate(typed_gears) if teeth not in typed_gears[:at]]
-    arguments = ["--drive", drive, "--marks", str(marks)]
-    arguments += [f"--gear={teeth}" for teeth in typed_gears]
-    arguments += ["--names", ",".join(given_names)] if given_names else []
-    arguments += ["--travel", travel] if travel else []
-    arguments += ["--rpm", str(rpm)] if rpm else []
-    typed = [thread_argument(*thread) for thread in threads]
-    chart = run(arguments + typed)
-    _, heading, *sections = chart.split("\n\n")
-    if not given_names and marks >= 2:
-        assert sections.pop(0).splitlines() == [
-            "MARK NUMBERS: Pick one line on the dial as mark 1, and count every line as it",
-            f"  comes up, numbered or not, to mark {marks}. The engraved numbers may differ."]
-    table, directions, *rest = sections
+def check_first_table(chart, lathe, cuts):
+    rows = read_table(chart["table"], ["Thread", "Gear", "Safe marks", "Carriage distance"])
+    for cut, (title, its_rows) in zip(cuts, split_at_titles(rows), strict=True):
+        cut.check_same_groove(title, its_rows)
 
-    names = given_names or [str(mark + 1) for mark in range(marks)]
-    dial = f"{marks} {'mark' if marks == 1 else 'marks'}, evenly spaced"
-    assert heading.splitlines() == [
-        f"Drive screw  {title_of(drive)}",
-        f"Dial         {dial}" + (f": {', '.join(names)}" if given_names else ""),
-        f"Dial gears   {', '.join(map(str, gears))} teeth",
-        *([f"Travel       {title_of(travel)}"] if travel else [])]
-    assert f"take the first pass on mark {names[0]}. " in directions
-    assert directions.splitlines()[6:] == (TOO_FAR_DIRECTIONS.splitlines() if travel else [])
+    # MARKS, KEEP THE DRIVE ENGAGED and CARRIAGE DISTANCE have two lines each.
+    directions = read_parts(r"(?P<always>(?:.+\n){6})(?P<more>(?s:.*))", chart["directions"])
+    assert f"take the first pass on mark {lathe.names()[0]}. " in directions["always"]
+    assert directions["more"] == (TOO_FAR_DIRECTIONS if lathe.travel else "")
 
-    cuts = [Cut(drive, gears, names, travel, *thread) for thread in threads]
-    titles = ["Thread", "Gear", "Safe marks", "Carriage distance"]
-    groups = split_at_titles(read_table(table, titles))
-    assert len(groups) == len(cuts)
-    for cut, (title, rows) in zip(cuts, groups):
-        cut.check_same_groove(title, rows)
 
-    if steps := [cut for cut in cuts if cut.length]:
-        start = len(rest) - 2 * len(steps) - 2
-        check_plan(rest[start:], steps, gears, rpm)
-        del rest[start:]
-        sheet = run([*arguments, "--plan-only", *(text for text in typed if "@" in text)])
-        check_plan_only(sheet, chart, steps)
-
+def check_grooves_tables(chart, cuts):
     multi_start = [cut for cut in cuts if cut.starts > 1]
-    if multi_start:
-        assert rest.pop().startswith("GROOVES: ")
-    assert len(rest) == 2 * len(multi_start)
-    for cut, heading, table in zip(multi_start, rest[::2], rest[1::2]):
+    for cut, (heading, table) in zip(multi_start, headed_tables(chart["grooves"]), strict=True):
         cut.check_grooves(heading, table)
+
+
+def check(lathe, threads):
+    """Follows the chart for these threads, and then the sheet for any that are steps."""
+    cuts = [Cut(lathe, *thread) for thread in threads]
+    steps = [cut for cut in cuts if cut.pass_length]
+    text = run([*lathe.arguments(), *(cut.argument for cut in cuts)])
+    chart = read_parts(CHART, text)
+    check_opening(chart, lathe)
+    check_first_table(chart, lathe, cuts)
+    check_grooves_tables(chart, cuts)
+    assert bool(chart["plan"]) == bool(steps)
+
+    if steps:
+        check_plan(chart["plan"], lathe, steps)
+        sheet = run([*lathe.arguments(), "--plan-only", *(step.argument for step in steps)])
+        check_sheet(sheet, text, steps)
 
 
 choose = random.Random(1)
@@ -353,20 +408,22 @@ def some_thread():
 
 
 for _ in range(600):
-    check(choose.choice(DRIVES), choose.sample(GEARS, 3), choose.choice(MARKS), [some_thread()])
+    lathe = Lathe(choose.choice(DRIVES), choose.sample(GEARS, 3), choose.choice(MARKS))
+    check(lathe, [some_thread()])
 
 # Several threads and any number of gears, either of which may repeat, mostly with named marks.
 for _ in range(400):
     marks = choose.choice(MARKS)
-    check(choose.choice(DRIVES), choose.choices(GEARS, k=choose.randint(1, 6)), marks,
-          [some_thread() for _ in range(choose.randint(2, 5))],
-          choose.sample(NAMES, marks) if choose.random() < 0.75 else None)
+    drive, gears = choose.choice(DRIVES), choose.choices(GEARS, k=choose.randint(1, 6))
+    threads = [some_thread() for _ in range(choose.randint(2, 5))]
+    names = choose.sample(NAMES, marks) if choose.random() < 0.75 else None
+    check(Lathe(drive, gears, marks, names), threads)
 
 # Every count of starts up to 100, alone and then beside another thread.
 for starts in range(1, 101):
     for others in [], [some_thread()]:
-        check(choose.choice(DRIVES), choose.sample(GEARS, 2), choose.choice(MARKS),
-              [*others, (choose.choice(PITCHES), starts)])
+        lathe = Lathe(choose.choice(DRIVES), choose.sample(GEARS, 2), choose.choice(MARKS))
+        check(lathe, [*others, (choose.choice(PITCHES), starts)])
 
 # Each of three ways to list marks came up, and each of three methods with and without the slide.
 assert len(seen) == 9 and min(seen.values()) >= 20, seen
@@ -378,14 +435,15 @@ for _ in range(400):
     threads = [(*some_thread(), choose.choice(lengths)) for _ in range(choose.randint(0, 6))]
     rpm = choose.choice([None, 1, 60, 97, 2000]) if threads else None
     threads.insert(choose.randint(0, len(threads)), some_thread())
-    check(choose.choice(DRIVES), choose.choices(GEARS, k=choose.randint(1, 5)), marks, threads,
-          choose.sample(NAMES, marks) if choose.random() < 0.5 else None, travel, rpm)
+    drive, gears = choose.choice(DRIVES), choose.choices(GEARS, k=choose.randint(1, 5))
+    names = choose.sample(NAMES, marks) if choose.random() < 0.5 else None
+    check(Lathe(drive, gears, marks, names, travel, rpm), threads)
 
 # Most of those steps have no safe mark. Metric threads on a metric drive make the gears compete.
 METRIC = [pitch for pitch in PITCHES if pitch.endswith("mm")]
 for _ in range(100):
-    check("6mm", choose.sample(GEARS, 5), choose.choice(MARKS[:4]),
-          [(choose.choice(METRIC), choose.choice(STARTS), "31mm") for _ in range(6)])
+    lathe = Lathe("6mm", choose.sample(GEARS, 5), choose.choice(MARKS[:4]))
+    check(lathe, [(choose.choice(METRIC), choose.choice(STARTS), "31mm") for _ in range(6)])
 
 # Each of four Gear lines came up, a move at the travel and beyond it, and a gear that's ruled out.
 assert len(seen_in_jobs) == 7 and min(seen_in_jobs.values()) >= 20, seen_in_jobs
