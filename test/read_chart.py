@@ -46,10 +46,17 @@ STEP_LINES = (r"STEP (?P<title>.+)\nPass length   (?P<pass_length>.+)\nGear     
               r"Longest wait  (?P<wait>.+)\nMove back     (?P<move>\S.*?)(?: (?P<flag>TOO FAR))?\n")
 STEP_TITLES = ["Groove", "Safe marks", "Top slide"]
 
+# How often each case has come up, so that the random lathes can't miss one unnoticed.
 seen = collections.Counter()
-seen_in_jobs = collections.Counter()
-seen_in_plans = collections.Counter()
-seen_directions = collections.Counter()
+
+
+def expect_seen(times, cases):
+    rare = {case: seen[case] for case in cases if seen[case] < times}
+    assert not rare, f"these came up fewer than {times} times: {rare}"
+
+
+def with_or_without(is_there):
+    return "with" if is_there else "without"
 
 
 def run(arguments):
@@ -199,7 +206,7 @@ class Cut:
         length = self.distance(cell[:-1] if is_flagged else cell)
         assert is_flagged == (length > self.travel)
         if length >= self.travel:
-            seen_in_jobs["too far" if is_flagged else "just fits"] += 1
+            seen["a move that's too far" if is_flagged else "a move that just fits"] += 1
         return length
 
     def longest_wait(self, teeth):
@@ -213,7 +220,7 @@ class Cut:
         """Returns each candidate's longest wait, by its teeth."""
         slid = {teeth: sum(not self.safe_marks(teeth, groove) for groove in range(self.starts))
                 for teeth in self.useful_gears}
-        seen_in_jobs["a gear left more to the top slide"] += len(set(slid.values())) > 1
+        seen["a gear that leaves more to the top slide"] += len(set(slid.values())) > 1
         return {teeth: self.longest_wait(teeth) for teeth in slid
                 if slid[teeth] == min(slid.values())}
 
@@ -264,7 +271,7 @@ class Cut:
             teeth = int(method.split()[-1])
             assert slide == self.least_slide(lambda by: self.safe_marks(teeth, groove, by))
             self.check_marks(place, self.safe_marks(teeth, groove, slide))
-        seen[method.split(",")[0], "with the top slide" if slide else "alone"] += 1
+        seen[f"{method.split(',')[0]} {with_or_without(slide)} the top slide"] += 1
 
     def check_step(self, lines, table, teeth, rpm):
         wait = "-"
@@ -324,7 +331,7 @@ def check_plan(text, lathe, steps):
         assert lines["title"] == f"{number}: {step.title}"
         assert lines["gear"] == (f"{verb} {teeth}" if teeth else "-")
         step.check_step(lines, table, teeth, lathe.rpm)
-        seen_in_jobs[verb if teeth else "no gear"] += 1
+        seen[f"Gear {verb}" if teeth else "Gear -"] += 1
         fitted = teeth or fitted
 
 
@@ -334,7 +341,8 @@ def directions_needed(plan):
     is_too_far = any(heading.endswith(" TOO FAR\n") for heading, _ in steps)
     is_slid = any(slide != ["0 mm"] for _, table in steps
                   for _, _, slide in read_table(table, STEP_TITLES))
-    seen_directions[is_too_far, is_slid] += 1
+    seen[f"a sheet {with_or_without(is_too_far)} TOO FAR, "
+         f"{with_or_without(is_slid)} TOP SLIDE"] += 1
     return TOO_FAR_DIRECTIONS * is_too_far + TOP_SLIDE_DIRECTIONS * is_slid
 
 
@@ -349,7 +357,8 @@ def check_sheet(text, chart_text, steps):
     for step, line in zip(multi_start, sheet["leads"].splitlines(), strict=True):
         title, lead = re.fullmatch("LEAD OF (.*): (.*)", line).groups()
         assert title == step.title and step.distance([lead]) == step.lead
-    seen_in_plans[bool(sheet["counting"]), bool(multi_start)] += 1
+    seen[f"a sheet {with_or_without(sheet['counting'])} MARK NUMBERS, "
+         f"{with_or_without(multi_start)} LEAD OF"] += 1
 
 
 def check_opening(chart, lathe):
@@ -425,8 +434,11 @@ for starts in range(1, 101):
         lathe = Lathe(choose.choice(DRIVES), choose.sample(GEARS, 2), choose.choice(MARKS))
         check(lathe, [*others, (choose.choice(PITCHES), starts)])
 
-# Each of three ways to list marks came up, and each of three methods with and without the slide.
-assert len(seen) == 9 and min(seen.values()) >= 20, seen
+expect_seen(20, [
+    "any mark", "marks on one line", "marks on several lines",
+    "Marks with the top slide", "Marks without the top slide",
+    "No mark works with the top slide", "No mark works without the top slide",
+    "By carriage with the top slide", "By carriage without the top slide"])
 
 # Jobs of up to six steps, among threads that are only charted. Gears may repeat here too.
 for _ in range(400):
@@ -445,11 +457,11 @@ for _ in range(100):
     lathe = Lathe("6mm", choose.sample(GEARS, 5), choose.choice(MARKS[:4]))
     check(lathe, [(choose.choice(METRIC), choose.choice(STARTS), "31mm") for _ in range(6)])
 
-# Each of four Gear lines came up, a move at the travel and beyond it, and a gear that's ruled out.
-assert len(seen_in_jobs) == 7 and min(seen_in_jobs.values()) >= 20, seen_in_jobs
-
-# Plans were printed by themselves with and without MARK NUMBERS, and with and without leads.
-assert len(seen_in_plans) == 4 and min(seen_in_plans.values()) >= 5, seen_in_plans
-
-# They needed neither direction, each alone, and both.
-assert len(seen_directions) == 4 and min(seen_directions.values()) >= 5, seen_directions
+expect_seen(20, [
+    "Gear fit", "Gear keep", "Gear change to", "Gear -", "a gear that leaves more to the top slide",
+    "a move that's too far", "a move that just fits"])
+expect_seen(5, [
+    "a sheet with MARK NUMBERS, with LEAD OF", "a sheet with MARK NUMBERS, without LEAD OF",
+    "a sheet without MARK NUMBERS, with LEAD OF", "a sheet without MARK NUMBERS, without LEAD OF",
+    "a sheet with TOO FAR, with TOP SLIDE", "a sheet with TOO FAR, without TOP SLIDE",
+    "a sheet without TOO FAR, with TOP SLIDE", "a sheet without TOO FAR, without TOP SLIDE"])
