@@ -1,31 +1,64 @@
 # threadchart
 
-Prints a wall chart of where to close a lathe's half nuts, so that each pass follows the same
-groove. It gives the safe marks of the indicator dial, exact carriage distances, and the marks for
-each groove of a thread with several starts. If no mark works, it says to keep the drive engaged.
-It can also plan a job: which gear to fit for each step, how long a wait, and how far to move back.
+threadchart is a command for people who cut screw threads on a lathe. A thread is cut in many
+passes, and a pass that starts at the wrong moment ruins the part. You describe your lathe and the
+threads that you want, and it prints a wall chart of where each pass can safely begin. It can also
+plan a job of several threads.
 
-## Running it
+The chart uses these words:
 
-Build it with `stet release -o out/threadchart`. Then describe the lathe, and list the threads:
+- The **drive screw** pulls the **carriage**, which holds the tool, along the part. The **half
+  nuts** are the clamp that joins the carriage to the screw. You close them to begin a pass, and
+  open them to end it.
+- The **dial** turns with the drive screw, by a **gear** that meshes with it. Its **marks** tell you
+  when to close the half nuts.
+- A **groove** is one spiral cut in the part, and every pass has to follow it exactly.
+- A thread with several **starts** has that many grooves side by side. Its **pitch** is the distance
+  from one groove to the next, and its **lead** is how far one groove advances in a turn. So a pitch
+  of 2 mm with three starts has a lead of 6 mm.
+- The **top slide** is a small slide on the carriage that can move the tool over to another groove.
 
-    out/threadchart --drive 8tpi --gear 32 --marks 8 12tpi 13tpi 1.5mm 10tpi:2
+## Printing a chart
 
-The chart has these tables, with directions for the machinist under each:
+Build the command, and then run it. This lathe has a drive screw of 8 threads per inch (tpi), and a
+dial with 8 marks and a gear of 32 teeth. Three threads are wanted:
 
-    Thread            Gear  Safe marks              Carriage distance
-    ------            ----  ----------              -----------------
-    12 tpi            32    any mark                6.35 mm = 0.25 in
-    13 tpi            32    1, 3, 5, 7              25.4 mm = 1 in
-    1.5 mm            -     KEEP THE DRIVE ENGAGED  190.5 mm = 7.5 in
-    10 tpi, 2 starts  32    1, 3, 5, 7              25.4 mm = 1 in
+    stet release -o out/threadchart
+    out/threadchart --drive 8tpi --gear 32 --marks 8 12tpi 13tpi 1.5mm
 
-    Method          Groove  Safe marks or distance  Top slide
-    ------          ------  ----------------------  ---------
-    Marks, gear 32  1       1, 3, 5, 7              0 mm
-                    2       2, 4, 6, 8              0 mm
-    By carriage     1       0 mm                    0 mm
-                    2       12.7 mm = 0.5 in        0 mm
+This is all that it prints:
+
+    CATCH THE SAME THREAD AGAIN
+
+    Drive screw  8 tpi
+    Dial         8 marks, evenly spaced
+    Dial gears   32 teeth
+
+    MARK NUMBERS: Pick one line on the dial as mark 1, and count every line as it
+      comes up, numbered or not, to mark 8. The engraved numbers may differ.
+
+    Thread  Gear  Safe marks              Carriage distance
+    ------  ----  ----------              -----------------
+    12 tpi  32    any mark                6.35 mm = 0.25 in
+    13 tpi  32    1, 3, 5, 7              25.4 mm = 1 in
+    1.5 mm  -     KEEP THE DRIVE ENGAGED  190.5 mm = 7.5 in
+
+    MARKS: Fit the gear, and take the first pass on mark 1. Take each later pass
+      on a safe mark. Don't shift any gear or lift the dial until the thread is cut.
+    KEEP THE DRIVE ENGAGED: No mark works. Leave the half nuts closed, back the
+      tool out, and reverse the spindle to return.
+    CARRIAGE DISTANCE: Only with the spindle stopped. Open the half nuts, move the
+      carriage this far or a multiple of it, and close them before you restart.
+
+So for 13 tpi, take the first pass on mark 1, and each later one on mark 1, 3, 5 or 7. No mark works
+for 1.5 mm, so the half nuts have to stay closed while the spindle turns. A carriage distance needs
+no dial, since it's a move with the spindle stopped, and so every thread has one.
+
+A thread with several starts also gets a table of its grooves. For each gear that works, and for
+moving the carriage by hand, it says where to close the half nuts for each groove and how far to
+advance the top slide. This saves such a chart for printing, on a metric lathe with three gears:
+
+    out/threadchart --drive 6mm --gear 14 --gear 15 --gear 20 --marks 4 --names A,B,C,D 1.25mm 1.75mm 2mm:4 > chart.txt
 
 | Argument | What it is |
 |-|-|
@@ -38,17 +71,39 @@ The chart has these tables, with directions for the machinist under each:
 | `--plan-only` | Optional: print the heading and the job's plan, without the chart's tables. Every thread has to be a step. |
 | `THREAD...` | A pitch, from one groove to the next. `2mm:3` has three starts, and so a lead of 6 mm. `2mm:3@40mm` is also a step of a job. |
 
-A metric lathe with three gears and lettered marks, saved for printing:
+A pitch always needs its unit. The marks times a thread's starts may be 1,000,000 at most.
 
-    out/threadchart --drive 6mm --gear 14 --gear 15 --gear 20 --marks 4 --names A,B,C,D 1.25mm 1.75mm 2mm:4 > chart.txt
+## Before you cut
+
+- **Give the true pitch.** A distance is only exact if the gearbox cuts exactly the pitch that you
+  typed. With 37 and 47 teeth in place of 100 and 127, 1.5 mm is really `111/1880in`. On an 8 tpi
+  drive, its distance is 352.425 mm and not 190.5 mm.
+- **Check a multiple against the travel.** The chart only checks the distances that it prints. If
+  you multiply a distance yourself, check that against the Travel in the chart's heading.
+- **Look for TOO FAR in the first table too.** Every By carriage row may fit the travel while the
+  return to the same groove is TOO FAR, which only the first table says. That happens with
+  `--drive 6mm --gear 20 --marks 4 --travel 20mm 2mm:4`.
+- **Take a scratch pass when you first use a chart.** The program knows nothing of backlash or wear,
+  and hasn't been tried on a real lathe. NOTES.md says what it assumes about the dial.
 
 ## Planning a job
 
 End a thread in `@LENGTH` to say how far the carriage goes in one pass. A length is typed as a pitch
 is, in `mm` or `in` but never `tpi`. Such threads are the job's steps, in the order given. They're
-charted as usual, and a plan follows the chart:
+charted as usual, and a plan follows the chart. When the chart is already on the wall, add
+`--plan-only` for a sheet to clip to the lathe:
 
-    out/threadchart --drive 6mm --gear 16 --gear 14 --marks 2 --rpm 120 2mm:2@40mm
+    out/threadchart --drive 6mm --gear 16 --gear 14 --marks 2 --names A,B --rpm 120 --plan-only 2mm:2@40mm
+
+This is the whole sheet:
+
+    CATCH THE SAME THREAD AGAIN
+
+    Drive screw  6 mm
+    Dial         2 marks, evenly spaced: A, B
+    Dial gears   16, 14 teeth
+
+    LEAD OF 2 mm, 2 starts: 4 mm
 
     JOB PLAN: 1 step, 0 gear changes
 
@@ -60,8 +115,8 @@ charted as usual, and a plan follows the chart:
 
     Groove  Safe marks  Top slide
     ------  ----------  ---------
-    1       1           0 mm
-    2       2           0 mm
+    1       A           0 mm
+    2       B           0 mm
 
     MOVE BACK: In place of the marks, and only with the spindle stopped.
       It only returns to the same groove. Begin each groove by its own row.
@@ -77,15 +132,11 @@ charted as usual, and a plan follows the chart:
 - Where no mark works, Gear and Longest wait are `-`, the fitted gear stays on, and the rows say
   KEEP THE DRIVE ENGAGED.
 
-## Printing only the plan
+### The plan by itself
 
-When the chart is already on the wall, add `--plan-only` for a sheet to clip to the lathe:
-
-    out/threadchart --drive 6mm --gear 14 --marks 2 --names A,B --plan-only 1.75mm@25mm
-
-It prints the heading and then the plan, just as it would follow the chart. The first table, the
-tables of grooves and most of their directions are left out. `--travel` and `--rpm` work as usual.
-Every thread has to be a step, so that none goes missing. The first with no `@LENGTH` is refused.
+With `--plan-only`, the plan is just as it would follow the chart. The first table, the tables of
+grooves and most of their directions are left out. `--travel` and `--rpm` work as usual. Every
+thread has to be a step, so that none goes missing. The first with no `@LENGTH` is refused by name.
 
 These stay between the heading and the plan, since a part could be ruined without them:
 
@@ -99,8 +150,7 @@ These stay between the heading and the plan, since a part could be ruined withou
 
 With `--travel`, a carriage distance or a move back that's longer is marked TOO FAR. Don't use it.
 One that's exactly as long fits, and top slide settings are never marked. It needs no steps, but a
-step whose pass is longer is refused. If you multiply a distance yourself, check that against the
-Travel in the chart's heading.
+step whose pass is longer is refused.
 
 ## Naming the marks
 
@@ -116,15 +166,16 @@ chart's mark 3, which may lead into another groove. Name its lines, and the char
 Names are refused if two differ only in case, width, spacing or form, or if one reads as "any mark",
 as KEEP THE DRIVE ENGAGED or as two names. No punctuation mark, symbol or accent that stands by
 itself gets either phrase through, though A and A´ are two names. That check has a limit: it accepts
-names such as "any" and "all", and different characters that only resemble each other, such as ロ
-and 口. The chart's heading lists the names, so look them over there.
+names such as "any", "all" and TOO FAR, and different characters that only resemble each other, such
+as ロ and 口, or a dash and the ー in anyーmark. The chart's heading lists the names, so look them
+over there.
 
 ## How far to trust it
 
 The marks, distances and gears are proved right, as far as the text of each row. Reading the command
 line and putting those rows on the page are only tested.
 
-**Proved,** for every pitch, gear and count of marks and starts:
+**These are proved,** for every pitch, gear and count of marks and starts.
 
 *Marks*
 
@@ -177,10 +228,10 @@ line and putting those rows on the page are only tested.
 The proofs cover the runs that finish, and rely on Stet's own libraries. src/reading.stet says how
 they read the chart's text.
 
-**Checked on every run:** if you give names, there's one for each mark, and none is "any mark" or
+**This is checked on every run.** If you give names, there's one for each mark, and none is "any mark" or
 KEEP THE DRIVE ENGAGED, or has a comma. The proofs about the rows rely on that.
 
-**Only tested:**
+**These are only tested:**
 
 - Reading the command line: that valid arguments are accepted, that each is used for what it names,
   and that every thread and step is passed on, in order.
@@ -203,5 +254,20 @@ five threads and one to six gears, and most of the 400 have named marks. Another
 of starts up to 100, and 500 try jobs and travels. It checks each plan against every choice of
 candidates, and against the same job's `--plan-only` sheet.
 
-The model has no backlash or wear, and hasn't been tried on a real lathe. Take a scratch pass when
-you first use a chart. NOTES.md says what's assumed about the dial.
+## Changing the program
+
+The gate is `stet prove --thorough`, and then `stet test --thorough --scripts`. NOTES.md has the
+rules that must always hold. In the code, a *cut* is one thread on one lathe, a *job* is a list of
+steps, the *choices* are the gears that are chosen for them, and the *plan* is the printed text.
+
+| In src/ | What these files do |
+|-|-|
+| main, lathe, pitch, mark_names | They read the command line, and refuse its mistakes. |
+| cut, dial, carriage, route, gearing | They work out the marks, the distances and the choices. |
+| chart, job_plan, plan_sheet | They word the full chart, the plan and the plan by itself. |
+| heading, cells, grooves, directions, layout | They have the text and the tables that those share. |
+| fraction, multiples | They do exact arithmetic. |
+| reading, proofs/ | They say what the printed text means, and help to prove it. |
+
+The spec functions, the wording in src/reading.stet and the tests' models repeat the code on
+purpose. Keep them apart from what they check, or one slip would change both.
