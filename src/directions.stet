@@ -70,6 +70,8 @@ fn sheet_directions(has_too_far: Bool, has_top_slide: Bool) -> Text {
 
   warning = if has_too_far { too_far_directions } else { "" }
   setup = if has_top_slide { top_slide_directions } else { "" }
+
+  // Matching each wording by itself spares the prover a long search.
   prove warning == if has_too_far { what_too_far_means() } else { "" }
   prove setup == if has_top_slide { how_to_set_top_slide() } else { "" }
   warning + setup

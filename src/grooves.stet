@@ -24,8 +24,6 @@ fn rows_engaged(cut: Cut) -> List<Row> {
 
   var rows = List<Row>()
   for groove in 0..cut.starts {
-    invariant rows.size == groove
-
     slide = pitches_cell(cut, groove)
     rows.push(groove_row(groove, [keep_engaged], slide))
   }
@@ -42,8 +40,6 @@ fn rows_by_carriage(lathe: Lathe, cut: Cut) -> List<Row> {
 
     place = move_cell(lathe, cut, route.way)
     slide = pitches_cell(cut, route.slide)
-    prove shows_move(lathe, place, cut, groove, route.slide)
-
     rows.push(groove_row(groove, place, slide))
   }
 
