@@ -228,8 +228,8 @@ line and putting those rows on the page are only tested.
 The proofs cover the runs that finish, and rely on Stet's own libraries. src/reading.stet says how
 they read the chart's text.
 
-**This is checked on every run.** If you give names, there's one for each mark, and none is "any mark" or
-KEEP THE DRIVE ENGAGED, or has a comma. The proofs about the rows rely on that.
+**This is checked on every run.** If you give names, there's one for each mark, and none is "any
+mark" or KEEP THE DRIVE ENGAGED, or has a comma. The proofs about the rows rely on that.
 
 **These are only tested:**
 
